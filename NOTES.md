@@ -1,0 +1,39 @@
+# Notes
+
+## Open questions
+The brief leaves these open. Each has the answer that the app gives today.
+
+- **Who can rescue a date?** Only a guest who answered "could rearrange". A no is taken as a no, and silence as silence.
+- **Does the organizer count toward the turnout?** Only if they put themselves on the guest list. They then answer like any guest.
+- **May guests know who is essential?** No, since that also says who isn't. A guest who is asked to rearrange does learn that their yes would make that date work.
+- **What if a date stops working after it's fixed?** It stays fixed, since people have planned around it. The organizer is warned, and can reopen the choice.
+
+## Rules that always hold
+1. A date works only when every essential guest says yes and the turnout is reached.
+2. An offer to rearrange never counts as yes. Nor does a missing answer.
+3. A date is one ask away when it doesn't work, and would if one guest who could rearrange said yes.
+4. Only guests change their own answers, and only the guest who was asked replies to a request.
+5. Nobody takes over a place on the guest list that's someone else's, and nobody joins or leaves for someone else.
+6. A date is fixed only if it works at that moment and hasn't passed, whatever the organizer's screen showed.
+7. Only the organizer changes the details, the dates, the turnout or who is essential, removes a guest, fixes or reopens the date, or deletes the gathering.
+8. Only the organizer asks someone to rearrange, and only someone whose yes would rescue that date.
+
+| Who | Sees | Does |
+|-|-|-|
+| A visitor | The sign-in screen | Creates an account, or signs in |
+| Anyone signed in | Only the gatherings that they organize or have joined | Starts a gathering |
+| Someone signed in who has an invitation link | The title, the place, the note, the organizer's name, and whom the link is for | Joins |
+| A guest | The details, the dates, who said yes to each, the fixed date, and their own answers and requests | Answers, replies to a request, and leaves |
+| The organizer | All of their gathering | Everything in rules 7 and 8, and hands out the links |
+| Staff and admins | Accounts, and no more of a gathering than anyone else | Invite and disable accounts |
+
+## Other rules
+- A guest whom the organizer names gets a personal link, which works for one account. They can be essential before they've joined, and no date works until they have.
+- The group link lets anyone join, as a guest who isn't essential. That includes someone who was removed, until the organizer replaces the link.
+- Nobody is on a guest list twice. A personal link isn't used up by the organizer, or by someone who is already on the list.
+- A guest who leaves loses their answers but stays on the organizer's list, so that an essential guest's leaving never makes a date work. They can come back by the group link.
+- Removing a guest or a date removes its answers and requests too.
+- Dates and times are in the time zone where the gathering was created. A date has passed once its start time has, or its whole day if it has no time. It then can't be added, answered, asked about or fixed.
+- Agreeing to a request changes that guest's answer to yes, and declining changes it to no. Answering yes or no for that date is a reply too.
+- While a date is fixed, guests can change their answer for that date alone, the dates can't be changed, and requests are put aside. Reopening brings them back.
+- A gathering has up to 30 dates and 100 guests, and a person organizes up to 200 gatherings.
