@@ -1,4 +1,5 @@
 // A gathering as it's saved. Nothing here knows about the store or about who is calling.
+import time
 
 // A form shows the message that follows each `where`.
 pub type Title = Text
@@ -10,6 +11,36 @@ pub type Turnout = Int where 1 <= it <= 100, "Choose a number from 1 to 100."
 
 pub data Details { title: Title, place: Place = "", note: Note = "", min_turnout: Turnout }
 
-pub data Gathering { organizer_id: Text, details: Details }
+// A day, and perhaps a time, as they're shown where the gathering takes place.
+pub data Slot { day: time.Date, starts: time.TimeOfDay? = none }
+
+// One of the possible dates.
+pub data Candidate { slot: Slot, passes_at: Moment }
+
+pub type Answer = yes | could_rearrange | no
+
+// Whose a place on the guest list is. One that's `invited` waits for whoever opens its personal
+// link.
+pub type Seat = invited(code: Text) | joined(user_id: Text) | left(user_id: Text)
+
+pub data Guest {
+  name: Text,
+  seat: Seat,
+  is_essential: Bool = false,
+  answers: Map<Int, Answer> = Map(),  // by date id
+}
+
+pub fn Guest.says_yes(self, date_id: Int) -> Bool { @answers.get(date_id) is some(:yes) }
+
+pub data Gathering {
+  organizer_id: Text,
+  details: Details,
+  dates: Map<Int, Candidate> = Map(),  // by id
+  guests: Map<Int, Guest> = Map(),     // by id
+}
 
 pub fn Gathering.includes(self, user_id: Str) -> Bool { @organizer_id == user_id }
+
+pub fn Gathering.answer(self, guest_id: Int, date_id: Int) -> Answer? {
+  (try @guests.get(guest_id)).answers.get(date_id)
+}

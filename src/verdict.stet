@@ -1,0 +1,45 @@
+// Whether a date works, and who could rescue one that doesn't.
+import ./gathering { Gathering }
+
+pub fn turnout(gathering: Gathering, date_id: Int) -> Int {
+  gathering.guests.count((_, guest) => guest.says_yes(date_id))
+}
+
+pub fn works(gathering: Gathering, date_id: Int) -> Bool {
+  // This reads the answers for itself, so that a slip in a helper can't change it too.
+  claim result
+    == ((every _, guest in gathering.guests {
+      if guest.is_essential { guest.answers.get(date_id) is some(:yes) }
+    })
+      and gathering.guests.count((_, guest) => guest.answers.get(date_id) is some(:yes))
+        >= gathering.details.min_turnout)
+
+  // Nobody is told that a date works when not one guest is coming.
+  claim if result {
+    any _, guest in gathering.guests { guest.answers.get(date_id) is some(:yes) }
+  }
+
+  gathering.guests.all((_, guest) => not guest.is_essential or guest.says_yes(date_id))
+    and turnout(gathering, date_id) >= gathering.details.min_turnout
+}
+
+// Whether the date is one ask away, with this guest as the one to ask.
+pub fn can_rescue(gathering: Gathering, date_id: Int, guest_id: Int) -> Bool {
+  gathering.answer(guest_id, date_id) is some(:could_rearrange)
+    and not works(gathering, date_id)
+    and gathering.guests.all(
+      (id, guest) => id == guest_id or not guest.is_essential or guest.says_yes(date_id)
+    )
+    and turnout(gathering, date_id) + 1 >= gathering.details.min_turnout
+}
+
+// `can_rescue` takes a shortcut. This shows that it agrees with really changing the answer.
+pub fn rescuing_is_exact(edit gathering: Gathering, date_id: Int, guest_id: Int) -> Bool {
+  claim result
+
+  (is_named, worked) = (can_rescue(gathering, date_id, guest_id), works(gathering, date_id))
+  edit guest = gathering.guests.get(guest_id) else return not is_named
+  had_offered = guest.answers.get(date_id) is some(:could_rearrange)
+  guest.answers[date_id] = :yes
+  is_named == (had_offered and not worked and works(gathering, date_id))
+}
