@@ -23,6 +23,15 @@ pub type Answer = yes | could_rearrange | no
 // link.
 pub type Seat = invited(code: Text) | joined(user_id: Text) | left(user_id: Text)
 
+pub fn Seat.belongs_to(self, user_id: Str) -> Bool {
+  claim result == (self == :joined(user_id) or self == :left(user_id))
+
+  match self {
+    :invited(_) => false
+    :joined(holder) | :left(holder) => holder == user_id
+  }
+}
+
 pub data Guest {
   name: Text,
   seat: Seat,
@@ -37,10 +46,15 @@ pub data Gathering {
   details: Details,
   dates: Map<Int, Candidate> = Map(),  // by id
   guests: Map<Int, Guest> = Map(),     // by id
+  fixed_date_id: Int? = none,
 }
 
 pub fn Gathering.includes(self, user_id: Str) -> Bool { @organizer_id == user_id }
 
 pub fn Gathering.answer(self, guest_id: Int, date_id: Int) -> Answer? {
   (try @guests.get(guest_id)).answers.get(date_id)
+}
+
+pub fn Gathering.emptied(self) -> Gathering {
+  Gathering { ..self, dates: Map(), guests: Map(), fixed_date_id: none }
 }

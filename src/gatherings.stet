@@ -12,6 +12,6 @@ export query mine(user: User, db: State) -> List<Summary> {
 
 export mutation create(edit db: State, edit tx: Tx, details: Details) -> Text {
   id = tx.new_id()
-  db.save(id, Gathering { organizer_id: tx.user_id, details })
+  db.add(id, Gathering { organizer_id: tx.user_id, details })
   id
 }

@@ -6,6 +6,7 @@ import server/saved_state
 import server/store
 import ./gathering { Gathering }
 import ./roles { Role }
+import ./rules
 
 // A form shows the message that follows each `where`.
 pub type UserName = Text
@@ -24,6 +25,11 @@ pub type State {
   // By id. Each is owned by its organizer, and access.stet opens it for their guests too.
   pub gatherings: store.Table<Text, Private<Gathering>, store.InMemory, GatheringIndexes> =
     store.Table(),
+}
+
+pub fn State.add(edit self, id: Str, take started: Gathering) {
+  owner = copy started.organizer_id
+  @gatherings.insert(id, Private(owner, started))
 }
 
 pub fn State.save(edit self, id: Str, take changed: Gathering) {
@@ -63,7 +69,57 @@ pub State is saved_state.Stored {
       only_own_name or tx.role >= Role.staff.rank(),
     )
 
-    only_own = gatherings.all_old_rows(before.gatherings, row => row.owner == tx.user_id)
-    tx.guard_rule("only its organizer changes a gathering", only_own)
+    (user_id, now) = (copy tx.user_id, tx.now)
+    own_answers =
+      all_edits(before, after, (was, saved) => rules.keeps_others_answers(was, saved, user_id))
+    kept_answers = tx.keeps_rule("only guests change their own answers", own_answers)
+    proved require kept_answers
+
+    kept_dates =
+      tx.keeps_rule("a date is never moved", all_edits(before, after, rules.moves_no_date))
+    proved require kept_dates
+
+    own_seats =
+      all_edits(before, after, (was, saved) => rules.keeps_others_seats(was, saved, user_id))
+    kept_seats = tx.keeps_rule("nobody joins or leaves for someone else", own_seats)
+    proved require kept_seats
+
+    own_plans = all_edits(
+      before,
+      after,
+      (was, saved) => was.organizer_id == user_id or rules.keeps_plan(was, saved, user_id),
+    )
+    kept_plans = tx.keeps_rule("only the organizer changes the plan", own_plans)
+    proved require kept_plans
+
+    sound_fixes =
+      all_edits(before, after, (was, saved) => rules.fixes_only_what_works(was, saved, now))
+    kept_fixes = tx.keeps_rule("a date is fixed only while it works", sound_fixes)
+    proved require kept_fixes
+
+    own_rows = gatherings.all_changes(
+      before.gatherings,
+      (_, old_row, new_row) => match (contents(old_row), contents(new_row)) {
+        (some(was), some(saved)) => was.organizer_id == saved.organizer_id
+        (some(row), none) | (none, some(row)) => row.organizer_id == user_id
+        (none, none) => true
+      },
+    )
+    kept_owners = tx.keeps_rule("only the organizer starts or deletes a gathering", own_rows)
+    proved require kept_owners
   }
+}
+
+// Tests each gathering that a change saves, as it was and as it is. A new one is compared with one
+// that has no dates or guests yet.
+fn all_edits(before: State, after: State, rule: fn(Gathering, Gathering) -> Bool) -> Bool {
+  after.gatherings.all_changes(before.gatherings, (_, old_row, new_row) => {
+    saved = contents(new_row) else return true
+    rule(contents(old_row) else saved.emptied(), saved)
+  })
+}
+
+fn contents(row: Private<Gathering>?) -> Gathering? {
+  stored = try row
+  stored.read(private_rows.read_as(stored.owner))
 }

@@ -1,17 +1,108 @@
 // These tests break each rule in `State.rules` on purpose. The mutations never do, so nothing else
-// would notice if a rule were weakened or removed. The same works for a rule that you add.
+// would notice if a rule were weakened or removed.
+import time
+import ./gathering { Candidate, Details, Guest, Seat, Slot }
 
-// Returns whether the rules let `user_id` make this edit to an empty State.
-fn is_allowed(user_id: Str, role: Int = 0, make_edit: fn(edit State)) -> Bool {
-  before = State {}
-  var after = copy before, tx = saved_state.fake_tx(user_id, Moment.epoch(), role)
-  make_edit(edit after)
+const friday = 1
+const bo = 2
+const cy = 3
+
+// Ann's supper needs one guest. Bo is essential and could rearrange, and Cy hasn't joined yet.
+fn supper() -> Gathering {
+  var sample = Gathering {
+    organizer_id: "ann",
+    details: Details { title: "Supper", min_turnout: 1 },
+  }
+
+  sample.dates[friday] = Candidate {
+    slot: Slot { day: time.date(Moment.epoch()) },
+    passes_at: Moment.epoch() + 24h,
+  }
+
+  sample.guests[bo] = Guest { name: "Bo", seat: :joined("bo"), is_essential: true }
+  sample.guests[bo].answers[friday] = :could_rearrange
+  sample.guests[cy] = Guest { name: "Cy", seat: :invited("code") }
+  sample
+}
+
+fn passes_rules(
+  before: State,
+  after: State,
+  user_id: Str,
+  role: Int = 0,
+  now: Moment = Moment.epoch(),
+) -> Bool {
+  var tx = saved_state.fake_tx(user_id, now, role)
   saved_state.run_rules(before, after, edit tx)
-  tx.broken_rule is none  // It's an Error, whose text() is the rule's message, or else its name.
+  tx.broken_rule is none
+}
+
+fn holding(saved: Gathering) -> State {
+  var current = State {}
+  current.save("1", saved)
+  current
+}
+
+fn is_allowed(user_id: Str, make_edit: fn(edit Gathering)) -> Bool {
+  var edited = supper()
+  make_edit(edit edited)
+  passes_rules(holding(supper()), holding(edited), user_id)
 }
 
 test "only staff can set someone else's name" {
-  expect is_allowed("ann", current => current.names.put("ann", "Ann"))
-  expect not is_allowed("bo", current => current.names.put("ann", "Ann"))
-  expect is_allowed("bo", Role.staff.rank(), current => current.names.put("ann", "Ann"))
+  var named = State {}
+  named.names.put("ann", "Ann")
+  expect passes_rules(State {}, named, "ann")
+  expect not passes_rules(State {}, named, "bo")
+  expect passes_rules(State {}, named, "bo", Role.staff.rank())
+}
+
+test "only guests change their own answers" {
+  expect is_allowed("bo", it => { it.guests[bo].answers[friday] = :yes })
+  other = each("ann", "mal", "")
+  expect not is_allowed(other, it => { it.guests[bo].answers[friday] = :yes })
+  expect not is_allowed(other, it => it.guests[bo].answers.clear())
+  expect not is_allowed(other, it => { it.guests[cy].answers[friday] = :yes })
+}
+
+test "a date is never moved" {
+  expect not is_allowed("ann", it => { it.dates[friday].slot.starts = time.TimeOfDay.of(9, 0, 0) })
+}
+
+test "nobody joins or leaves for someone else" {
+  expect is_allowed("cy", it => { it.guests[cy].seat = :joined("cy") })
+  expect is_allowed("bo", it => { it.guests[bo].seat = :left("bo") })
+  expect not is_allowed("ann", it => { it.guests[cy].seat = :joined("cy") })
+  seat: Seat = each(:joined("ann"), :left("bo"), :invited("again"))
+  expect not is_allowed("ann", it => { it.guests[bo].seat = seat })
+}
+
+test "only the organizer changes the plan" {
+  user_id = each("ann", "bo")
+  may = user_id == "ann"
+  expect is_allowed(user_id, it => { it.details.min_turnout = 2 }) == may
+  expect is_allowed(user_id, it => { it.guests[bo].is_essential = false }) == may
+  expect is_allowed(user_id, it => it.guests.retain((id, _) => id != cy)) == may
+  expect is_allowed(user_id, it => it.dates.clear()) == may
+  expect is_allowed(user_id, it => { it.guests[9] = Guest { name: "Di", seat: :invited("d") } })
+    == may
+}
+
+test "a date is fixed only while it works, before it has passed, and by the organizer" {
+  expect not is_allowed("ann", it => { it.fixed_date_id = friday })
+
+  var working = supper()
+  working.guests[bo].answers[friday] = :yes
+  (open, fixed) = (holding(working), holding(Gathering { ..working, fixed_date_id: friday }))
+  expect passes_rules(open, fixed, "ann")
+  expect not passes_rules(open, fixed, "ann", now: Moment.epoch() + 24h)
+  expect not passes_rules(open, fixed, "bo") and not passes_rules(fixed, open, "bo")
+}
+
+test "only the organizer starts or deletes a gathering" {
+  user_id = each("ann", "bo")
+  blank = holding(supper().emptied())
+  expect passes_rules(State {}, blank, user_id) == (user_id == "ann")
+  expect passes_rules(blank, State {}, user_id) == (user_id == "ann")
+  expect not is_allowed(user_id, it => { it.organizer_id = "bo" })
 }

@@ -1,0 +1,48 @@
+// How a gathering may change. `State.rules` applies each of these to every change that's saved,
+// with the gathering as it was `before` and `after`, and the user who made the change.
+import ./gathering { Gathering }
+import ./verdict
+
+// Removing a guest or a date takes its answers along, and doesn't count as changing them.
+pub fn keeps_others_answers(before: Gathering, after: Gathering, user_id: Str) -> Bool {
+  after.guests.all((guest_id, guest) => {
+    guest.seat.belongs_to(user_id)
+      or after.dates.all(
+        (date_id, _) => guest.answers.get(date_id) == before.answer(guest_id, date_id)
+      )
+  })
+}
+
+// If a date could be moved, a yes would move with it to a day that the guest never agreed to.
+pub fn moves_no_date(before: Gathering, after: Gathering) -> Bool {
+  after.dates.all((id, date) => not before.dates.has(id) or before.dates.get(id) == date)
+}
+
+pub fn keeps_others_seats(before: Gathering, after: Gathering, user_id: Str) -> Bool {
+  after.guests.all((id, guest) => match before.guests.get(id)?.seat {
+    none | some(:invited(_)) => guest.seat is :invited(_) or guest.seat.belongs_to(user_id)
+    some(taken) =>
+      guest.seat == taken or (taken.belongs_to(user_id) and guest.seat.belongs_to(user_id))
+  })
+}
+
+// Whether a change leaves alone all that's the organizer's to decide.
+pub fn keeps_plan(before: Gathering, after: Gathering, user_id: Str) -> Bool {
+  // A new field won't compile until it's listed here.
+  Gathering { organizer_id, details, dates, fixed_date_id, guests } = after
+  organizer_id == before.organizer_id
+    and details == before.details
+    and dates == before.dates
+    and fixed_date_id == before.fixed_date_id
+    and before.guests.all((id, guest) => guests.get(id)?.is_essential == guest.is_essential)
+    and guests.all(
+      (id, guest) => before.guests.has(id)
+        or (guest.seat.belongs_to(user_id) and not guest.is_essential)
+    )
+}
+
+pub fn fixes_only_what_works(before: Gathering, after: Gathering, now: Moment) -> Bool {
+  date_id = after.fixed_date_id else return true
+  if before.fixed_date_id == date_id { return true }
+  after.dates.get(date_id) is some(date) and now < date.passes_at and verdict.works(after, date_id)
+}
