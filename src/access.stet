@@ -1,6 +1,6 @@
 // Who may see and do what. Saved gatherings are private, so queries and mutations get them from
 // these functions, and don't test the user themselves.
-import server/backend { User }
+import calls
 import server/private_rows { Private }
 import ./gathering { Gathering }
 import ./state { State }
@@ -14,7 +14,21 @@ pub fn open(stored: Private<Gathering>, user_id: Str) -> Gathering? {
 }
 
 // The user's gatherings with their ids, newest first.
-pub fn all_for(db: State, user: User) -> List<(Text, Gathering)> {
-  ids = db.gatherings.all_with_key(it => it.person, user.id).reversed().keys()
-  ids.filter_map(id => (copy id, try open(try db.gatherings.get(id), user.id)))
+pub fn all_for(db: State, user_id: Str) -> List<(Text, Gathering)> {
+  ids = db.gatherings.all_with_key(it => it.organizer, user_id).reversed().keys()
+  ids.filter_map(id => (copy id, try open(try db.gatherings.get(id), user_id)))
+}
+
+// A stranger is told the same whether or not the gathering exists.
+pub fn as_anyone_included(db: State, user_id: Str, id: Str) -> Gathering {
+  if db.gatherings.get(id) is some(stored) and open(stored, user_id) is some(found) { return found }
+  fail calls.not_found("This gathering has been deleted, or you aren't on its guest list.")
+}
+
+pub fn as_organizer(db: State, user_id: Str, id: Str) -> Gathering {
+  claim if succeeds { result.organizer_id == user_id }
+
+  found = as_anyone_included(db, user_id, id)
+  if found.organizer_id != user_id { fail calls.forbidden("Only the organizer can do that.") }
+  found
 }

@@ -44,9 +44,11 @@ pub fn Guest.says_yes(self, date_id: Int) -> Bool { @answers.get(date_id) is som
 pub data Gathering {
   organizer_id: Text,
   details: Details,
+  time_zone: Text = "UTC",
   dates: Map<Int, Candidate> = Map(),  // by id
   guests: Map<Int, Guest> = Map(),     // by id
   fixed_date_id: Int? = none,
+  last_id: Int = 0,
 }
 
 pub fn Gathering.includes(self, user_id: Str) -> Bool { @organizer_id == user_id }
@@ -57,4 +59,16 @@ pub fn Gathering.answer(self, guest_id: Int, date_id: Int) -> Answer? {
 
 pub fn Gathering.emptied(self) -> Gathering {
   Gathering { ..self, dates: Map(), guests: Map(), fixed_date_id: none }
+}
+
+// An id for a date or a guest. None is used twice, so a stale screen can't act on the wrong one.
+pub fn Gathering.new_id(edit self) -> Int {
+  @last_id += 1
+  if @dates.has(@last_id) or @guests.has(@last_id) { panic("the id is in use") }
+  @last_id
+}
+
+// The dates with their ids, earliest first.
+pub fn Gathering.dates_in_order(self) -> List<(Int, Candidate)> {
+  @dates.map((id, date) => (id, date)).sorted_by(((_, date)) => (date.slot.day, date.passes_at))
 }

@@ -29,9 +29,10 @@ pub fn keeps_others_seats(before: Gathering, after: Gathering, user_id: Str) -> 
 // Whether a change leaves alone all that's the organizer's to decide.
 pub fn keeps_plan(before: Gathering, after: Gathering, user_id: Str) -> Bool {
   // A new field won't compile until it's listed here.
-  Gathering { organizer_id, details, dates, fixed_date_id, guests } = after
+  Gathering { organizer_id, details, time_zone, dates, fixed_date_id, guests, last_id: _ } = after
   organizer_id == before.organizer_id
     and details == before.details
+    and time_zone == before.time_zone
     and dates == before.dates
     and fixed_date_id == before.fixed_date_id
     and before.guests.all((id, guest) => guests.get(id)?.is_essential == guest.is_essential)

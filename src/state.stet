@@ -12,10 +12,10 @@ import ./rules
 pub type UserName = Text
   where not it.is_blank() and it.char_count() <= 100, "Enter a name of up to 100 characters."
 
-pub data GatheringIndexes { person: store.Index<Text> }
+pub data GatheringIndexes { organizer: store.Index<Text> }
 
 pub GatheringIndexes is store.Indexes<Text, Private<Gathering>> {
-  fn add_keys(edit self, _id: Text, stored: Private<Gathering>) { @person.add(stored.owner) }
+  fn add_keys(edit self, _id: Text, stored: Private<Gathering>) { @organizer.add(stored.owner) }
 }
 
 pub type State {

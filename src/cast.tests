@@ -1,0 +1,30 @@
+// What the scenes share. Each begins on Monday, March 1, 2027, just after 09:00 UTC.
+import calls { ExportCall }
+import time
+import server/scenarios { TestClient }
+import ./gathering { Details, Slot, Turnout }
+import ./gatherings { Plan }
+
+// The ids of a supper's dates, which are March 5, 6 and 7.
+pub const friday = 1
+pub const saturday = 2
+pub const sunday = 3
+
+pub fn march(day: Int, hour: Int? = none) -> Slot {
+  starts = hour.map(it => time.TimeOfDay.of(it, 0, 0) else panic("no such hour"))
+  Slot { day: time.Date.of(2027, 3, day) else panic("no such day"), starts }
+}
+
+pub fn supper_plan(min_turnout: Turnout = 2) -> Plan {
+  Plan {
+    details: Details { title: "Supper", place: "Ann's flat", min_turnout },
+    time_zone: "UTC",
+    slots: [march(5), march(6, 19), march(7)],
+  }
+}
+
+// What the person is told when the call is refused, or "" if it isn't.
+pub fn refusal<T: Owned>(person: TestClient, call: ExportCall<T>) -> Text {
+  _ = person.send(call) catch error { return error.message }
+  ""
+}

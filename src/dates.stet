@@ -1,0 +1,57 @@
+// The organizer's list of possible dates.
+import calls
+import time
+import tzdata
+import zone { LocalTime }
+import server/backend { Tx }
+import ../share/limits { max_dates }
+import ./access
+import ./gathering { Candidate, Gathering, Slot }
+import ./state { State }
+
+export mutation add(edit db: State, edit tx: Tx, id: Text, slots: List<Slot>) {
+  var gathering = access.as_organizer(db, tx.user_id, id)
+  propose(edit gathering, slots, tx.now)
+  db.save(id, gathering)
+}
+
+export mutation remove(edit db: State, edit tx: Tx, id: Text, date_id: Int) {
+  var gathering = access.as_organizer(db, tx.user_id, id)
+  gathering.dates.swap_remove(date_id)
+  for _, edit guest in gathering.guests { guest.answers.swap_remove(date_id) }
+  db.save(id, gathering)
+}
+
+// Adds the slots that aren't listed yet.
+pub fn propose(edit gathering: Gathering, slots: [Slot], now: Moment) {
+  if slots.is_empty() { fail calls.invalid("Pick at least one date.") }
+
+  for slot in slots {
+    if gathering.dates.any((_, date) => date.slot == slot) { continue }
+    if gathering.dates.size >= max_dates {
+      fail calls.invalid("A gathering can have up to {max_dates} dates.")
+    }
+
+    passes_at = passing_moment(slot, gathering.time_zone)
+    if passes_at <= now {
+      fail calls.invalid("One of those dates has already passed. Check its day and time.")
+    }
+
+    date_id = gathering.new_id()
+    gathering.dates[date_id] = Candidate { slot, passes_at }
+  }
+}
+
+// A slot passes when it starts, or at the end of its day if it has no time.
+fn passing_moment(slot: Slot, zone_name: Str) -> Moment {
+  local_zone =
+    tzdata.load(zone_name) else fail calls.invalid("We don't know your device's time zone.")
+  if slot.starts is some(starts) {
+    return match local_zone.to_moment(LocalTime { date: slot.day, time: starts }) {
+      :unique(moment) | :ambiguous(moment, _) | :skipped(_, moment) => moment
+    }
+  }
+
+  next_day = slot.day.plus_days(1) else fail calls.invalid("That date is too far away.")
+  local_zone.start_of_day(next_day)
+}
