@@ -2,6 +2,7 @@
 // these functions, and don't test the user themselves.
 import calls
 import server/private_rows { Private }
+import ./board { Board }
 import ./gathering { Gathering }
 import ./state { State }
 
@@ -31,4 +32,10 @@ pub fn as_organizer(db: State, user_id: Str, id: Str) -> Gathering {
   found = as_anyone_included(db, user_id, id)
   if found.organizer_id != user_id { fail calls.forbidden("Only the organizer can do that.") }
   found
+}
+
+pub fn board_for(gathering: Gathering, user_id: Str, now: Moment) -> Board? {
+  claim (result is not none) == (gathering.organizer_id == user_id)
+
+  if gathering.organizer_id == user_id { Board(gathering, now) } else { none }
 }

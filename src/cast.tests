@@ -2,8 +2,10 @@
 import calls { ExportCall }
 import time
 import server/scenarios { TestClient }
+import ./board { Board, GuestReport }
 import ./gathering { Details, Slot, Turnout }
 import ./gatherings { Plan }
+import ./overview
 
 // The ids of a supper's dates, which are March 5, 6 and 7.
 pub const friday = 1
@@ -27,4 +29,12 @@ pub fn supper_plan(min_turnout: Turnout = 2) -> Plan {
 pub fn refusal<T: Owned>(person: TestClient, call: ExportCall<T>) -> Text {
   _ = person.send(call) catch error { return error.message }
   ""
+}
+
+pub fn board_of(organizer: TestClient, id: Str) -> Board {
+  organizer.send(Server.overview.show(id)).board else panic("not the organizer")
+}
+
+pub fn guest_named(organizer: TestClient, id: Str, name: Str) -> GuestReport {
+  board_of(organizer, id).guests.first_where(it => it.name == name) else panic("not on the list")
 }

@@ -17,6 +17,8 @@ pub data Slot { day: time.Date, starts: time.TimeOfDay? = none }
 // One of the possible dates.
 pub data Candidate { slot: Slot, passes_at: Moment }
 
+pub fn Candidate.has_passed(self, now: Moment) -> Bool { now >= @passes_at }
+
 pub type Answer = yes | could_rearrange | no
 
 // Whose a place on the guest list is. One that's `invited` waits for whoever opens its personal

@@ -2,8 +2,10 @@
 import calls
 import server/backend { Tx, User }
 import ./access
+import ./account
 import ./dates
-import ./gathering { Details, Gathering, Slot }
+import ./gathering { Answer, Details, Gathering, Guest, Slot }
+import ./guests { NewGuest }
 import ./state { State }
 
 pub data Summary { key id: Text, title: Text }
@@ -16,7 +18,13 @@ export query mine(user: User, db: State) -> List<Summary> {
 const max_organized = 200
 
 // What an organizer starts with.
-pub data Plan { details: Details, time_zone: Text, slots: List<Slot> }
+pub data Plan {
+  details: Details,
+  time_zone: Text,
+  slots: List<Slot>,
+  guests: List<NewGuest> = [],
+  organizer_comes: Bool = false,
+}
 
 export mutation create(edit db: State, edit tx: Tx, plan: Plan) -> Text {
   if db.gatherings.count_by(it => it.organizer, tx.user_id) >= max_organized {
@@ -32,7 +40,20 @@ export mutation create(edit db: State, edit tx: Tx, plan: Plan) -> Text {
   }
 
   dates.propose(edit gathering, plan.slots, tx.now)
+  if plan.organizer_comes {
+    seat_organizer(edit gathering, account.name_of(db, tx.user_id))
+  }
+
+  for guest in plan.guests { guests.invite(edit gathering, guest, code: tx.new_id()) }
+
   id = tx.new_id()
   db.add(id, gathering)
   id
+}
+
+// The organizer has said that they're essential, and can make every date that they've listed.
+fn seat_organizer(edit gathering: Gathering, name: Str) {
+  answers = Map.of(gathering.dates.keys(), date_id => (date_id, Answer.yes))
+  organizer = Guest { name, seat: :joined(gathering.organizer_id), is_essential: true, answers }
+  guests.put_on_list(edit gathering, organizer)
 }

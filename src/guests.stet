@@ -1,0 +1,51 @@
+// The organizer's guest list.
+import calls
+import server/backend { Tx }
+import ../share/limits { max_guests }
+import ./access
+import ./gathering { Gathering, Guest }
+import ./state { State }
+
+pub type GuestName = state.UserName
+pub data NewGuest { name: GuestName, is_essential: Bool }
+
+export mutation add(edit db: State, edit tx: Tx, id: Text, guest: NewGuest) {
+  var gathering = access.as_organizer(db, tx.user_id, id)
+  invite(edit gathering, guest, code: tx.new_id())
+  db.save(id, gathering)
+}
+
+export mutation set_essential(
+  edit db: State,
+  edit tx: Tx,
+  id: Text,
+  guest_id: Int,
+  is_essential: Bool,
+) {
+  var gathering = access.as_organizer(db, tx.user_id, id)
+  edit guest =
+    gathering.guests.get(guest_id) else fail calls.invalid("That guest is no longer on the list.")
+  guest.is_essential = is_essential
+  db.save(id, gathering)
+}
+
+export mutation remove(edit db: State, edit tx: Tx, id: Text, guest_id: Int) {
+  var gathering = access.as_organizer(db, tx.user_id, id)
+  gathering.guests.swap_remove(guest_id)
+  db.save(id, gathering)
+}
+
+// Keeps a place for someone, which they take by opening the link that has `code` in it.
+pub fn invite(edit gathering: Gathering, guest: NewGuest, code: Str) {
+  NewGuest { name, is_essential } = guest
+  put_on_list(edit gathering, Guest { name: name.trim(), seat: :invited(code), is_essential })
+}
+
+pub fn put_on_list(edit gathering: Gathering, take guest: Guest) {
+  if gathering.guests.size >= max_guests {
+    fail calls.invalid("The guest list is full. A gathering can have up to {max_guests} guests.")
+  }
+
+  guest_id = gathering.new_id()
+  gathering.guests[guest_id] = guest
+}
