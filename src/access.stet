@@ -16,7 +16,7 @@ pub fn open(stored: Private<Gathering>, user_id: Str) -> Gathering? {
 
 // The user's gatherings with their ids, newest first.
 pub fn all_for(db: State, user_id: Str) -> List<(Text, Gathering)> {
-  ids = db.gatherings.all_with_key(it => it.organizer, user_id).reversed().keys()
+  ids = db.gatherings.all_with_key(it => it.person, user_id).reversed().keys()
   ids.filter_map(id => (copy id, try open(try db.gatherings.get(id), user_id)))
 }
 
@@ -34,8 +34,55 @@ pub fn as_organizer(db: State, user_id: Str, id: Str) -> Gathering {
   found
 }
 
+// Returns the gathering, and the id of the user's own place on its guest list.
+pub fn as_guest(db: State, user_id: Str, id: Str) -> (Gathering, Int) {
+  found = as_anyone_included(db, user_id, id)
+  guest_id = own_place(found, user_id) else fail calls.forbidden("You aren't on the guest list.")
+  (found, guest_id)
+}
+
+pub fn own_place(gathering: Gathering, user_id: Str) -> Int? {
+  guest_id = try gathering.place_of(user_id)
+  if gathering.guests[guest_id].seat is :joined(_) { guest_id } else { none }
+}
+
 pub fn board_for(gathering: Gathering, user_id: Str, now: Moment) -> Board? {
   claim (result is not none) == (gathering.organizer_id == user_id)
 
   if gathering.organizer_id == user_id { Board(gathering, now) } else { none }
+}
+
+// What a link opens. `guest_id` is the place that a personal link keeps.
+pub data Admission { id: Text, gathering: Gathering, guest_id: Int? }
+
+const dead_link = "This invitation link doesn't work. Ask the organizer for a new one."
+
+pub fn by_link(db: State, user_id: Str, code: Str) -> Admission {
+  claim if succeeds {
+    match result.guest_id {
+      none => result.gathering.group_code == code
+      some(kept_id) => result.gathering.guests.get(kept_id) is some(kept)
+        and kept.link?.code == code
+        and (kept.seat is :invited or kept.seat.belongs_to(user_id))
+    }
+  }
+
+  [id] = db.gatherings.all_with_key(it => it.link, state.link_key(code)).keys()
+    else fail calls.not_found(dead_link)
+  stored = db.gatherings.get(id) else panic("the index has just found it")
+  gathering = stored.read(private_rows.read_as(stored.owner)) else panic("that's its owner")
+  if gathering.group_code == code { return Admission { id, gathering, guest_id: none } }
+
+  // An organizer who tries a personal link mustn't end up answering in that guest's place.
+  if gathering.organizer_id == user_id {
+    fail calls.forbidden("That link is for one of your guests, so only they can use it.")
+  }
+
+  for guest_id, guest in gathering.guests {
+    if guest.link?.code == code and (guest.seat is :invited or guest.seat.belongs_to(user_id)) {
+      return Admission { id, gathering, guest_id }
+    }
+  }
+
+  fail calls.not_found("Someone else has used this personal link. Ask the organizer for your own.")
 }

@@ -13,6 +13,9 @@ test "each route keeps users apart" with scenarios {
   access_test.run(play, set_up_users, [
     :shared("/_calls/account/join"),
     :shared("/_calls/reset/*"),
+    // An invitation link is meant to work for whoever has it.
+    :shared_input("POST /_calls/invitations/preview", "code"),
+    :shared_input("POST /_calls/invitations/accept", "code"),
   ])
 }
 

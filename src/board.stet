@@ -25,14 +25,21 @@ pub data GuestReport {
   name: Text,
   is_essential: Bool,
   standing: Standing,
+  invited_as: Text?,
   answers: Map<Int, Answer>,  // by date id
 }
 
-pub data Board { min_turnout: Int, dates: List<DateReport>, guests: List<GuestReport> }
+pub data Board {
+  min_turnout: Int,
+  group_code: Text,
+  dates: List<DateReport>,
+  guests: List<GuestReport>,
+}
 
 pub fn Board.new(gathering: Gathering, now: Moment) -> Board {
   Board {
     min_turnout: gathering.details.min_turnout,
+    group_code: gathering.group_code,
     dates: gathering.dates_in_order().map(((id, date)) => report_date(gathering, id, date, now)),
     guests: gathering.guests.map(report_guest).sorted_by(guest => guest.id),
   }
@@ -79,10 +86,11 @@ fn report_guest(id: Int, guest: Guest) -> GuestReport {
     name: guest.name,
     is_essential: guest.is_essential,
     standing: match guest.seat {
-      :invited(code) => :invited(code)
+      :invited => :invited(guest.link?.code else panic("an invited guest has a link"))
       :joined(_) => :joined
       :left(_) => :left
     },
+    invited_as: guest.link?.name,
     answers: guest.answers,
   }
 }

@@ -2,15 +2,23 @@
 import calls { ExportCall }
 import time
 import server/scenarios { TestClient }
+import ./account { joined }
 import ./board { Board, GuestReport }
 import ./gathering { Details, Slot, Turnout }
 import ./gatherings { Plan }
+import ./guests
+import ./invitations
 import ./overview
 
 // The ids of a supper's dates, which are March 5, 6 and 7.
 pub const friday = 1
 pub const saturday = 2
 pub const sunday = 3
+
+// The ids of their places on its guest list.
+pub const bo_id = 4
+pub const cy_id = 5
+pub const di_id = 6
 
 pub fn march(day: Int, hour: Int? = none) -> Slot {
   starts = hour.map(it => time.TimeOfDay.of(it, 0, 0) else panic("no such hour"))
@@ -25,6 +33,18 @@ pub fn supper_plan(min_turnout: Turnout = 2) -> Plan {
   }
 }
 
+pub data Supper { id: Text, ann: TestClient, bo: TestClient, cy: TestClient, di: TestClient }
+
+// Ann organizes a supper that needs two guests. Bo, Cy and Di have joined, and Bo is essential.
+pub fn start_supper() -> Supper {
+  (ann, bo, cy, di) = (joined("Ann"), joined("Bo"), joined("Cy"), joined("Di"))
+  id = ann.send(Server.gatherings.create(supper_plan()))
+  accepting = Server.invitations.accept(board_of(ann, id).group_code)
+  for guest in [bo, cy, di] { _ = guest.send(accepting) }
+  ann.send(Server.guests.set_essential(id, bo_id, true))
+  Supper { id, ann, bo, cy, di }
+}
+
 // What the person is told when the call is refused, or "" if it isn't.
 pub fn refusal<T: Owned>(person: TestClient, call: ExportCall<T>) -> Text {
   _ = person.send(call) catch error { return error.message }
@@ -37,4 +57,9 @@ pub fn board_of(organizer: TestClient, id: Str) -> Board {
 
 pub fn guest_named(organizer: TestClient, id: Str, name: Str) -> GuestReport {
   board_of(organizer, id).guests.first_where(it => it.name == name) else panic("not on the list")
+}
+
+pub fn personal_code(organizer: TestClient, id: Str, name: Str) -> Text {
+  :invited(code) = guest_named(organizer, id, name).standing else panic("they've joined")
+  code
 }

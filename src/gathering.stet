@@ -23,20 +23,24 @@ pub type Answer = yes | could_rearrange | no
 
 // Whose a place on the guest list is. One that's `invited` waits for whoever opens its personal
 // link.
-pub type Seat = invited(code: Text) | joined(user_id: Text) | left(user_id: Text)
+pub type Seat = invited | joined(user_id: Text) | left(user_id: Text)
 
 pub fn Seat.belongs_to(self, user_id: Str) -> Bool {
   claim result == (self == :joined(user_id) or self == :left(user_id))
 
   match self {
-    :invited(_) => false
+    :invited => false
     :joined(holder) | :left(holder) => holder == user_id
   }
 }
 
+// What the organizer called a guest, and the secret in that guest's link.
+pub data PersonalLink { name: Text, code: Text }
+
 pub data Guest {
   name: Text,
   seat: Seat,
+  link: PersonalLink? = none,
   is_essential: Bool = false,
   answers: Map<Int, Answer> = Map(),  // by date id
 }
@@ -47,13 +51,29 @@ pub data Gathering {
   organizer_id: Text,
   details: Details,
   time_zone: Text = "UTC",
+  group_code: Text,                    // the secret in the link that anyone may join by
   dates: Map<Int, Candidate> = Map(),  // by id
   guests: Map<Int, Guest> = Map(),     // by id
   fixed_date_id: Int? = none,
   last_id: Int = 0,
 }
 
-pub fn Gathering.includes(self, user_id: Str) -> Bool { @organizer_id == user_id }
+pub fn Gathering.includes(self, user_id: Str) -> Bool {
+  @organizer_id == user_id or @guests.any((_, guest) => guest.seat == :joined(user_id))
+}
+
+// The id of this person's place on the guest list, even if they've left.
+pub fn Gathering.place_of(self, user_id: Str) -> Int? {
+  claim if result is some(id) {
+    @guests.get(id) is some(guest) and guest.seat.belongs_to(user_id)
+  }
+
+  for id, guest in @guests {
+    if guest.seat.belongs_to(user_id) { return id }
+  }
+
+  none
+}
 
 pub fn Gathering.answer(self, guest_id: Int, date_id: Int) -> Answer? {
   (try @guests.get(guest_id)).answers.get(date_id)

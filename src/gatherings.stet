@@ -34,9 +34,10 @@ export mutation create(edit db: State, edit tx: Tx, plan: Plan) -> Text {
   }
 
   var gathering = Gathering {
-    organizer_id: tx.user_id,
+    organizer_id: copy tx.user_id,
     details: plan.details,
     time_zone: plan.time_zone,
+    group_code: tx.new_id(),
   }
 
   dates.propose(edit gathering, plan.slots, tx.now)

@@ -3,7 +3,7 @@ import calls
 import server/backend { Tx }
 import ../share/limits { max_guests }
 import ./access
-import ./gathering { Gathering, Guest }
+import ./gathering { Gathering, Guest, PersonalLink }
 import ./state { State }
 
 pub type GuestName = state.UserName
@@ -37,8 +37,14 @@ export mutation remove(edit db: State, edit tx: Tx, id: Text, guest_id: Int) {
 
 // Keeps a place for someone, which they take by opening the link that has `code` in it.
 pub fn invite(edit gathering: Gathering, guest: NewGuest, code: Str) {
-  NewGuest { name, is_essential } = guest
-  put_on_list(edit gathering, Guest { name: name.trim(), seat: :invited(code), is_essential })
+  name = guest.name.trim()
+  link = PersonalLink { name, code }
+  put_on_list(edit gathering, Guest {
+    name,
+    seat: :invited,
+    link,
+    is_essential: guest.is_essential,
+  })
 }
 
 pub fn put_on_list(edit gathering: Gathering, take guest: Guest) {

@@ -6,6 +6,7 @@ import ./account_mail
 import ./dates
 import ./gatherings
 import ./guests
+import ./invitations
 import ./overview
 import ./people
 import ./reset
@@ -24,6 +25,7 @@ pub fn add(edit router: backend.Router) {
   dates.add_routes(edit router)
   gatherings.add_routes(edit router)
   guests.add_routes(edit router)
+  invitations.add_routes(edit router)
   overview.add_routes(edit router)
   people.add_routes(edit router)
   reset.add_routes(edit router)

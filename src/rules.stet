@@ -20,7 +20,7 @@ pub fn moves_no_date(before: Gathering, after: Gathering) -> Bool {
 
 pub fn keeps_others_seats(before: Gathering, after: Gathering, user_id: Str) -> Bool {
   after.guests.all((id, guest) => match before.guests.get(id)?.seat {
-    none | some(:invited(_)) => guest.seat is :invited(_) or guest.seat.belongs_to(user_id)
+    none | some(:invited) => guest.seat is :invited or guest.seat.belongs_to(user_id)
     some(taken) =>
       guest.seat == taken or (taken.belongs_to(user_id) and guest.seat.belongs_to(user_id))
   })
@@ -29,10 +29,21 @@ pub fn keeps_others_seats(before: Gathering, after: Gathering, user_id: Str) -> 
 // Whether a change leaves alone all that's the organizer's to decide.
 pub fn keeps_plan(before: Gathering, after: Gathering, user_id: Str) -> Bool {
   // A new field won't compile until it's listed here.
-  Gathering { organizer_id, details, time_zone, dates, fixed_date_id, guests, last_id: _ } = after
+  Gathering {
+    organizer_id,
+    details,
+    time_zone,
+    group_code,
+    dates,
+    fixed_date_id,
+    guests,
+    last_id: _,
+  } = after
+
   organizer_id == before.organizer_id
     and details == before.details
     and time_zone == before.time_zone
+    and group_code == before.group_code
     and dates == before.dates
     and fixed_date_id == before.fixed_date_id
     and before.guests.all((id, guest) => guests.get(id)?.is_essential == guest.is_essential)

@@ -1,5 +1,7 @@
 // What the server saves, and the rules that it follows. Rows are held in memory, and each change is
 // synced to a log on disk before the reply is sent.
+import codec
+import sha256
 import server/members
 import server/private_rows { Private }
 import server/saved_state
@@ -12,11 +14,27 @@ import ./rules
 pub type UserName = Text
   where not it.is_blank() and it.char_count() <= 100, "Enter a name of up to 100 characters."
 
-pub data GatheringIndexes { organizer: store.Index<Text> }
+pub data GatheringIndexes {
+  organizer: store.Index<Text>,
+  person: store.Index<Text>,  // the organizer, and each guest who has joined
+  link: store.Index<Text>,    // by `link_key`
+}
 
 pub GatheringIndexes is store.Indexes<Text, Private<Gathering>> {
-  fn add_keys(edit self, _id: Text, stored: Private<Gathering>) { @organizer.add(stored.owner) }
+  fn add_keys(edit self, _id: Text, stored: Private<Gathering>) {
+    saved = stored.read_for_index(@link)
+    @organizer.add(saved.organizer_id)
+    @person.add(saved.organizer_id)
+    @link.add(link_key(saved.group_code))
+    for _, guest in saved.guests {
+      if guest.seat is :joined(user_id) and user_id != saved.organizer_id { @person.add(user_id) }
+      if guest.link is some(link) { @link.add(link_key(link.code)) }
+    }
+  }
 }
+
+// An index isn't private, so it holds only a hash of each link's code.
+pub fn link_key(code: Str) -> Text { codec.hex(sha256.sha256(code)) }
 
 pub type State {
   // By user id. Show these to others, and not email addresses.

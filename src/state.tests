@@ -11,6 +11,7 @@ const cy = 3
 fn supper() -> Gathering {
   var sample = Gathering {
     organizer_id: "ann",
+    group_code: "code",
     details: Details { title: "Supper", min_turnout: 1 },
   }
 
@@ -21,7 +22,7 @@ fn supper() -> Gathering {
 
   sample.guests[bo] = Guest { name: "Bo", seat: :joined("bo"), is_essential: true }
   sample.guests[bo].answers[friday] = :could_rearrange
-  sample.guests[cy] = Guest { name: "Cy", seat: :invited("code") }
+  sample.guests[cy] = Guest { name: "Cy", seat: :invited }
   sample
 }
 
@@ -73,7 +74,7 @@ test "nobody joins or leaves for someone else" {
   expect is_allowed("cy", it => { it.guests[cy].seat = :joined("cy") })
   expect is_allowed("bo", it => { it.guests[bo].seat = :left("bo") })
   expect not is_allowed("ann", it => { it.guests[cy].seat = :joined("cy") })
-  seat: Seat = each(:joined("ann"), :left("bo"), :invited("again"))
+  seat: Seat = each(:joined("ann"), :left("bo"), :invited)
   expect not is_allowed("ann", it => { it.guests[bo].seat = seat })
 }
 
@@ -84,8 +85,7 @@ test "only the organizer changes the plan" {
   expect is_allowed(user_id, it => { it.guests[bo].is_essential = false }) == may
   expect is_allowed(user_id, it => it.guests.retain((id, _) => id != cy)) == may
   expect is_allowed(user_id, it => it.dates.clear()) == may
-  expect is_allowed(user_id, it => { it.guests[9] = Guest { name: "Di", seat: :invited("d") } })
-    == may
+  expect is_allowed(user_id, it => { it.guests[9] = Guest { name: "Di", seat: :invited } }) == may
 }
 
 test "a date is fixed only while it works, before it has passed, and by the organizer" {

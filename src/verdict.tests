@@ -4,6 +4,7 @@ import ./gathering { Answer, Details, Guest, Turnout }
 fn answered(min_turnout: Turnout, essential: [Answer?], others: [Answer?]) -> Gathering {
   var gathering = Gathering {
     organizer_id: "ann",
+    group_code: "code",
     details: Details { title: "Supper", min_turnout },
   }
 

@@ -1,0 +1,64 @@
+// Joining a gathering by a link, and leaving it.
+import server/backend { Tx, User }
+import ./access
+import ./account
+import ./gathering { Guest }
+import ./guests
+import ./state { State }
+
+pub data Preview {
+  title: Text,
+  place: Text,
+  note: Text,
+  organizer: Text,
+  addressee: Text?,     // whom a personal link is for
+  gathering_id: Text?,  // for someone who can open the gathering already
+}
+
+export query preview(user: User, db: State, code: Text) -> Preview {
+  access.Admission { id, gathering, guest_id } = access.by_link(db, user.id, code)
+  Preview {
+    title: gathering.details.title,
+    place: gathering.details.place,
+    note: gathering.details.note,
+    organizer: account.name_of(db, gathering.organizer_id),
+    addressee: if guest_id is some(kept) { gathering.guests.get(kept)?.name } else { none },
+    gathering_id: if gathering.includes(user.id) { id } else { none },
+  }
+}
+
+// Returns the gathering's id.
+export mutation accept(edit db: State, edit tx: Tx, code: Text) -> Text {
+  admission = access.by_link(db, tx.user_id, code)
+  var gathering = admission.gathering
+  name = account.name_of(db, tx.user_id)
+
+  // Someone who has a place already keeps that one, so that they never count twice.
+  if gathering.place_of(tx.user_id) is some(own_id) {
+    gathering.guests[own_id].seat = :joined(tx.user_id)
+  } else if admission.guest_id is some(kept_id) {
+    edit guest = gathering.guests[kept_id]
+    guest.name = name
+    guest.seat = :joined(tx.user_id)
+  } else {
+    guests.put_on_list(edit gathering, Guest { name, seat: :joined(tx.user_id) })
+  }
+
+  db.save(admission.id, gathering)
+  admission.id
+}
+
+// The place stays on the list. If it went, an essential guest could make a date work by leaving.
+export mutation leave(edit db: State, edit tx: Tx, id: Text) {
+  var (gathering, guest_id) = access.as_guest(db, tx.user_id, id)
+  edit guest = gathering.guests[guest_id]
+  guest.seat = :left(tx.user_id)
+  guest.answers.clear()
+  db.save(id, gathering)
+}
+
+export mutation replace_group_link(edit db: State, edit tx: Tx, id: Text) {
+  var gathering = access.as_organizer(db, tx.user_id, id)
+  gathering.group_code = tx.new_id()
+  db.save(id, gathering)
+}
