@@ -22,6 +22,12 @@ export mutation remove(edit db: State, edit tx: Tx, id: Text, date_id: Int) {
   db.save(id, gathering)
 }
 
+pub fn check_upcoming(gathering: Gathering, date_id: Int, now: Moment) {
+  date =
+    gathering.dates.get(date_id) else fail calls.invalid("That date has been taken off the list.")
+  if date.has_passed(now) { fail calls.invalid("That date has already passed.") }
+}
+
 // Adds the slots that aren't listed yet.
 pub fn propose(edit gathering: Gathering, slots: [Slot], now: Moment) {
   if slots.is_empty() { fail calls.invalid("Pick at least one date.") }

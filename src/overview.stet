@@ -3,10 +3,18 @@ import server/backend { Now, User }
 import ./access
 import ./account
 import ./board { Board }
-import ./gathering { Slot }
+import ./gathering { Answer, Gathering, Slot }
 import ./state { State }
 
-pub data ListedDate { key id: Int, slot: Slot }
+// Every guest gets this, so it mustn't say whether the date works. That would show who is
+// essential.
+pub data ListedDate {
+  key id: Int,
+  slot: Slot,
+  has_passed: Bool,
+  coming: List<Text>,  // the names of those who said yes
+  my_answer: Answer?,
+}
 
 pub data Overview {
   title: Text,
@@ -14,12 +22,14 @@ pub data Overview {
   note: Text,
   organizer: Text,
   time_zone: Text,
+  is_guest: Bool,
   dates: List<ListedDate>,
   board: Board?,  // Only the organizer gets this.
 }
 
 export query show(user: User, db: State, now: Now, id: Text) -> Overview {
   gathering = access.as_anyone_included(db, user.id, id)
+  own_id = access.own_place(gathering, user.id)
   Overview {
     title: gathering.details.title,
     place: gathering.details.place,
@@ -27,7 +37,18 @@ export query show(user: User, db: State, now: Now, id: Text) -> Overview {
     organizer: account.name_of(db, gathering.organizer_id),
     time_zone: gathering.time_zone,
     board: access.board_for(gathering, user.id, now),
-    dates: gathering.dates_in_order()
-      .map(((date_id, date)) => ListedDate { id: date_id, slot: date.slot }),
+    is_guest: own_id is not none,
+    dates: list_dates(gathering, own_id, now),
   }
+}
+
+pub fn list_dates(gathering: Gathering, own_id: Int?, now: Moment) -> List<ListedDate> {
+  guests = gathering.guests.values()
+  gathering.dates_in_order().map(((id, date)) => ListedDate {
+    id,
+    slot: date.slot,
+    has_passed: date.has_passed(now),
+    coming: guests.filter(guest => guest.says_yes(id)).map(guest => guest.name),
+    my_answer: if own_id is some(guest_id) { gathering.answer(guest_id, id) } else { none },
+  })
 }

@@ -1,0 +1,14 @@
+// A guest's own answers.
+import server/backend { Tx }
+import ./access
+import ./dates
+import ./gathering { Answer }
+import ./state { State }
+
+// There's no way to say whose answer this is. It's always the caller's.
+export mutation set(edit db: State, edit tx: Tx, id: Text, date_id: Int, answer: Answer) {
+  var (gathering, guest_id) = access.as_guest(db, tx.user_id, id)
+  dates.check_upcoming(gathering, date_id, tx.now)
+  gathering.guests[guest_id].answers[date_id] = answer
+  db.save(id, gathering)
+}
