@@ -9,6 +9,6 @@ import ./state { State }
 export mutation set(edit db: State, edit tx: Tx, id: Text, date_id: Int, answer: Answer) {
   var (gathering, guest_id) = access.as_guest(db, tx.user_id, id)
   dates.check_upcoming(gathering, date_id, tx.now)
-  gathering.guests[guest_id].answers[date_id] = answer
+  gathering.guests[guest_id].give_answer(date_id, answer, "", tx.now)
   db.save(id, gathering)
 }

@@ -1,11 +1,11 @@
 // What only the organizer sees: how each date stands, and all that's known about each guest.
-import ./gathering { Answer, Candidate, Gathering, Guest, Slot }
+import ./gathering { Answer, Ask, Candidate, Gathering, Guest, Slot }
 import ./verdict
 
 pub type Outlook = works | one_ask_away | further_off | passed
 
 // A guest who matters to one date, with their answer for it.
-pub data KeyGuest { key id: Int, name: Text, is_essential: Bool, answer: Answer? }
+pub data KeyGuest { key id: Int, name: Text, is_essential: Bool, answer: Answer?, ask: Ask? }
 
 pub data DateReport {
   key id: Int,
@@ -16,6 +16,7 @@ pub data DateReport {
   unanswered: Int,
   missing_essentials: List<KeyGuest>,
   rescuers: List<KeyGuest>,
+  asked: List<KeyGuest>,
 }
 
 pub type Standing = invited(code: Text) | joined | left
@@ -52,6 +53,7 @@ fn report_date(gathering: Gathering, id: Int, date: Candidate, now: Moment) -> D
       name: guest.name,
       is_essential: guest.is_essential,
       answer: guest.answers.get(id),
+      ask: guest.asks.get(id),
     })
     .sorted_by(guest => guest.id)
 
@@ -66,6 +68,7 @@ fn report_date(gathering: Gathering, id: Int, date: Candidate, now: Moment) -> D
       guest => guest.is_essential and guest.answer is not some(:yes)
     ),
     rescuers: everyone.filter(guest => verdict.can_rescue(gathering, id, guest.id)),
+    asked: everyone.filter(guest => guest.ask is not none),
   }
 }
 

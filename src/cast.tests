@@ -3,6 +3,7 @@ import calls { ExportCall }
 import time
 import server/scenarios { TestClient }
 import ./account { joined }
+import ./answers
 import ./board { Board, GuestReport }
 import ./gathering { Details, Slot, Turnout }
 import ./gatherings { Plan }
@@ -43,6 +44,15 @@ pub fn start_supper() -> Supper {
   for guest in [bo, cy, di] { _ = guest.send(accepting) }
   ann.send(Server.guests.set_essential(id, bo_id, true))
   Supper { id, ann, bo, cy, di }
+}
+
+// Cy says yes to Friday, and Bo and Di could rearrange. Only Bo can rescue it, being essential.
+pub fn nearly_working_supper() -> Supper {
+  supper = start_supper()
+  supper.cy.send(Server.answers.set(supper.id, friday, :yes))
+  supper.bo.send(Server.answers.set(supper.id, friday, :could_rearrange))
+  supper.di.send(Server.answers.set(supper.id, friday, :could_rearrange))
+  supper
 }
 
 // What the person is told when the call is refused, or "" if it isn't.

@@ -18,7 +18,11 @@ export mutation add(edit db: State, edit tx: Tx, id: Text, slots: List<Slot>) {
 export mutation remove(edit db: State, edit tx: Tx, id: Text, date_id: Int) {
   var gathering = access.as_organizer(db, tx.user_id, id)
   gathering.dates.swap_remove(date_id)
-  for _, edit guest in gathering.guests { guest.answers.swap_remove(date_id) }
+  for _, edit guest in gathering.guests {
+    guest.answers.swap_remove(date_id)
+    guest.asks.swap_remove(date_id)
+  }
+
   db.save(id, gathering)
 }
 

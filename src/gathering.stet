@@ -34,6 +34,10 @@ pub fn Seat.belongs_to(self, user_id: Str) -> Bool {
   }
 }
 
+// The organizer's request that one guest rearrange for one date.
+pub data Ask { note: Note, sent_at: Moment, reply: Reply? = none }
+pub data Reply { is_yes: Bool, note: Note, sent_at: Moment }
+
 // What the organizer called a guest, and the secret in that guest's link.
 pub data PersonalLink { name: Text, code: Text }
 
@@ -43,9 +47,22 @@ pub data Guest {
   link: PersonalLink? = none,
   is_essential: Bool = false,
   answers: Map<Int, Answer> = Map(),  // by date id
+  asks: Map<Int, Ask> = Map(),        // by date id
 }
 
 pub fn Guest.says_yes(self, date_id: Int) -> Bool { @answers.get(date_id) is some(:yes) }
+
+pub fn Guest.owes_reply(self, date_id: Int) -> Bool {
+  @asks.get(date_id) is some(ask) and ask.reply is none
+}
+
+// A yes or a no also replies to any request for that date, and `note` goes with that reply.
+pub fn Guest.give_answer(edit self, date_id: Int, answer: Answer, note: Note, now: Moment) {
+  @answers[date_id] = answer
+  if answer is not :could_rearrange and @owes_reply(date_id) {
+    @asks[date_id].reply = Reply { is_yes: answer is :yes, note, sent_at: now }
+  }
+}
 
 pub data Gathering {
   organizer_id: Text,
@@ -77,6 +94,10 @@ pub fn Gathering.place_of(self, user_id: Str) -> Int? {
 
 pub fn Gathering.answer(self, guest_id: Int, date_id: Int) -> Answer? {
   (try @guests.get(guest_id)).answers.get(date_id)
+}
+
+pub fn Gathering.ask(self, guest_id: Int, date_id: Int) -> Ask? {
+  (try @guests.get(guest_id)).asks.get(date_id)
 }
 
 pub fn Gathering.emptied(self) -> Gathering {

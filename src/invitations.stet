@@ -54,6 +54,7 @@ export mutation leave(edit db: State, edit tx: Tx, id: Text) {
   edit guest = gathering.guests[guest_id]
   guest.seat = :left(tx.user_id)
   guest.answers.clear()
+  guest.asks.clear()
   db.save(id, gathering)
 }
 

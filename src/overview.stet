@@ -5,6 +5,7 @@ import ./account
 import ./board { Board }
 import ./gathering { Answer, Gathering, Slot }
 import ./state { State }
+import ./verdict
 
 // Every guest gets this, so it mustn't say whether the date works. That would show who is
 // essential.
@@ -16,6 +17,10 @@ pub data ListedDate {
   my_answer: Answer?,
 }
 
+// A request that's waiting for this person's reply. It's decisive while their yes would rescue the
+// date.
+pub data Request { key date_id: Int, slot: Slot, note: Text, sent_at: Moment, is_decisive: Bool }
+
 pub data Overview {
   title: Text,
   place: Text,
@@ -24,6 +29,7 @@ pub data Overview {
   time_zone: Text,
   is_guest: Bool,
   dates: List<ListedDate>,
+  requests: List<Request>,
   board: Board?,  // Only the organizer gets this.
 }
 
@@ -39,6 +45,7 @@ export query show(user: User, db: State, now: Now, id: Text) -> Overview {
     board: access.board_for(gathering, user.id, now),
     is_guest: own_id is not none,
     dates: list_dates(gathering, own_id, now),
+    requests: list_requests(gathering, own_id, now),
   }
 }
 
@@ -50,5 +57,15 @@ pub fn list_dates(gathering: Gathering, own_id: Int?, now: Moment) -> List<Liste
     has_passed: date.has_passed(now),
     coming: guests.filter(guest => guest.says_yes(id)).map(guest => guest.name),
     my_answer: if own_id is some(guest_id) { gathering.answer(guest_id, id) } else { none },
+  })
+}
+
+pub fn list_requests(gathering: Gathering, own_id: Int?, now: Moment) -> List<Request> {
+  guest_id = own_id else return []
+  gathering.dates_in_order().filter_map(((date_id, date)) => {
+    ask = try gathering.ask(guest_id, date_id)
+    if ask.reply is not none or date.has_passed(now) { return none }
+    is_decisive = verdict.can_rescue(gathering, date_id, guest_id)
+    Request { date_id, slot: date.slot, note: ask.note, sent_at: ask.sent_at, is_decisive }
   })
 }

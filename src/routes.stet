@@ -4,6 +4,7 @@ import server/http
 import ./account
 import ./account_mail
 import ./answers
+import ./asks
 import ./dates
 import ./gatherings
 import ./guests
@@ -24,6 +25,7 @@ pub fn config() -> http.Config {
 pub fn add(edit router: backend.Router) {
   account.add_routes(edit router)
   answers.add_routes(edit router)
+  asks.add_routes(edit router)
   dates.add_routes(edit router)
   gatherings.add_routes(edit router)
   guests.add_routes(edit router)

@@ -1,6 +1,6 @@
 // How a gathering may change. `State.rules` applies each of these to every change that's saved,
 // with the gathering as it was `before` and `after`, and the user who made the change.
-import ./gathering { Gathering }
+import ./gathering { Ask, Gathering }
 import ./verdict
 
 // Removing a guest or a date takes its answers along, and doesn't count as changing them.
@@ -51,6 +51,20 @@ pub fn keeps_plan(before: Gathering, after: Gathering, user_id: Str) -> Bool {
       (id, guest) => before.guests.has(id)
         or (guest.seat.belongs_to(user_id) and not guest.is_essential)
     )
+}
+
+pub fn keeps_requests_genuine(before: Gathering, after: Gathering, user_id: Str) -> Bool {
+  is_organizer = before.organizer_id == user_id
+  after.guests.all((guest_id, guest) => after.dates.all((date_id, _) => {
+    (earlier, later) = (before.ask(guest_id, date_id), after.ask(guest_id, date_id))
+    is_own = guest.seat.belongs_to(user_id)
+    earlier == later or match later {
+      none => is_organizer or is_own
+      some(ask) if ask.reply is none =>
+        is_organizer and verdict.can_rescue(before, date_id, guest_id)
+      some(replied) => is_own and earlier == Ask { ..replied, reply: none }
+    }
+  }))
 }
 
 pub fn fixes_only_what_works(before: Gathering, after: Gathering, now: Moment) -> Bool {

@@ -110,6 +110,12 @@ pub State is saved_state.Stored {
     kept_plans = tx.keeps_rule("only the organizer changes the plan", own_plans)
     proved require kept_plans
 
+    genuine_requests =
+      all_edits(before, after, (was, saved) => rules.keeps_requests_genuine(was, saved, user_id))
+    kept_requests =
+      tx.keeps_rule("the organizer asks a rescuer, who alone replies", genuine_requests)
+    proved require kept_requests
+
     sound_fixes =
       all_edits(before, after, (was, saved) => rules.fixes_only_what_works(was, saved, now))
     kept_fixes = tx.keeps_rule("a date is fixed only while it works", sound_fixes)

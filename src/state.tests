@@ -1,7 +1,7 @@
 // These tests break each rule in `State.rules` on purpose. The mutations never do, so nothing else
 // would notice if a rule were weakened or removed.
 import time
-import ./gathering { Candidate, Details, Guest, Seat, Slot }
+import ./gathering { Ask, Candidate, Details, Guest, Reply, Seat, Slot }
 
 const friday = 1
 const bo = 2
@@ -86,6 +86,21 @@ test "only the organizer changes the plan" {
   expect is_allowed(user_id, it => it.guests.retain((id, _) => id != cy)) == may
   expect is_allowed(user_id, it => it.dates.clear()) == may
   expect is_allowed(user_id, it => { it.guests[9] = Guest { name: "Di", seat: :invited } }) == may
+}
+
+test "the organizer asks a rescuer, who alone replies" {
+  ask = Ask { note: "", sent_at: Moment.epoch() }
+  expect is_allowed("ann", it => { it.guests[bo].asks[friday] = ask })
+  expect not is_allowed("bo", it => { it.guests[bo].asks[friday] = ask })
+  expect not is_allowed("ann", it => { it.guests[cy].asks[friday] = ask })
+
+  var sample = supper()
+  sample.guests[bo].asks[friday] = ask
+  asked = holding(sample)
+  sample.guests[bo].asks[friday].reply = Reply { is_yes: true, note: "", sent_at: Moment.epoch() }
+  expect passes_rules(asked, holding(sample), "bo")
+  expect not passes_rules(asked, holding(sample), "ann")
+  expect not passes_rules(asked, holding(supper()), "cy")
 }
 
 test "a date is fixed only while it works, before it has passed, and by the organizer" {

@@ -1,0 +1,67 @@
+// The organizer's requests that someone rearrange, and the replies.
+import calls
+import server/backend { Tx }
+import ./access
+import ./dates
+import ./gathering { Ask, Note }
+import ./state { State }
+import ./verdict
+
+export mutation send(
+  edit db: State,
+  edit tx: Tx,
+  id: Text,
+  date_id: Int,
+  guest_id: Int,
+  note: Note,
+) {
+  var gathering = access.as_organizer(db, tx.user_id, id)
+  dates.check_upcoming(gathering, date_id, tx.now)
+  if verdict.works(gathering, date_id) {
+    fail calls.invalid("Good news: that date works now, so there's no need to ask.")
+  }
+
+  if not verdict.can_rescue(gathering, date_id, guest_id) {
+    fail calls.invalid("Things have changed, and that guest can no longer rescue this date.")
+  }
+
+  edit guest = gathering.guests[guest_id]
+  if guest.owes_reply(date_id) {
+    fail calls.invalid("You've already asked {guest.name} about that date.")
+  }
+
+  guest.asks[date_id] = Ask { note, sent_at: tx.now }
+  db.save(id, gathering)
+}
+
+export mutation withdraw(edit db: State, edit tx: Tx, id: Text, date_id: Int, guest_id: Int) {
+  var gathering = access.as_organizer(db, tx.user_id, id)
+  edit guest = gathering.guests.get(guest_id) else return
+  if guest.asks.get(date_id)?.reply is not none {
+    fail calls.invalid("{guest.name} has already replied.")
+  }
+
+  guest.asks.swap_remove(date_id)
+  db.save(id, gathering)
+}
+
+export mutation reply(
+  edit db: State,
+  edit tx: Tx,
+  id: Text,
+  date_id: Int,
+  is_yes: Bool,
+  note: Note,
+) {
+  var (gathering, guest_id) = access.as_guest(db, tx.user_id, id)
+  dates.check_upcoming(gathering, date_id, tx.now)
+  edit guest = gathering.guests[guest_id]
+  if not guest.owes_reply(date_id) {
+    fail calls.invalid(
+      "That request is no longer waiting for a reply. You can still change your answer for the date."
+    )
+  }
+
+  guest.give_answer(date_id, if is_yes { :yes } else { :no }, note, tx.now)
+  db.save(id, gathering)
+}
