@@ -8,6 +8,7 @@ import ./state { State }
 // There's no way to say whose answer this is. It's always the caller's.
 export mutation set(edit db: State, edit tx: Tx, id: Text, date_id: Int, answer: Answer) {
   var (gathering, guest_id) = access.as_guest(db, tx.user_id, id)
+  if gathering.fixed_date_id != date_id { dates.check_none_fixed(gathering) }
   dates.check_upcoming(gathering, date_id, tx.now)
   gathering.guests[guest_id].give_answer(date_id, answer, "", tx.now)
   db.save(id, gathering)

@@ -16,6 +16,7 @@ export mutation send(
   note: Note,
 ) {
   var gathering = access.as_organizer(db, tx.user_id, id)
+  dates.check_none_fixed(gathering)
   dates.check_upcoming(gathering, date_id, tx.now)
   if verdict.works(gathering, date_id) {
     fail calls.invalid("Good news: that date works now, so there's no need to ask.")
@@ -54,6 +55,7 @@ export mutation reply(
   note: Note,
 ) {
   var (gathering, guest_id) = access.as_guest(db, tx.user_id, id)
+  dates.check_none_fixed(gathering)
   dates.check_upcoming(gathering, date_id, tx.now)
   edit guest = gathering.guests[guest_id]
   if not guest.owes_reply(date_id) {

@@ -55,6 +55,13 @@ pub fn nearly_working_supper() -> Supper {
   supper
 }
 
+// Bo has rearranged, so Friday just works.
+pub fn working_supper() -> Supper {
+  supper = nearly_working_supper()
+  supper.bo.send(Server.answers.set(supper.id, friday, :yes))
+  supper
+}
+
 // What the person is told when the call is refused, or "" if it isn't.
 pub fn refusal<T: Owned>(person: TestClient, call: ExportCall<T>) -> Text {
   _ = person.send(call) catch error { return error.message }

@@ -11,12 +11,14 @@ import ./state { State }
 
 export mutation add(edit db: State, edit tx: Tx, id: Text, slots: List<Slot>) {
   var gathering = access.as_organizer(db, tx.user_id, id)
+  check_none_fixed(gathering)
   propose(edit gathering, slots, tx.now)
   db.save(id, gathering)
 }
 
 export mutation remove(edit db: State, edit tx: Tx, id: Text, date_id: Int) {
   var gathering = access.as_organizer(db, tx.user_id, id)
+  check_none_fixed(gathering)
   gathering.dates.swap_remove(date_id)
   for _, edit guest in gathering.guests {
     guest.answers.swap_remove(date_id)
@@ -24,6 +26,10 @@ export mutation remove(edit db: State, edit tx: Tx, id: Text, date_id: Int) {
   }
 
   db.save(id, gathering)
+}
+
+pub fn check_none_fixed(gathering: Gathering) {
+  if gathering.fixed_date_id is not none { fail calls.invalid("The date has already been fixed.") }
 }
 
 pub fn check_upcoming(gathering: Gathering, date_id: Int, now: Moment) {

@@ -29,6 +29,7 @@ pub data Overview {
   time_zone: Text,
   is_guest: Bool,
   dates: List<ListedDate>,
+  fixed: ListedDate?,
   requests: List<Request>,
   board: Board?,  // Only the organizer gets this.
 }
@@ -36,6 +37,7 @@ pub data Overview {
 export query show(user: User, db: State, now: Now, id: Text) -> Overview {
   gathering = access.as_anyone_included(db, user.id, id)
   own_id = access.own_place(gathering, user.id)
+  dates = list_dates(gathering, own_id, now)
   Overview {
     title: gathering.details.title,
     place: gathering.details.place,
@@ -44,7 +46,8 @@ export query show(user: User, db: State, now: Now, id: Text) -> Overview {
     time_zone: gathering.time_zone,
     board: access.board_for(gathering, user.id, now),
     is_guest: own_id is not none,
-    dates: list_dates(gathering, own_id, now),
+    fixed: dates.first_where(date => date.id == gathering.fixed_date_id),
+    dates,
     requests: list_requests(gathering, own_id, now),
   }
 }
@@ -62,6 +65,7 @@ pub fn list_dates(gathering: Gathering, own_id: Int?, now: Moment) -> List<Liste
 
 pub fn list_requests(gathering: Gathering, own_id: Int?, now: Moment) -> List<Request> {
   guest_id = own_id else return []
+  if gathering.fixed_date_id is not none { return [] }
   gathering.dates_in_order().filter_map(((date_id, date)) => {
     ask = try gathering.ask(guest_id, date_id)
     if ask.reply is not none or date.has_passed(now) { return none }

@@ -6,6 +6,7 @@ import ./account_mail
 import ./answers
 import ./asks
 import ./dates
+import ./fixing
 import ./gatherings
 import ./guests
 import ./invitations
@@ -27,6 +28,7 @@ pub fn add(edit router: backend.Router) {
   answers.add_routes(edit router)
   asks.add_routes(edit router)
   dates.add_routes(edit router)
+  fixing.add_routes(edit router)
   gatherings.add_routes(edit router)
   guests.add_routes(edit router)
   invitations.add_routes(edit router)

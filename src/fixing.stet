@@ -1,0 +1,55 @@
+// Fixing the date, and reopening the choice.
+import calls
+import server/backend { Tx }
+import ./access
+import ./dates
+import ./gathering { Gathering }
+import ./state { State }
+import ./verdict
+
+// The screen says only which date. Whether it works is decided here, from the answers as they are
+// now.
+export mutation fix(edit db: State, edit tx: Tx, id: Text, date_id: Int) {
+  var gathering = access.as_organizer(db, tx.user_id, id)
+  settle(edit gathering, date_id, tx.now)
+  db.save(id, gathering)
+}
+
+// This takes the date, so that a stale screen can't undo the fixing of another.
+export mutation reopen(edit db: State, edit tx: Tx, id: Text, date_id: Int) {
+  var gathering = access.as_organizer(db, tx.user_id, id)
+  if gathering.fixed_date_id != date_id { fail calls.invalid("That's no longer the fixed date.") }
+  gathering.fixed_date_id = none
+  db.save(id, gathering)
+}
+
+fn settle(edit gathering: Gathering, date_id: Int, now: Moment) {
+  // The rules would hold if every date were refused, so this says exactly when one is accepted.
+  claim succeeds
+    == old (gathering.fixed_date_id is none
+      and gathering.dates.get(date_id) is some(date)
+      and now < date.passes_at
+      and verdict.works(gathering, date_id))
+  claim if succeeds { gathering.fixed_date_id == date_id }
+
+  dates.check_none_fixed(gathering)
+  dates.check_upcoming(gathering, date_id, now)
+  if not verdict.works(gathering, date_id) {
+    fail calls.invalid(
+      "That date doesn't work now, so it wasn't fixed. {obstacle(gathering, date_id)}"
+    )
+  }
+
+  gathering.fixed_date_id = date_id
+}
+
+// Says why a date doesn't work.
+fn obstacle(gathering: Gathering, date_id: Int) -> Text {
+  for _, guest in gathering.guests {
+    if guest.is_essential and not guest.says_yes(date_id) {
+      return "It needs a yes from {guest.name}."
+    }
+  }
+
+  "It has {verdict.turnout(gathering, date_id)} of the {gathering.details.min_turnout} needed."
+}
