@@ -30,7 +30,7 @@ pub fn as_organizer(db: State, user_id: Str, id: Str) -> Gathering {
   claim if succeeds { result.organizer_id == user_id }
 
   found = as_anyone_included(db, user_id, id)
-  if found.organizer_id != user_id { fail calls.forbidden("Only the organizer can do that.") }
+  if not organizes(found, user_id) { fail calls.forbidden("Only the organizer can do that.") }
   found
 }
 
@@ -46,10 +46,12 @@ pub fn own_place(gathering: Gathering, user_id: Str) -> Int? {
   if gathering.guests[guest_id].seat is :joined(_) { guest_id } else { none }
 }
 
+pub fn organizes(gathering: Gathering, user_id: Str) -> Bool { gathering.organizer_id == user_id }
+
 pub fn board_for(gathering: Gathering, user_id: Str, now: Moment) -> Board? {
   claim (result is not none) == (gathering.organizer_id == user_id)
 
-  if gathering.organizer_id == user_id { Board(gathering, now) } else { none }
+  if organizes(gathering, user_id) { Board(gathering, now) } else { none }
 }
 
 // What a link opens. `guest_id` is the place that a personal link keeps.
@@ -74,7 +76,7 @@ pub fn by_link(db: State, user_id: Str, code: Str) -> Admission {
   if gathering.group_code == code { return Admission { id, gathering, guest_id: none } }
 
   // An organizer who tries a personal link mustn't end up answering in that guest's place.
-  if gathering.organizer_id == user_id {
+  if organizes(gathering, user_id) {
     fail calls.forbidden("That link is for one of your guests, so only they can use it.")
   }
 

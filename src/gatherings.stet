@@ -1,19 +1,12 @@
-// Starting a gathering, and listing a person's own.
-import calls
-import server/backend { Tx, User }
+// Starting a gathering, editing its details and deleting it.
+import calls { Edit, Seen }
+import server/backend { Tx }
 import ./access
 import ./account
 import ./dates
 import ./gathering { Answer, Details, Gathering, Guest, Slot }
 import ./guests { NewGuest }
 import ./state { State }
-
-pub data Summary { key id: Text, title: Text }
-
-export query mine(user: User, db: State) -> List<Summary> {
-  access.all_for(db, user.id)
-    .map(((id, gathering)) => Summary { id, title: gathering.details.title })
-}
 
 const max_organized = 200
 
@@ -50,6 +43,20 @@ export mutation create(edit db: State, edit tx: Tx, plan: Plan) -> Text {
   id = tx.new_id()
   db.add(id, gathering)
   id
+}
+
+export mutation update(edit db: State, edit tx: Tx, id: Text, change: Edit<Details>) -> Details {
+  var gathering = access.as_organizer(db, tx.user_id, id)
+  details = change.over(gathering.details)
+  gathering.details = details
+  db.save(id, gathering)
+  details
+}
+
+// `fixed_date_id` is what the screen showed, so that nobody unknowingly deletes a settled plan.
+export mutation delete(edit db: State, edit tx: Tx, id: Text, fixed_date_id: Seen<Int?>) {
+  fixed_date_id.check_unchanged(access.as_organizer(db, tx.user_id, id).fixed_date_id)
+  db.gatherings.remove(id)
 }
 
 // The organizer has said that they're essential, and can make every date that they've listed.

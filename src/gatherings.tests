@@ -1,7 +1,9 @@
 import test_tabs { css }
 import server/scenarios
 import ./account { joined }
-import ./cast { supper_plan }
+import ./cast { Supper, board_of, friday, refusal, supper_plan, working_supper }
+import ./fixing
+import ./home
 import ./main { play }
 
 with scenarios
@@ -11,6 +13,32 @@ test "a gathering is listed for its organizer alone" with test_tabs {
     ann = joined("ann")
     _ = ann.send(Server.gatherings.create(supper_plan()))
     expect ann.open_tab("/").texts(css("main li")) == ["Supper"]
-    expect joined("bo").send(Server.gatherings.mine()).is_empty()
+    expect joined("bo").send(Server.home.list()).is_empty()
+  })
+}
+
+test "only the organizer changes the turnout, and the dates follow it" {
+  play(() => {
+    Supper { id, ann, bo, .. } = working_supper()
+    details = supper_plan().details
+    raising = Server.gatherings.update(id, Edit.of(details, Details { ..details, min_turnout: 3 }))
+    expect refusal(bo, raising) == "Only the organizer can do that."
+    _ = ann.send(raising)
+    expect board_of(ann, id).dates[0].rescuers.map(it => it.name) == ["Di"]
+    expect ann.send(raising) fails e and e.code == "changed_elsewhere"
+  })
+}
+
+test "only the organizer deletes a gathering, and it then goes from everyone's list" {
+  play(() => {
+    Supper { id, ann, bo, .. } = working_supper()
+    ann.send(Server.fixing.fix(id, friday))
+    expect ann.send(Server.gatherings.delete(id, Seen.of(none))) fails e
+      and e.code == "changed_elsewhere"
+    deleting = Server.gatherings.delete(id, Seen.of(some(friday)))
+    expect refusal(bo, deleting) == "Only the organizer can do that."
+    expect bo.send(Server.home.list()) is [summary] and summary.progress is none
+    ann.send(deleting)
+    expect bo.send(Server.home.list()).is_empty()
   })
 }

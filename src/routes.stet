@@ -9,6 +9,7 @@ import ./dates
 import ./fixing
 import ./gatherings
 import ./guests
+import ./home
 import ./invitations
 import ./overview
 import ./people
@@ -31,6 +32,7 @@ pub fn add(edit router: backend.Router) {
   fixing.add_routes(edit router)
   gatherings.add_routes(edit router)
   guests.add_routes(edit router)
+  home.add_routes(edit router)
   invitations.add_routes(edit router)
   overview.add_routes(edit router)
   people.add_routes(edit router)

@@ -1,0 +1,62 @@
+// A line or two about each of a person's gatherings.
+import server/backend { Now, User }
+import ./access
+import ./account
+import ./board
+import ./gathering { Gathering }
+import ./overview { ListedDate, Request }
+import ./state { State }
+
+// How far the search for a date has come.
+pub data Progress { working: Int, one_ask_away: Int, guests: Int, guests_answered: Int }
+
+pub data Summary {
+  key id: Text,
+  title: Text,
+  place: Text,
+  organizer: Text,
+  fixed: ListedDate?,
+  is_over: Bool,
+  unanswered: Int,  // how many dates are waiting for this person's answer
+  requests: List<Request>,
+  progress: Progress?,  // Only the organizer gets this.
+}
+
+export query list(user: User, db: State, now: Now) -> List<Summary> {
+  access.all_for(db, user.id).map(((id, gathering)) => summarize(db, user.id, id, gathering, now))
+}
+
+fn summarize(db: State, user_id: Str, id: Str, gathering: Gathering, now: Moment) -> Summary {
+  own_id = access.own_place(gathering, user_id)
+  dates = overview.list_dates(gathering, own_id, now)
+  upcoming = dates.filter(date => not date.has_passed)
+  fixed = dates.first_where(date => date.id == gathering.fixed_date_id)
+  is_answering = own_id is not none and fixed is none
+  Summary {
+    id,
+    title: gathering.details.title,
+    place: gathering.details.place,
+    organizer: account.name_of(db, gathering.organizer_id),
+    fixed,
+    is_over: fixed?.has_passed else upcoming.is_empty(),
+    unanswered: if is_answering { upcoming.count(date => date.my_answer is none) } else { 0 },
+    requests: overview.list_requests(gathering, own_id, now),
+    progress: if access.organizes(gathering, user_id) {
+      progress(gathering, upcoming)
+    } else {
+      none
+    },
+  }
+}
+
+fn progress(gathering: Gathering, upcoming: [ListedDate]) -> Progress {
+  outlooks = upcoming.map(date => board.outlook(gathering, date.id))
+  Progress {
+    working: outlooks.count(it => it is :works),
+    one_ask_away: outlooks.count(it => it is :one_ask_away),
+    guests: gathering.guests.size,
+    guests_answered: gathering.guests.count(
+      (_, guest) => upcoming.all(date => guest.answers.has(date.id))
+    ),
+  }
+}
