@@ -80,11 +80,17 @@ pub fn by_link(db: State, user_id: Str, code: Str) -> Admission {
     fail calls.forbidden("That link is for one of your guests, so only they can use it.")
   }
 
+  guest_id = place_kept_by(gathering, code, user_id) else fail calls.not_found(
+    "Someone else has used this personal link. Ask the organizer for your own."
+  )
+  Admission { id, gathering, guest_id }
+}
+
+fn place_kept_by(gathering: Gathering, code: Str, user_id: Str) -> Int? {
   for guest_id, guest in gathering.guests {
-    if guest.link?.code == code and (guest.seat is :invited or guest.seat.belongs_to(user_id)) {
-      return Admission { id, gathering, guest_id }
-    }
+    is_available = guest.seat is :invited or guest.seat.belongs_to(user_id)
+    if guest.link?.code == code and is_available { return guest_id }
   }
 
-  fail calls.not_found("Someone else has used this personal link. Ask the organizer for your own.")
+  none
 }

@@ -6,7 +6,7 @@ import zone { LocalTime }
 import server/backend { Tx }
 import ../share/limits { max_dates }
 import ./access
-import ./gathering { Candidate, Gathering, Slot }
+import ./gathering { Candidate, Gathering, Guest, Slot }
 import ./state { State }
 
 export mutation add(edit db: State, edit tx: Tx, id: Text, slots: List<Slot>) {
@@ -20,12 +20,28 @@ export mutation remove(edit db: State, edit tx: Tx, id: Text, date_id: Int) {
   var gathering = access.as_organizer(db, tx.user_id, id)
   check_none_fixed(gathering)
   gathering.dates.swap_remove(date_id)
-  for _, edit guest in gathering.guests {
+  forget(edit gathering.guests, date_id)
+  db.save(id, gathering)
+}
+
+// Removes every guest's answer and request for a date.
+fn forget(edit guests: Map<Int, Guest>, date_id: Int) {
+  for _, edit guest in guests {
+    invariant every id, kept in guests {
+      (old guests).get(id) is some(was) and differ_only_on(date_id, was, kept)
+    }
+
     guest.answers.swap_remove(date_id)
     guest.asks.swap_remove(date_id)
   }
+}
 
-  db.save(id, gathering)
+spec fn differ_only_on(date_id: Int, a: Guest, b: Guest) -> Bool {
+  a.seat == b.seat and every other: Int {
+    if other != date_id {
+      a.answers.get(other) == b.answers.get(other) and a.asks.get(other) == b.asks.get(other)
+    }
+  }
 }
 
 pub fn check_none_fixed(gathering: Gathering) {
@@ -43,6 +59,13 @@ pub fn propose(edit gathering: Gathering, slots: [Slot], now: Moment) {
   if slots.is_empty() { fail calls.invalid("Pick at least one date.") }
 
   for slot in slots {
+    invariant every date_id, date in old gathering.dates { gathering.dates.get(date_id) == date }
+    invariant identical(gathering, Gathering {
+      ..old gathering,
+      dates: gathering.dates,
+      last_id: gathering.last_id,
+    })
+
     if gathering.dates.any((_, date) => date.slot == slot) { continue }
     if gathering.dates.size >= max_dates {
       fail calls.invalid("A gathering can have up to {max_dates} dates.")

@@ -38,7 +38,16 @@ export mutation create(edit db: State, edit tx: Tx, plan: Plan) -> Text {
     seat_organizer(edit gathering, account.name_of(db, tx.user_id))
   }
 
-  for guest in plan.guests { guests.invite(edit gathering, guest, code: tx.new_id()) }
+  for guest in plan.guests {
+    invariant gathering.organizer_id == tx.user_id and gathering.fixed_date_id is none
+    invariant every _, listed in gathering.guests {
+      listed.asks.is_empty()
+        and (listed.seat == :joined(tx.user_id)
+          or (listed.seat is :invited and listed.answers.is_empty()))
+    }
+
+    guests.invite(edit gathering, guest, code: tx.new_id())
+  }
 
   id = tx.new_id()
   db.add(id, gathering)

@@ -30,7 +30,7 @@ fn summarize(db: State, user_id: Str, id: Str, gathering: Gathering, now: Moment
   own_id = access.own_place(gathering, user_id)
   dates = overview.list_dates(gathering, own_id, now)
   upcoming = dates.filter(date => not date.has_passed)
-  fixed = dates.first_where(date => date.id == gathering.fixed_date_id)
+  fixed = copy dates.first_where(date => date.id == gathering.fixed_date_id)
   is_answering = own_id is not none and fixed is none
   Summary {
     id,

@@ -53,18 +53,22 @@ pub fn keeps_plan(before: Gathering, after: Gathering, user_id: Str) -> Bool {
     )
 }
 
+// Only the organizer makes a request, and only of a rescuer. Only that guest replies to it.
 pub fn keeps_requests_genuine(before: Gathering, after: Gathering, user_id: Str) -> Bool {
   is_organizer = before.organizer_id == user_id
-  after.guests.all((guest_id, guest) => after.dates.all((date_id, _) => {
-    (earlier, later) = (before.ask(guest_id, date_id), after.ask(guest_id, date_id))
+  after.guests.all((guest_id, guest) => {
     is_own = guest.seat.belongs_to(user_id)
-    earlier == later or match later {
-      none => is_organizer or is_own
-      some(ask) if ask.reply is none =>
-        is_organizer and verdict.can_rescue(before, date_id, guest_id)
-      some(replied) => is_own and earlier == Ask { ..replied, reply: none }
-    }
-  }))
+    after.dates.all((date_id, _) => {
+      earlier = before.ask(guest_id, date_id)
+      if guest.asks.get(date_id) == earlier { return true }
+      match guest.asks.get(date_id) {
+        none => is_organizer or is_own
+        some(ask) if ask.reply is none =>
+          is_organizer and verdict.can_rescue(before, date_id, guest_id)
+        some(replied) => is_own and earlier == Ask { ..replied, reply: none }
+      }
+    })
+  })
 }
 
 pub fn fixes_only_what_works(before: Gathering, after: Gathering, now: Moment) -> Bool {
