@@ -1,13 +1,24 @@
 import server/access_test { Customer }
-import server/scenarios { anonymous }
+import server/request_search
+import server/scenarios { TestClient, anonymous }
 import server/two_worlds
 import ./account { joined, signed_in }
+import ./answers
+import ./asks
+import ./cast {
+  Supper, board_of, bo_id, cy_id, di_id, friday, march, nearly_working_supper, saturday, sunday,
+  supper_plan,
+}
+import ./dates
+import ./fixing
+import ./gatherings
+import ./guests
+import ./invitations
 import ./main { play }
 import ./people { invited }
 
 // This fails if a user can see or change what's another's, or use what's only for staff. It finds
-// each export by itself, so keep it when you replace the example. If the app is meant to share
-// something, list that here.
+// each export by itself.
 test "each route keeps users apart" with scenarios {
   set_time_limit(5m)
   access_test.run(play, set_up_users, [
@@ -19,13 +30,13 @@ test "each route keeps users apart" with scenarios {
   ])
 }
 
-// The test above lets a `:shared` route send anything. This one plays a scene twice, changing only
-// a secret, and fails if any route then sends an outsider something different. Copy it for each
-// thing that your app hides, such as a private title or a bid.
+// Each of the next tests plays a scene twice, changing only a secret, and fails if any route then
+// sends an outsider something different.
 test "only staff can tell what a member's email address is" with scenarios {
   set_time_limit(5m)
   two_worlds.run(play, worlds => {
     (admin, (bo, _)) = (signed_in("admin"), invited("bo"))
+    _ = start_own_supper(bo)
     _ = worlds.secretly_either(
       owner: admin,
       outsiders: [bo, anonymous()],
@@ -33,6 +44,51 @@ test "only staff can tell what a member's email address is" with scenarios {
       () => admin.post_call(Server.people.invite("Ann", "amy@example.com", :member)),
     )
   })
+}
+
+test "a guest can't tell who is essential, who was asked, or another's no from an offer"
+    with scenarios {
+  set_time_limit(5m)
+  two_worlds.run(play, worlds => {
+    Supper { id, ann, cy, di, .. } = nearly_working_supper()
+    _ = start_own_supper(cy)
+    _ = worlds.secretly(owner: ann, outsiders: [cy], () => {
+      ann.send(Server.asks.send(id, friday, bo_id, "Please?"))
+      di.send(Server.answers.set(id, friday, :no))
+      ann.send(Server.guests.set_essential(id, cy_id, true))
+      ann.post_call(Server.guests.set_essential(id, di_id, true))
+    })
+  })
+}
+
+test "no request breaks a rule or panics" (seed: request_search.Seed) with scenarios {
+  set_time_limit(5m)
+  request_search.run(play, seed, set_up_users)
+}
+
+// The tests above can't make up a date, so they copy these calls.
+fn start_own_supper(organizer: TestClient) -> Text {
+  id = organizer.send(Server.gatherings.create(supper_plan(1)))
+  organizer.send(Server.dates.add(id, [march(5), march(6, 19)]))
+  id
+}
+
+// Takes a gathering through each stage, and leaves it with a date that works and a waiting request.
+fn plan_together(organizer: TestClient, guest: TestClient, onlooker: TestClient) {
+  id = start_own_supper(organizer)
+  accepting = Server.invitations.accept(board_of(organizer, id).group_code)
+  for person in [guest, onlooker] { _ = person.send(accepting) }
+  guest_id = board_of(organizer, id).guests[0].id
+  organizer.send(Server.guests.set_essential(id, guest_id, true))
+  for date_id in [friday, saturday, sunday] {
+    guest.send(Server.answers.set(id, date_id, :could_rearrange))
+    organizer.send(Server.asks.send(id, date_id, guest_id, ""))
+  }
+
+  guest.send(Server.asks.reply(id, friday, true, ""))
+  organizer.send(Server.asks.withdraw(id, sunday, guest_id))
+  organizer.send(Server.fixing.fix(id, friday))
+  organizer.send(Server.fixing.reopen(id, friday))
 }
 
 // List what a lower role may use after `except`, so that a route that's added later is refused too.
@@ -48,9 +104,11 @@ fn set_up_users(name: Str) -> Customer {
   expect signed_out.post("/_calls/sign_out", "").status() == 204
   ((clerk, _), (leaver, leaver_id)) =
     (invited("clerk-{name}", :staff), invited("left-{name}", :staff))
+  guest = joined("guest-{name}")
+  plan_together(user, guest, leaver)
   Customer {
-    people: [user],
-    staff: [copy admin, copy clerk],  // They may see every user's data.
+    people: [user, guest],
+    staff: [copy admin, copy clerk],
     staff_only: ["/_calls/people/*"],
     refused: [(signed_out, "/_calls/account/my_name"), (clerk, only_for_admins)],
     leavers: [(leaver, admin.new_call(Server.people.set_disabled(leaver_id, true)))],
