@@ -1,3 +1,4 @@
+import calls { Edit, Seen }
 import server/access_test { Customer }
 import server/request_search
 import server/scenarios { TestClient, anonymous }
@@ -11,6 +12,7 @@ import ./cast {
 }
 import ./dates
 import ./fixing
+import ./gathering { Details }
 import ./gatherings
 import ./guests
 import ./invitations
@@ -75,7 +77,14 @@ fn start_own_supper(organizer: TestClient) -> Text {
 
 // Takes a gathering through each stage, and leaves it with a date that works and a waiting request.
 fn plan_together(organizer: TestClient, guest: TestClient, onlooker: TestClient) {
+  organizer.send(Server.gatherings.delete(start_own_supper(organizer), Seen.of(none)))
   id = start_own_supper(organizer)
+  details = supper_plan(1).details
+  _ = organizer.send(Server.gatherings.update(id, Edit.of(details, Details {
+    ..details,
+    note: "Come hungry.",
+  })))
+
   accepting = Server.invitations.accept(board_of(organizer, id).group_code)
   for person in [guest, onlooker] { _ = person.send(accepting) }
   guest_id = board_of(organizer, id).guests[0].id
