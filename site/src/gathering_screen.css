@@ -1,0 +1,4 @@
+header { flex-wrap: nowrap; align-items: start }
+.heading { --gap: 0.5rem }
+.facts { display: flex; flex-wrap: wrap; gap: 0.2rem 1.2rem }
+.facts span { display: inline-flex; align-items: center; gap: 0.35rem }

@@ -1,0 +1,57 @@
+// One gathering, for its guests and its organizer.
+import icons { Icon }
+import locale
+import router
+import widgets/dialog
+import ../../src/invitations
+import ../../src/overview { Overview }
+import ./answer_sheet { AnswerSheet }
+import ./layout { Shell }
+
+view GatheringScreen(id: Text) at "/gatherings/{id}" in Shell {
+  live shown = await Server.overview.show(id)
+
+  <title>{@shown.title}</title>
+  <header>
+    <Heading shown={@shown}/>
+  </header>
+  if @shown.board is none {
+    <AnswerSheet id={id} dates={@shown.dates}/>
+    <LeaveButton id={id}/>
+  }
+}
+
+view Heading(shown: Overview) {
+  live has_times = shown.dates.any(date => date.slot.starts is not none)
+
+  <div class="stack grow heading">
+    <h1>{shown.title}</h1>
+    <p class="facts muted">
+      <span><Icon name={icons.user}/>"Organized by {shown.organizer}"</span>
+      if not shown.place.is_blank() { <span><Icon name={icons.map_pin}/>{shown.place}</span> }
+      if @has_times and locale.zone_name() != shown.time_zone {
+        <span><Icon name={icons.globe}/>"{shown.time_zone.replace("_", " ")} time"</span>
+      }
+    </p>
+    if not shown.note.is_blank() { <p class="note">{shown.note}</p> }
+  </div>
+}
+
+view LeaveButton(id: Text) {
+  action leave() {
+    skip if running
+
+    detail = "Your answers will be erased, and the organizer will see that you've left."
+    if await dialog.confirm(
+      "Leave this gathering?",
+      detail,
+      accept: "Leave",
+      is_destructive: true,
+    ) {
+      await Server.invitations.leave(id)
+      router.replace("/")
+    }
+  }
+
+  <p><button class="link" on.click={leave()}>"Leave this gathering"</button></p>
+}

@@ -1,0 +1,29 @@
+// What an invitation link opens.
+import router
+import ../../src/invitations
+import ./layout { Shell }
+
+view JoinScreen(code: Text) at "/join/{code}" in Shell {
+  live invitation = await Server.invitations.preview(code)
+
+  <title>"You're invited"</title>
+  <div class="card stack invitation">
+    <p class="muted">"{@invitation.organizer} invites {@invitation.addressee else "you"} to"</p>
+    <h1>{@invitation.title}</h1>
+    if not @invitation.place.is_blank() { <p class="muted">{@invitation.place}</p> }
+    if not @invitation.note.is_blank() { <p class="note">{@invitation.note}</p> }
+    if @invitation.gathering_id is some(id) {
+      <a class="button primary" href="/gatherings/{id}">"Open the gathering"</a>
+    } else {
+      <button
+        class="primary"
+        on.click={
+          joined_id = await Server.invitations.accept(code)
+          router.replace("/gatherings/{joined_id}")
+        }
+      >
+        "Join and see the dates"
+      </button>
+    }
+  </div>
+}

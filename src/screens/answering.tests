@@ -1,0 +1,73 @@
+// A guest's screens.
+import test_tabs { css, open_blank_tab, open_tab }
+import server/scenarios { becomes_true, wait }
+import ../account { join_by_form, sign_in_by_form }
+import ../cast { Supper, board_of, nearly_working_supper, start_supper }
+import ../main { play }
+
+with scenarios, test_tabs
+
+test "a newcomer follows a link, creates an account, joins and answers" {
+  play(() => {
+    Supper { id, ann, .. } = nearly_working_supper()
+    tab = open_tab("/join/{board_of(ann, id).group_code}")
+    join_by_form(tab, "Ed")
+    expect tab.is_visible("Ann invites you to") and tab.is_visible("Ann's flat")
+    tab.click("Join and see the dates")
+    expect tab.texts(css(".sheet h3"))
+      == ["Friday, Mar 5", "Saturday, Mar 6 at 7:00 PM", "Sunday, Mar 7"]
+    expect tab.texts(css(".leaf b")) == ["5", "6", "7"] and tab.is_visible("3 dates to answer")
+
+    tab.click("Yes: Friday, Mar 5")
+    tab.click("Could rearrange: Saturday, Mar 6 at 7:00 PM")
+    expect tab.is_visible("1 date to answer")
+    tab.click("No: Sunday, Mar 7")
+    tab.reload()
+    expect tab.texts(css("[aria-pressed=true]")) == ["Yes", "Could rearrange", "No"]
+    expect tab.texts(css(".sheet p"))
+      == ["Yes from Cy and Ed", "Nobody has said yes yet", "Nobody has said yes yet"]
+    expect tab.is_visible("All answered")
+  })
+}
+
+test "an answer shows at once, and goes back if it can't be saved" {
+  play(() => {
+    Supper { id, bo, .. } = start_supper()
+    tab = bo.open_tab("/gatherings/{id}")
+    tab.set_network(:offline)
+    tab.click("Yes: Friday, Mar 5")
+    expect tab.texts(css("[aria-pressed=true]")) == ["Yes"]
+    wait(1m)
+    expect tab.count(css("[aria-pressed=true]")) == 0
+    expect tab.has_text(css("body"), "The server can't be reached")
+  })
+}
+
+test "a date that has passed is no longer offered, and a traveler is told whose time it is" {
+  play(() => {
+    Supper { id, bo, .. } = start_supper()
+    wait(24h * 5)
+    tab = bo.open_tab("/gatherings/{id}")
+    expect tab.texts(css(".leaf b")) == ["6", "7"] and not tab.is_visible("UTC time")
+
+    abroad = open_blank_tab()
+    abroad.set_time_zone("Asia/Tokyo")
+    abroad.visit("/gatherings/{id}")
+    sign_in_by_form(abroad, "Bo", "a-password")
+    expect abroad.is_visible("UTC time") and abroad.is_visible("Saturday, Mar 6 at 7:00 PM")
+  })
+}
+
+test "a guest leaves, and a wrong address or link is explained" {
+  play(() => {
+    Supper { id, bo, .. } = start_supper()
+    tab = bo.open_tab("/gatherings/{id}")
+    tab.click("Leave this gathering")
+    tab.click("Leave")
+    expect becomes_true(1s, () => tab.address() == "/")
+    tab.visit("/gatherings/{id}")
+    expect tab.is_visible("This gathering has been deleted, or you aren't on its guest list.")
+    tab.visit("/join/nonsense")
+    expect tab.is_visible("This invitation link doesn't work. Ask the organizer for a new one.")
+  })
+}
