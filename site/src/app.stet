@@ -7,6 +7,7 @@ import ./account_screen
 import ./gathering_screen
 import ./home_screen
 import ./join_screen
+import ./new_screen
 import ./people_screen
 import ./reset_screens
 import ./sign_in { SignInForm }

@@ -1,0 +1,103 @@
+// A calendar for picking several days, each with an optional start time.
+import icons { Icon }
+import locale
+import time
+import ../../src/gathering { Slot }
+import ./date_parts { slot_text }
+
+pub view DatePicker(edit slots: List<Slot>) {
+  fn toggle(day: time.Date) {
+    if @slots.any(slot => slot.day == day) {
+      @slots.retain(slot => slot.day != day)
+    } else {
+      @slots.push(Slot { day })
+      @slots.sort_by(slot => slot.day)
+    }
+  }
+
+  <div class="picker">
+    <Calendar picked={@slots.map(slot => slot.day)} on.pick={toggle(value)}/>
+    <StartTimes slots={edit @slots}/>
+  </div>
+}
+
+view Calendar(picked: List<time.Date>, on.pick: time.Date) {
+  var today = locale.local_date(Clock.now()) else time.date(Clock.now())
+  var months_ahead = 0
+  live first = @today.with_day(1).plus_months(@months_ahead) else panic("that's past the year 9999")
+  live blanks = (@first.weekday() - locale.first_weekday()).floor_mod(7)
+
+  <div>
+    <div class="month">
+      <button
+        type="button"
+        class="ghost icon"
+        aria-label="Previous month"
+        disabled={@months_ahead == 0}
+        on.click={@months_ahead -= 1}
+      >
+        <Icon name={icons.chevron_left}/>
+      </button>
+      <strong aria-live="polite">{locale.date(@first, :month_and_year)}</strong>
+      <button
+        type="button"
+        class="ghost icon"
+        aria-label="Next month"
+        on.click={@months_ahead += 1}
+      >
+        <Icon name={icons.chevron_right}/>
+      </button>
+    </div>
+    <div class="days">
+      for column in 0..7 {
+        <small aria-hidden="true">
+          {locale.weekday_name((locale.first_weekday() - 1 + column) % 7 + 1, short: true)}
+        </small>
+      }
+      for _blank in 0..@blanks { <span></span> }
+      for day in @first.through(@first.with_day(31)) key day.day {
+        <button
+          type="button"
+          class="plain"
+          aria-label={locale.date(day, :long)}
+          aria-pressed={picked.has(day)}
+          aria-current={if day == @today { "date" }}
+          disabled={day < @today}
+          on.click={on.pick(day)}
+        >
+          "{day.day}"
+        </button>
+      }
+    </div>
+  </div>
+}
+
+view StartTimes(edit slots: List<Slot>) {
+  live first_time = @slots.filter_map(slot => slot.starts).first()
+
+  <div class="times">
+    if @slots.is_empty() {
+      <p class="empty">"Pick a few days in the calendar."</p>
+    } else {
+      <p class="muted">
+        "{@slots.size.with_noun("date", "dates")} picked. Start times are optional."
+      </p>
+    }
+    for i, slot in @slots key "{slot.day}" {
+      <label>
+        {slot_text(Slot { day: slot.day })}
+        <input type="time" value={edit @slots[i].starts}/>
+      </label>
+    }
+    if @first_time is some(starts) and @slots.any(slot => slot.starts is none) {
+      <button
+        type="button"
+        class="link"
+        on.click={@slots =
+          @slots.map(slot => Slot { day: slot.day, starts: slot.starts else starts })}
+      >
+        "Use {locale.time(starts)} for the rest"
+      </button>
+    }
+  </div>
+}

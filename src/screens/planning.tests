@@ -1,0 +1,61 @@
+// The screen where an organizer starts a gathering.
+import test_tabs { css }
+import server/scenarios { wait }
+import ../account { joined }
+import ../cast { board_of, march }
+import ../home
+import ../main { play }
+
+with scenarios, test_tabs
+
+test "an organizer picks dates, names guests and sets the turnout, and a lost reply is harmless" {
+  play(() => {
+    ann = joined("Ann")
+    tab = ann.open_tab("/new")
+    tab.type("Name", "Supper")
+    for day in [9, 5, 7, 7] { tab.click("March {day}, 2027") }
+    tab.type("Friday, Mar 5", "19:00")
+    tab.click("Use 7:00 PM for the rest")
+    tab.type("Guest 1", "Gran")
+    tab.click("Guest 1 is essential")
+    tab.click("Another guest")
+    tab.type("Guest 3", "Cy")
+    tab.type("Smallest worthwhile turnout", "4")
+    tab.set_network(:lost_reply(1))
+    tab.click("Create and get the links")
+    wait(45s)
+
+    [summary] = ann.send(Server.home.list()) else panic("there should be just one")
+    expect tab.address().starts_with("/gatherings/{summary.id}")
+    board = board_of(ann, summary.id)
+    expect board.min_turnout == 4 and board.dates.map(it => it.slot) == [march(5, 19), march(9, 19)]
+    expect board.guests.map(it => it.name) == ["Ann", "Gran", "Cy"]
+    expect board.guests.map(it => it.is_essential) == [true, true, false]
+  })
+}
+
+test "a mistake is explained, and what was typed stays" {
+  play(() => {
+    tab = joined("Ann").open_tab("/new")
+    tab.type("Name", "Supper")
+    tab.click("Create and get the links")
+    expect tab.is_visible("Pick at least one date.") and tab.value("Name") == "Supper"
+    tab.type("Smallest worthwhile turnout", "500")
+    tab.click("Create and get the links")
+    expect tab.is_visible("Choose a number from 1 to 100.")
+  })
+}
+
+test "the calendar puts each day under its weekday, and offers none that have passed" {
+  play(() => {
+    ann = joined("Ann")
+    wait(24h)
+    tab = ann.open_tab("/new")
+    expect tab.is_disabled("March 1, 2027") and not tab.is_disabled("March 2, 2027")
+
+    // April 2027 begins on a Thursday.
+    tab.click("Next month")
+    expect tab.is_visible("April 2027") and tab.count(css(".days button")) == 30
+    expect tab.texts(css(".days small"))[tab.count(css(".days span"))] == "Thu"
+  })
+}
