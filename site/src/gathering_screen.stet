@@ -7,15 +7,18 @@ import ../../src/invitations
 import ../../src/overview { Overview }
 import ./answer_sheet { AnswerSheet }
 import ./layout { Shell }
+import ./organizer_tabs { OrganizerTabs, Section }
 
-view GatheringScreen(id: Text) at "/gatherings/{id}" in Shell {
+view GatheringScreen(id: Text, edit section: Section = :guests) at "/gatherings/{id}" in Shell {
   live shown = await Server.overview.show(id)
 
   <title>{@shown.title}</title>
   <header>
     <Heading shown={@shown}/>
   </header>
-  if @shown.board is none {
+  if @shown.board is some(board) {
+    <OrganizerTabs id={id} shown={@shown} board={board} section={edit @section}/>
+  } else {
     <AnswerSheet id={id} dates={@shown.dates}/>
     <LeaveButton id={id}/>
   }

@@ -1,0 +1,108 @@
+// Where the organizer invites guests, and marks the essential ones.
+import avatar { Avatar }
+import icons { Icon }
+import widgets/dialog
+import ../../src/board { Board, GuestReport }
+import ../../src/guests
+import ../../src/invitations
+import ./essential_toggle { EssentialToggle }
+import ./invitation_links { GroupLink }
+
+pub view GuestList(id: Text, board: Board, is_on_list: Bool) {
+  live upcoming = board.dates.filter(date => date.outlook is not :passed).map(date => date.id)
+
+  <GroupLink id={id} code={board.group_code}/>
+  <div class="card stack">
+    <div class="row">
+      <h2 class="grow">"Guest list"</h2>
+      if not is_on_list {
+        <button on.click={_ = await Server.invitations.accept(board.group_code)}>
+          "Add myself"
+        </button>
+      }
+    </div>
+    <p class="muted">
+      "No date works without a yes from every essential guest. Only you see the stars."
+    </p>
+    if board.guests.is_empty() { <p class="empty">"Nobody is on the list yet."</p> }
+    <ul class="list guests">
+      for guest in board.guests { <GuestRow id={id} guest={guest} date_ids={@upcoming}/> }
+    </ul>
+    <NewGuestForm id={id}/>
+  </div>
+}
+
+view GuestRow(id: Text, guest: GuestReport, date_ids: List<Int>) {
+  action remove() {
+    skip if running
+
+    detail =
+      "Their answers will be erased. They can still join by the group link, unless you replace it."
+    if await dialog.confirm(
+      "Remove {guest.name}?",
+      detail,
+      accept: "Remove",
+      is_destructive: true,
+    ) {
+      await Server.guests.remove(id, guest.id)
+    }
+  }
+
+  <li>
+    <Avatar name={guest.name} class="wide-only"/>
+    <div class="who">
+      <strong>{guest.name}</strong>
+      if guest.invited_as is some(label) and label != guest.name {
+        <span class="muted">" (invited as {label})"</span>
+      }
+      <small>{standing_text(guest, date_ids)}</small>
+    </div>
+    if guest.standing is :invited(code) {
+      <button
+        class="ghost"
+        aria-label="Copy {guest.name}'s link"
+        on.click={invitation_links.copy_link(code, "{guest.name}'s link")}
+      >
+        <Icon name={icons.link}/>"Copy link"
+      </button>
+    }
+    <EssentialToggle
+      name={guest.name}
+      is_on={guest.is_essential}
+      on.switch={await Server.guests.set_essential(id, guest.id, value)}
+    />
+    <button class="ghost icon" aria-label="Remove {guest.name}" on.click={remove()}>
+      <Icon name={icons.x}/>
+    </button>
+  </li>
+}
+
+fn standing_text(guest: GuestReport, date_ids: [Int]) -> Text {
+  match guest.standing {
+    :invited(_) => "Hasn't joined yet"
+    :joined => "Answered {date_ids.count(id => guest.answers.has(id))} of {date_ids.size}"
+    :left => "Has left"
+  }
+}
+
+view NewGuestForm(id: Text) {
+  <form
+    class="row"
+    on.submit={
+      await Server.guests.add(id, form)
+      form.reset()
+    }
+  >
+    <div>
+      <input
+        name="name"
+        aria-label="New guest"
+        placeholder="A guest's name"
+        required
+        autocomplete="off"
+      />
+    </div>
+    <label class="essential"><input type="checkbox" name="is_essential"/>"Essential"</label>
+    <button>"Add guest"</button>
+  </form>
+}

@@ -1,0 +1,36 @@
+// The parts of a gathering's screen that are only for its organizer.
+import widgets/tabs
+import ../../src/board { Board }
+import ../../src/overview { Overview }
+import ./answer_sheet { AnswerSheet }
+import ./answer_table { AnswerTable }
+import ./guest_list { GuestList }
+
+pub table Section | label: Str {
+  guests          | "Guests"
+  answers         | "Answers"
+  mine            | "My answers"
+}
+
+pub view OrganizerTabs(id: Text, shown: Overview, board: Board, edit section: Section) {
+  live is_answering = shown.is_guest and shown.fixed is none
+  live offered = Section.all.filter(it => it is not :mine or @is_answering)
+  live current = if @offered.has(@section) { @section } else { Section.all[0] }
+
+  <tabs.Tabs
+    id="sections"
+    aria-label="Sections"
+    items={@offered}
+    selected={@current}
+    on.select={@section = value}
+  >
+    view label(item) { {item.label} }
+  </tabs.Tabs>
+  <tabs.Panel id="sections" class="stack">
+    match @current {
+      :guests => <GuestList id={id} board={board} is_on_list={shown.is_guest}/>
+      :answers => <AnswerTable board={board}/>
+      :mine => <AnswerSheet id={id} dates={shown.dates}/>
+    }
+  </tabs.Panel>
+}

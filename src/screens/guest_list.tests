@@ -1,0 +1,65 @@
+// The organizer's guest list, and the table of everyone's answers.
+import test_tabs { BrowserTab, css }
+import server/scenarios { becomes_true }
+import ../account { joined }
+import ../answers
+import ../cast { Supper, board_of, nearly_working_supper, start_supper, sunday }
+import ../invitations
+import ../main { play }
+
+with scenarios, test_tabs
+
+fn copied_code(tab: BrowserTab) -> Text {
+  link = tab.copied() else panic("nothing was copied")
+  link.cut_text("/join/").1 else panic("that isn't an invitation")
+}
+
+test "the organizer names a guest, sends their link, and sees them join" {
+  play(() => {
+    Supper { id, ann, di, .. } = nearly_working_supper()
+    di.send(Server.invitations.leave(id))
+    tab = ann.open_tab("/gatherings/{id}?section=guests")
+    tab.type("New guest", "Gran")
+    tab.click(css("[name=is_essential]"))
+    tab.click("Add guest")
+    expect tab.texts(css(".guests small"))
+      == ["Answered 1 of 3", "Answered 1 of 3", "Has left", "Hasn't joined yet"]
+
+    tab.click("Copy Gran's link")
+    _ = joined("Rosa").send(Server.invitations.accept(copied_code(tab)))
+    expect becomes_true(3s, () => tab.has_text(css(".guests"), "Rosa (invited as Gran)"))
+    expect tab.attribute("Rosa is essential", "aria-pressed") == "true"
+  })
+}
+
+test "the organizer stars and removes guests, joins in, and replaces the group link" {
+  play(() => {
+    Supper { id, ann, .. } = start_supper()
+    old_code = board_of(ann, id).group_code
+    tab = ann.open_tab("/gatherings/{id}?section=guests")
+    expect not tab.is_visible("My answers")
+    for step in ["Bo is essential", "Cy is essential", "Remove Di", "Remove", "Add myself"] {
+      tab.click(step)
+    }
+
+    expect tab.texts(css(".guests strong")) == ["Bo", "Cy", "Ann"] and tab.is_visible("My answers")
+    expect board_of(ann, id).guests.map(it => it.is_essential) == [false, true, false]
+
+    for step in ["Replace it", "Replace", "Copy group link"] { tab.click(step) }
+    expect copied_code(tab) == board_of(ann, id).group_code and copied_code(tab) != old_code
+  })
+}
+
+test "the table has each guest's answer under its date" {
+  play(() => {
+    Supper { id, ann, cy, .. } = nearly_working_supper()
+    cy.send(Server.answers.set(id, sunday, :no))
+    tab = ann.open_tab("/gatherings/{id}?section=answers")
+    expect tab.texts(css("thead th")) == ["Guest", "Fri, Mar 5", "Sat, Mar 6 7:00 PM", "Sun, Mar 7"]
+    expect tab.texts(css("tbody td, tbody th")).chunks(4).map(row => row.join(", ")) == [
+      "Bo, Could rearrange, No answer, No answer",
+      "Cy, Yes, No answer, No",
+      "Di, Could rearrange, No answer, No answer",
+    ]
+  })
+}
