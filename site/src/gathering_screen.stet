@@ -6,20 +6,22 @@ import widgets/dialog
 import ../../src/invitations
 import ../../src/overview { Overview }
 import ./answer_sheet { AnswerSheet }
+import ./fixed_banner { FixedBanner }
 import ./layout { Shell }
 import ./organizer_tabs { OrganizerTabs, Section }
 
-view GatheringScreen(id: Text, edit section: Section = :guests) at "/gatherings/{id}" in Shell {
+view GatheringScreen(id: Text, edit section: Section = :dates) at "/gatherings/{id}" in Shell {
   live shown = await Server.overview.show(id)
 
   <title>{@shown.title}</title>
   <header>
     <Heading shown={@shown}/>
   </header>
+  if @shown.fixed is some(date) { <FixedBanner id={id} shown={@shown} date={date}/> }
   if @shown.board is some(board) {
     <OrganizerTabs id={id} shown={@shown} board={board} section={edit @section}/>
   } else {
-    <AnswerSheet id={id} dates={@shown.dates}/>
+    if @shown.fixed is none { <AnswerSheet id={id} dates={@shown.dates}/> }
     <LeaveButton id={id}/>
   }
 }

@@ -4,9 +4,11 @@ import ../../src/board { Board }
 import ../../src/overview { Overview }
 import ./answer_sheet { AnswerSheet }
 import ./answer_table { AnswerTable }
+import ./date_board { DateBoard }
 import ./guest_list { GuestList }
 
 pub table Section | label: Str {
+  dates           | "Dates"
   guests          | "Guests"
   answers         | "Answers"
   mine            | "My answers"
@@ -15,7 +17,7 @@ pub table Section | label: Str {
 pub view OrganizerTabs(id: Text, shown: Overview, board: Board, edit section: Section) {
   live is_answering = shown.is_guest and shown.fixed is none
   live offered = Section.all.filter(it => it is not :mine or @is_answering)
-  live current = if @offered.has(@section) { @section } else { Section.all[0] }
+  live current = if @offered.has(@section) { @section } else { Section.dates }
 
   <tabs.Tabs
     id="sections"
@@ -28,6 +30,7 @@ pub view OrganizerTabs(id: Text, shown: Overview, board: Board, edit section: Se
   </tabs.Tabs>
   <tabs.Panel id="sections" class="stack">
     match @current {
+      :dates => <DateBoard id={id} board={board} is_open={shown.fixed is none}/>
       :guests => <GuestList id={id} board={board} is_on_list={shown.is_guest}/>
       :answers => <AnswerTable board={board}/>
       :mine => <AnswerSheet id={id} dates={shown.dates}/>

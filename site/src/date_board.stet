@@ -1,0 +1,100 @@
+// The organizer's dates, in groups by how close each is to working.
+import icons { Icon }
+import widgets/dialog
+import ../../src/board { Board, DateReport, Outlook }
+import ../../src/dates
+import ../../src/fixing
+import ../../src/gathering { Slot }
+import ./date_card { DateCard }
+import ./date_parts { slot_text }
+import ./date_picker { DatePicker }
+
+table heading(outlook: Outlook) -> Str {
+  :works        => "Works now"
+  :one_ask_away => "One ask away"
+  :further_off  => "Further off"
+  :passed       => "Passed"
+}
+
+// A group with none of these is left out while it's empty.
+table empty_text(outlook: Outlook) -> Str? {
+  :works        => "No date works yet."
+  :one_ask_away => "No date is waiting on just one person."
+  else          => none
+}
+
+pub view DateBoard(id: Text, board: Board, is_open: Bool) {
+  var is_adding = false
+
+  // This isn't in the card, which moves to another group if its date stops working meanwhile. The
+  // question has to outlast that, so that the organizer is told why nothing was fixed.
+  var confirming: DateReport? = none
+
+  for outlook in Outlook.all key outlook {
+    group = board.dates.filter(date => date.outlook == outlook)
+    if group.is_empty() and (empty_text(outlook) is none or not is_open) { continue }
+    <div class="group {outlook.name}">
+      <h2>{heading(outlook)}</h2>
+      if group.is_empty() {
+        <p class="nothing muted">{empty_text(outlook) else ""}</p>
+      } else {
+        <ul class="cards">
+          for date in group {
+            <DateCard
+              id={id}
+              date={date}
+              min_turnout={board.min_turnout}
+              is_open={is_open}
+              on.fix={@confirming = date}
+            />
+          }
+        </ul>
+      }
+    </div>
+  }
+  if is_open {
+    <p><button on.click={@is_adding = true}><Icon name={icons.plus}/>"Add dates"</button></p>
+  }
+  if @confirming is some(date) {
+    <FixDialog id={id} date={date} on.close={@confirming = none}/>
+  }
+  if @is_adding { <NewDatesDialog id={id} on.close={@is_adding = false}/> }
+}
+
+view FixDialog(id: Text, date: DateReport, on.close) {
+  <dialog.Dialog aria-label="Fix the date" on.close={on.close()}>
+    <form
+      on.submit={
+        await Server.fixing.fix(id, date.id)
+        on.close()
+      }
+    >
+      <h2>"Fix {slot_text(date.slot)}?"</h2>
+      <p class="muted">"Everyone will see it. You can reopen the choice later."</p>
+      <footer>
+        <button type="button" on.click={on.close()}>"Cancel"</button>
+        <button class="primary">"Fix it"</button>
+      </footer>
+    </form>
+  </dialog.Dialog>
+}
+
+view NewDatesDialog(id: Text, on.close) {
+  var slots = List<Slot>()
+
+  <dialog.Dialog aria-label="More dates" class="roomy" on.close={on.close()}>
+    <form
+      on.submit={
+        await Server.dates.add(id, @slots)
+        on.close()
+      }
+    >
+      <h2>"Which other dates are possible?"</h2>
+      <DatePicker slots={edit @slots}/>
+      <footer>
+        <button type="button" on.click={on.close()}>"Cancel"</button>
+        <button class="primary">"Add these dates"</button>
+      </footer>
+    </form>
+  </dialog.Dialog>
+}

@@ -1,0 +1,98 @@
+// The organizer's dates, and fixing one.
+import test_tabs { css }
+import server/scenarios { becomes_true, wait }
+import ../answers
+import ../cast { Supper, friday, nearly_working_supper, saturday, sunday, working_supper }
+import ../main { play }
+import ../overview
+
+with scenarios, test_tabs
+
+test "each date is in the right group, with its figures and what it lacks" {
+  play(() => {
+    Supper { id, ann, bo, cy, di } = nearly_working_supper()
+    bo.send(Server.answers.set(id, saturday, :no))
+    for guest in [bo, cy, di] { guest.send(Server.answers.set(id, sunday, :yes)) }
+    tab = ann.open_tab("/gatherings/{id}")
+    expect tab.texts(css(".group h2, .group h3")) == [
+      "Works now",
+      "Sunday, Mar 7",
+      "One ask away",
+      "Friday, Mar 5",
+      "Further off",
+      "Saturday, Mar 6 at 7:00 PM",
+    ]
+    expect tab.texts(css(".tally")) == [
+      "3 yes, 2 needed",
+      "1 yes, 2 needed · 2 could rearrange",
+      "0 yes, 2 needed · 2 yet to answer",
+    ]
+    expect tab.texts(css(".obstacles")) == ["Needs a yes from Bo (said no) and 1 more guest."]
+    expect tab.texts(css(".date .primary")) == ["Fix this date"]
+    expect tab.count(css(".one_ask_away i")) == 2 and tab.count(css(".one_ask_away .filled")) == 1
+
+    tab.close()
+    wait(24h * 5)
+    expect ann.open_tab("/gatherings/{id}").texts(css(".passed h3")) == ["Friday, Mar 5"]
+  })
+}
+
+test "the organizer adds and removes dates" {
+  play(() => {
+    Supper { id, ann, .. } = working_supper()
+    tab = ann.open_tab("/gatherings/{id}")
+    for step in [
+      "Add dates",
+      "March 2, 2027",
+      "Add these dates",
+      "Remove Friday, Mar 5",
+      "Remove",
+    ] {
+      tab.click(step)
+    }
+
+    expect tab.texts(css(".leaf b")) == ["2", "6", "7"] and tab.is_visible("No date works yet.")
+  })
+}
+
+test "a fixed date reaches a guest's screen, and the organizer is warned if they back out" {
+  play(() => {
+    Supper { id, ann, bo, .. } = working_supper()
+    (organizer, guest) = (ann.open_tab("/gatherings/{id}"), bo.open_tab("/gatherings/{id}"))
+    organizer.click("Fix this date: Friday, Mar 5")
+    organizer.click("Fix it")
+    expect becomes_true(3s, () => guest.texts(css(".fixed h2")) == ["Friday, Mar 5"])
+    expect guest.texts(css(".coming")) == ["2 said yes: Bo and Cy"]
+    expect organizer.count(css(".alert")) == 0 and not guest.is_visible("Reopen the choice")
+
+    wait(1s)
+    guest.click("No: Friday, Mar 5")
+    warning = "This date has stopped working. Needs a yes from Bo (said no)."
+    expect becomes_true(3s, () => organizer.texts(css(".alert")) == [warning])
+    wait(1s)
+    organizer.click("Reopen the choice")
+    organizer.click("Reopen")
+    expect becomes_true(3s, () => guest.is_visible("When can you come?"))
+  })
+}
+
+test "a date that stops working while the organizer decides isn't fixed, and they're told why" {
+  play(() => {
+    Supper { id, ann, bo, .. } = working_supper()
+    tab = ann.open_tab("/gatherings/{id}")
+    tab.click("Fix this date: Friday, Mar 5")
+
+    // Bo backs out while the question is open, or else while the request is on its way.
+    is_overtaken = each(false, true)
+    if is_overtaken {
+      tab.set_network(:late_request(2s))
+      tab.click("Fix it")
+    }
+
+    bo.send(Server.answers.set(id, friday, :could_rearrange))
+    wait(5s)
+    if not is_overtaken { tab.click("Fix it") }
+    expect tab.is_visible("That date doesn't work now, so it wasn't fixed. It needs a yes from Bo.")
+    expect bo.send(Server.overview.show(id)).fixed is none
+  })
+}
