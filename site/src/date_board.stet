@@ -1,13 +1,14 @@
 // The organizer's dates, in groups by how close each is to working.
 import icons { Icon }
 import widgets/dialog
-import ../../src/board { Board, DateReport, Outlook }
+import ../../src/board { Board, DateReport, KeyGuest, Outlook }
 import ../../src/dates
 import ../../src/fixing
 import ../../src/gathering { Slot }
 import ./date_card { DateCard }
 import ./date_parts { slot_text }
 import ./date_picker { DatePicker }
+import ./rescuers { AskDialog }
 
 table heading(outlook: Outlook) -> Str {
   :works        => "Works now"
@@ -26,8 +27,9 @@ table empty_text(outlook: Outlook) -> Str? {
 pub view DateBoard(id: Text, board: Board, is_open: Bool) {
   var is_adding = false
 
-  // This isn't in the card, which moves to another group if its date stops working meanwhile. The
-  // question has to outlast that, so that the organizer is told why nothing was fixed.
+  // These dialogs aren't in the card, which moves to another group if an answer changes meanwhile.
+  // They have to outlast that, so that the organizer is told why they've been refused.
+  var asking: (DateReport, KeyGuest)? = none
   var confirming: DateReport? = none
 
   for outlook in Outlook.all key outlook {
@@ -46,6 +48,7 @@ pub view DateBoard(id: Text, board: Board, is_open: Bool) {
               min_turnout={board.min_turnout}
               is_open={is_open}
               on.fix={@confirming = date}
+              on.ask={@asking = (date, value)}
             />
           }
         </ul>
@@ -54,6 +57,9 @@ pub view DateBoard(id: Text, board: Board, is_open: Bool) {
   }
   if is_open {
     <p><button on.click={@is_adding = true}><Icon name={icons.plus}/>"Add dates"</button></p>
+  }
+  if @asking is some((date, guest)) {
+    <AskDialog id={id} date={date} guest={guest} on.close={@asking = none}/>
   }
   if @confirming is some(date) {
     <FixDialog id={id} date={date} on.close={@confirming = none}/>

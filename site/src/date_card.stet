@@ -5,6 +5,7 @@ import widgets/dialog
 import ../../src/board { DateReport, KeyGuest, Outlook }
 import ../../src/dates
 import ./date_parts { DateLeaf, slot_text }
+import ./rescuers { Rescuers }
 
 table tone(outlook: Outlook) -> Literal {
   :works                  => "tone-yes"
@@ -12,7 +13,14 @@ table tone(outlook: Outlook) -> Literal {
   :further_off or :passed => "tone-quiet"
 }
 
-pub view DateCard(id: Text, date: DateReport, min_turnout: Int, is_open: Bool, on.fix) {
+pub view DateCard(
+  id: Text,
+  date: DateReport,
+  min_turnout: Int,
+  is_open: Bool,
+  on.fix,
+  on.ask: KeyGuest,
+) {
   live when = slot_text(date.slot)
 
   action remove() {
@@ -48,6 +56,9 @@ pub view DateCard(id: Text, date: DateReport, min_turnout: Int, is_open: Bool, o
         </button>
       }
     </div>
+    if is_open and date.outlook is not :passed {
+      <Rescuers id={id} date={date} on.ask={on.ask(value)}/>
+    }
   </li>
 }
 

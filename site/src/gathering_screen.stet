@@ -9,6 +9,7 @@ import ./answer_sheet { AnswerSheet }
 import ./fixed_banner { FixedBanner }
 import ./layout { Shell }
 import ./organizer_tabs { OrganizerTabs, Section }
+import ./request_card { RequestCard }
 
 view GatheringScreen(id: Text, edit section: Section = :dates) at "/gatherings/{id}" in Shell {
   live shown = await Server.overview.show(id)
@@ -17,6 +18,9 @@ view GatheringScreen(id: Text, edit section: Section = :dates) at "/gatherings/{
   <header>
     <Heading shown={@shown}/>
   </header>
+  for request in @shown.requests {
+    <RequestCard id={id} title={@shown.title} organizer={@shown.organizer} request={request}/>
+  }
   if @shown.fixed is some(date) { <FixedBanner id={id} shown={@shown} date={date}/> }
   if @shown.board is some(board) {
     <OrganizerTabs id={id} shown={@shown} board={board} section={edit @section}/>
