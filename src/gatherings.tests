@@ -12,7 +12,7 @@ test "a gathering is listed for its organizer alone" with test_tabs {
   play(() => {
     ann = joined("ann")
     _ = ann.send(Server.gatherings.create(supper_plan()))
-    expect ann.open_tab("/").texts(css("main li")) == ["Supper"]
+    expect ann.open_tab("/").texts(css("main h3")) == ["Supper"]
     expect joined("bo").send(Server.home.list()).is_empty()
   })
 }

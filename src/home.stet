@@ -6,9 +6,16 @@ import ./board
 import ./gathering { Gathering }
 import ./overview { ListedDate, Request }
 import ./state { State }
+import ./verdict
 
 // How far the search for a date has come.
-pub data Progress { working: Int, one_ask_away: Int, guests: Int, guests_answered: Int }
+pub data Progress {
+  working: Int,
+  one_ask_away: Int,
+  guests: Int,
+  guests_answered: Int,
+  has_stopped_working: Bool,
+}
 
 pub data Summary {
   key id: Text,
@@ -54,6 +61,7 @@ fn progress(gathering: Gathering, upcoming: [ListedDate]) -> Progress {
   Progress {
     working: outlooks.count(it => it is :works),
     one_ask_away: outlooks.count(it => it is :one_ask_away),
+    has_stopped_working: gathering.fixed_date_id is some(id) and not verdict.works(gathering, id),
     guests: gathering.guests.size,
     guests_answered: gathering.guests.count(
       (_, guest) => upcoming.all(date => guest.answers.has(date.id))

@@ -2,7 +2,7 @@
 // import that file here.
 import calls { CallError }
 import site
-import ./layout { Layout }
+import ./layout { Brand, Layout }
 import ./account_screen
 import ./gathering_screen
 import ./home_screen
@@ -10,7 +10,7 @@ import ./join_screen
 import ./new_screen
 import ./people_screen
 import ./reset_screens
-import ./sign_in { SignInForm }
+import ./welcome { Welcome }
 
 // The page's settings, which an ordinary app leaves as they are.
 const config = site.Config {}
@@ -20,9 +20,12 @@ const config = site.Config {}
 view ErrorPage(error: CallError) at else in Layout {
   // If a session has just ended, the layout is already offering a sign-in.
   if error.kind is :signed_out and not Server.session_ended {
-    <SignInForm/>
+    <Welcome/>
   } else {
-    <h1>{error.message}</h1>
-    <a href="/">"Go to your gatherings"</a>
+    <header class="top-bar"><Brand/></header>
+    <main class="flow narrow">
+      <h1>{error.message}</h1>
+      <a href="/">"Go to your gatherings"</a>
+    </main>
   }
 }
