@@ -1,5 +1,5 @@
 // What only the organizer sees: how each date stands, and all that's known about each guest.
-import ./gathering { Answer, Ask, Candidate, Gathering, Guest, Slot }
+import ./gathering { Answer, Ask, Candidate, Details, Gathering, Guest, Slot }
 import ./verdict
 
 pub type Outlook = works | one_ask_away | further_off | passed
@@ -31,7 +31,7 @@ pub data GuestReport {
 }
 
 pub data Board {
-  min_turnout: Int,
+  details: Details,
   group_code: Text,
   dates: List<DateReport>,
   guests: List<GuestReport>,
@@ -39,7 +39,7 @@ pub data Board {
 
 pub fn Board.new(gathering: Gathering, now: Moment) -> Board {
   Board {
-    min_turnout: gathering.details.min_turnout,
+    details: gathering.details,
     group_code: gathering.group_code,
     dates: gathering.dates_in_order().map(((id, date)) => report_date(gathering, id, date, now)),
     guests: gathering.guests.map(report_guest).sorted_by(guest => guest.id),

@@ -45,7 +45,7 @@ pub view DateBoard(id: Text, board: Board, is_open: Bool) {
             <DateCard
               id={id}
               date={date}
-              min_turnout={board.min_turnout}
+              min_turnout={board.details.min_turnout}
               is_open={is_open}
               on.fix={@confirming = date}
               on.ask={@asking = (date, value)}

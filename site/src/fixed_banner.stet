@@ -54,7 +54,7 @@ view Reopening(id: Text, board: Board, date_id: Int) {
 
   if @report is some(date) and date.outlook is :one_ask_away | :further_off {
     <p class="alert warning" role="alert">
-      "This date has stopped working. {obstacles_text(date, board.min_turnout)}"
+      "This date has stopped working. {obstacles_text(date, board.details.min_turnout)}"
     </p>
   }
   <p><button class="link" on.click={reopen(date_id)}>"Reopen the choice"</button></p>

@@ -8,6 +8,7 @@ import ../../src/overview { Overview }
 import ./answer_sheet { AnswerSheet }
 import ./fixed_banner { FixedBanner }
 import ./layout { Shell }
+import ./organizer_menu { OrganizerMenu }
 import ./organizer_tabs { OrganizerTabs, Section }
 import ./request_card { RequestCard }
 
@@ -17,6 +18,9 @@ view GatheringScreen(id: Text, edit section: Section = :dates) at "/gatherings/{
   <title>{@shown.title}</title>
   <header>
     <Heading shown={@shown}/>
+    if @shown.board is some(board) {
+      <OrganizerMenu id={id} details={board.details} fixed_date_id={@shown.fixed?.id}/>
+    }
   </header>
   for request in @shown.requests {
     <RequestCard id={id} title={@shown.title} organizer={@shown.organizer} request={request}/>

@@ -96,3 +96,17 @@ test "a date that stops working while the organizer decides isn't fixed, and the
     expect bo.send(Server.overview.show(id)).fixed is none
   })
 }
+
+test "the organizer raises the turnout, and then deletes the gathering" {
+  play(() => {
+    Supper { id, ann, .. } = working_supper()
+    tab = ann.open_tab("/gatherings/{id}")
+    for step in ["Manage this gathering", "Edit details and turnout"] { tab.click(step) }
+    tab.type("Smallest worthwhile turnout", "3")
+    tab.click("Save")
+    expect tab.texts(css(".rescuer p")) == ["Works if Di rearranges. They'd complete the turnout."]
+
+    for step in ["Manage this gathering", "Delete this gathering", "Delete"] { tab.click(step) }
+    expect tab.address() == "/" and tab.has_text(css("main"), "Nothing is coming up.")
+  })
+}

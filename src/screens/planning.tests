@@ -28,7 +28,8 @@ test "an organizer picks dates, names guests and sets the turnout, and a lost re
     [summary] = ann.send(Server.home.list()) else panic("there should be just one")
     expect tab.address().starts_with("/gatherings/{summary.id}")
     board = board_of(ann, summary.id)
-    expect board.min_turnout == 4 and board.dates.map(it => it.slot) == [march(5, 19), march(9, 19)]
+    expect board.details.min_turnout == 4
+      and board.dates.map(it => it.slot) == [march(5, 19), march(9, 19)]
     expect board.guests.map(it => it.name) == ["Ann", "Gran", "Cy"]
     expect board.guests.map(it => it.is_essential) == [true, true, false]
   })
