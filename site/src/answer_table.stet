@@ -18,10 +18,17 @@ pub view AnswerTable(board: Board) {
   })
 
   // Each date's column is named by the date's id.
-  live columns = [data_table.column("name", "Guest")]
-    + board.dates.map(date => data_table.column("{date.id}", heading(date.slot), has_data: false))
+  live columns = [data_table.column("name", "Guest", width: 170)] + board.dates.map(
+    date => data_table.column("{date.id}", heading(date.slot), width: 110, has_data: false)
+  )
   live grid = data_table.table(@rows, row => "{row.guest_id}", @columns, is_paged: false)
 
+  <div class="row legend muted" aria-hidden="true">
+    for answer in Answer.all key answer {
+      <span><AnswerChip given={answer}/>{answer_label(answer)}</span>
+    }
+    <span><AnswerChip given={none}/>"No answer"</span>
+  </div>
   <data_table.Table
     table={@grid}
     label="Everyone's answers"
@@ -33,10 +40,10 @@ pub view AnswerTable(board: Board) {
       if field.to_int() is some(date_id) {
         <AnswerChip given={answer_of(board, row.guest_id, date_id)}/>
       } else {
-        {row.name}
         if row.is_essential {
           <span class="star" role="img" aria-label="essential"><Icon name={icons.star}/></span>
         }
+        {row.name}
       }
     }
   </data_table.Table>
@@ -54,9 +61,9 @@ fn answer_of(board: Board, guest_id: Int, date_id: Int) -> Answer? {
 view AnswerChip(given: Answer?) {
   if given is some(answer) {
     <span class="answer tone-{answer.name}">
-      <AnswerIcon answer={answer}/>{answer_label(answer)}
+      <AnswerIcon answer={answer}/><span class="sr-only">{answer_label(answer)}</span>
     </span>
   } else {
-    <span class="muted">"No answer"</span>
+    <span class="answer missing"><span class="sr-only">"No answer"</span></span>
   }
 }

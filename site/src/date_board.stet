@@ -32,6 +32,9 @@ pub view DateBoard(id: Text, board: Board, is_open: Bool) {
   var asking: (DateReport, KeyGuest)? = none
   var confirming: DateReport? = none
 
+  if not is_open {
+    <p class="muted">"To pick another date or ask someone to rearrange, reopen the choice."</p>
+  }
   for outlook in Outlook.all key outlook {
     group = board.dates.filter(date => date.outlook == outlook)
     if group.is_empty() and (empty_text(outlook) is none or not is_open) { continue }

@@ -10,5 +10,5 @@
 .days button:enabled[aria-pressed=true] { background: var(--primary); color: var(--primary-foreground); font-weight: 600 }
 
 .times { display: grid; gap: 0.5rem }
-.times label { grid-template-columns: 1fr 9rem; align-items: center }
+.times label { display: grid; grid-template-columns: 1fr 9rem; align-items: center }
 .times .link { justify-self: end }

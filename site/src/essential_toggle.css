@@ -1,3 +1,3 @@
-.star { flex: none; color: var(--muted-foreground) }
-.star[aria-pressed=true] { border-color: var(--primary-text); background: color-mix(in srgb, var(--primary) 12%, var(--card)); color: var(--primary-text) }
+.star { flex: none; padding-inline: 0.7rem; color: var(--muted-foreground) }
+.star[aria-pressed=true] { background: var(--primary); color: var(--primary-foreground) }
 .star[aria-pressed=true] :global(svg) { fill: currentColor }

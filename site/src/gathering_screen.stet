@@ -38,6 +38,7 @@ view Heading(shown: Overview) {
   live has_times = shown.dates.any(date => date.slot.starts is not none)
 
   <div class="stack grow heading">
+    <a class="back" href="/"><Icon name={icons.arrow_left}/>"Your gatherings"</a>
     <h1>{shown.title}</h1>
     <p class="facts muted">
       <span><Icon name={icons.user}/>"Organized by {shown.organizer}"</span>

@@ -55,17 +55,19 @@ view GuestRow(id: Text, guest: GuestReport, date_ids: List<Int>) {
       if guest.invited_as is some(label) and label != guest.name {
         <span class="muted">" (invited as {label})"</span>
       }
-      <small>{standing_text(guest, date_ids)}</small>
+      <div class="row standing">
+        <small class="muted">{standing_text(guest, date_ids)}</small>
+        if guest.standing is :invited(code) {
+          <button
+            class="link"
+            aria-label="Copy {guest.name}'s link"
+            on.click={invitation_links.copy_link(code, "{guest.name}'s link")}
+          >
+            "Copy their link"
+          </button>
+        }
+      </div>
     </div>
-    if guest.standing is :invited(code) {
-      <button
-        class="ghost"
-        aria-label="Copy {guest.name}'s link"
-        on.click={invitation_links.copy_link(code, "{guest.name}'s link")}
-      >
-        <Icon name={icons.link}/>"Copy link"
-      </button>
-    }
     <EssentialToggle
       name={guest.name}
       is_on={guest.is_essential}
@@ -93,7 +95,7 @@ view NewGuestForm(id: Text) {
       form.reset()
     }
   >
-    <div>
+    <div class="new-name">
       <input
         name="name"
         aria-label="New guest"

@@ -16,6 +16,7 @@ pub table Section | label: Str {
 
 pub view OrganizerTabs(id: Text, shown: Overview, board: Board, edit section: Section) {
   live is_answering = shown.is_guest and shown.fixed is none
+  live unanswered = shown.dates.count(date => not date.has_passed and date.my_answer is none)
   live offered = Section.all.filter(it => it is not :mine or @is_answering)
   live current = if @offered.has(@section) { @section } else { Section.dates }
 
@@ -26,7 +27,10 @@ pub view OrganizerTabs(id: Text, shown: Overview, board: Board, edit section: Se
     selected={@current}
     on.select={@section = value}
   >
-    view label(item) { {item.label} }
+    view label(item) {
+      {item.label}
+      if item is :mine and @unanswered > 0 { <span class="badge primary">"{@unanswered}"</span> }
+    }
   </tabs.Tabs>
   <tabs.Panel id="sections" class="stack">
     match @current {

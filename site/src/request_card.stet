@@ -18,7 +18,7 @@ pub view RequestCard(id: Text, title: Text, organizer: Text, request: Request) {
       <DateLeaf slot={request.slot}/>
       <div class="grow">
         <p class="muted">
-          "{title} · {organizer} asked " <RelativeTime at={request.sent_at} is_past={true}/>
+          "{title} · From {organizer} · " <RelativeTime at={request.sent_at} is_past={true}/>
         </p>
         <h2>"Could you rearrange for {slot_text(request.slot)}?"</h2>
       </div>

@@ -21,8 +21,8 @@ pub view Rescuers(id: Text, date: DateReport, on.ask: KeyGuest) {
         </p>
       } else {
         <p class="grow">
-          "Waiting for " <strong>{guest.name}</strong> " to reply. "
-          <span class="muted">"Asked " <RelativeTime at={ask.sent_at} is_past={true}/> "."</span>
+          "Waiting for " <strong>{guest.name}</strong> " to reply "
+          <span class="muted">"· " <RelativeTime at={ask.sent_at} is_past={true}/></span>
         </p>
         <button
           class="ghost"

@@ -17,7 +17,7 @@ test "the organizer asks the one person who can help, and sees their reply" {
     organizer.click("Ask Bo")
     organizer.type("A few words (optional)", "Please?")
     organizer.click("Send the request")
-    expect organizer.has_text(css(".rescuer p"), "Waiting for Bo to reply.")
+    expect organizer.has_text(css(".rescuer p"), "Waiting for Bo to reply")
 
     expect becomes_true(3s, () => guest.is_visible("Could you rearrange for Friday, Mar 5?"))
     expect guest.is_visible("“Please?”")

@@ -37,12 +37,13 @@ test "the organizer stars and removes guests, joins in, and replaces the group l
     Supper { id, ann, .. } = start_supper()
     old_code = board_of(ann, id).group_code
     tab = ann.open_tab("/gatherings/{id}?section=guests")
-    expect not tab.is_visible("My answers")
+    expect tab.texts(css("[role=tab]")) == ["Dates", "Guests", "Answers"]
     for step in ["Bo is essential", "Cy is essential", "Remove Di", "Remove", "Add myself"] {
       tab.click(step)
     }
 
-    expect tab.texts(css(".guests strong")) == ["Bo", "Cy", "Ann"] and tab.is_visible("My answers")
+    expect tab.texts(css(".guests strong")) == ["Bo", "Cy", "Ann"]
+      and tab.texts(css("[role=tab] .badge")) == ["3"]
     expect board_of(ann, id).guests.map(it => it.is_essential) == [false, true, false]
 
     for step in ["Replace it", "Replace", "Copy group link"] { tab.click(step) }
