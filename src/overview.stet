@@ -12,6 +12,7 @@ import ./verdict
 pub data ListedDate {
   key id: Int,
   slot: Slot,
+  starts_at: Moment?,
   has_passed: Bool,
   coming: List<Text>,  // the names of those who said yes
   my_answer: Answer?,
@@ -57,6 +58,7 @@ pub fn list_dates(gathering: Gathering, own_id: Int?, now: Moment) -> List<Liste
   gathering.dates_in_order().map(((id, date)) => ListedDate {
     id,
     slot: date.slot,
+    starts_at: if date.slot.starts is none { none } else { date.passes_at },
     has_passed: date.has_passed(now),
     coming: guests.filter(guest => guest.says_yes(id)).map(guest => guest.name),
     my_answer: if own_id is some(guest_id) { gathering.answer(guest_id, id) } else { none },

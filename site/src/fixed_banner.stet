@@ -1,6 +1,9 @@
 // The fixed date, for everyone to read.
+import browser
+import icons { Icon }
 import locale
 import widgets/dialog
+import ../../share/calendar_file { Event, Start }
 import ../../src/board { Board }
 import ../../src/fixing
 import ../../src/overview { ListedDate, Overview }
@@ -18,6 +21,11 @@ pub view FixedBanner(id: Text, shown: Overview, date: ListedDate) {
         </p>
         <h2>{slot_text(date.slot)}</h2>
       </div>
+      if not date.has_passed {
+        <button class="primary" on.click={download_event(id, shown, date)}>
+          <Icon name={icons.calendar_plus}/>"Add to my calendar"
+        </button>
+      }
     </div>
     <p class="coming">
       if date.coming.is_empty() {
@@ -38,6 +46,12 @@ pub view FixedBanner(id: Text, shown: Overview, date: ListedDate) {
       <AnswerButtons id={id} date={date}/>
     </div>
   }
+}
+
+fn download_event(id: Str, shown: Overview, date: ListedDate) {
+  start: Start = if date.starts_at is some(moment) { :at(moment) } else { :all_day(date.slot.day) }
+  entry = Event { id, title: shown.title, place: shown.place, note: shown.note, start }
+  Files.download(File([calendar_file.write(entry, Clock.now())], "{shown.title}.ics"))
 }
 
 view Reopening(id: Text, board: Board, date_id: Int) {

@@ -2,7 +2,9 @@
 import test_tabs { css, open_blank_tab, open_tab }
 import server/scenarios { becomes_true, wait }
 import ../account { join_by_form, sign_in_by_form }
-import ../cast { Supper, board_of, nearly_working_supper, start_supper }
+import ../answers
+import ../cast { Supper, board_of, friday, nearly_working_supper, saturday, start_supper }
+import ../fixing
 import ../main { play }
 
 with scenarios, test_tabs
@@ -69,5 +71,20 @@ test "a guest leaves, and a wrong address or link is explained" {
     expect tab.is_visible("This gathering has been deleted, or you aren't on its guest list.")
     tab.visit("/join/nonsense")
     expect tab.is_visible("This invitation link doesn't work. Ask the organizer for a new one.")
+  })
+}
+
+test "a guest takes the fixed date to their calendar, with its time if it has one" {
+  play(() => {
+    Supper { id, ann, bo, cy, .. } = start_supper()
+    (date_id, start) =
+      each((friday, "DTSTART;VALUE=DATE:20270305"), (saturday, "DTSTART:20270306T190000Z"))
+    for guest in [copy bo, cy] { guest.send(Server.answers.set(id, date_id, :yes)) }
+    ann.send(Server.fixing.fix(id, date_id))
+    tab = bo.open_tab("/gatherings/{id}")
+    tab.click("Add to my calendar")
+    [file] = tab.downloads() else panic("there should be one")
+    expect file.name == "Supper.ics"
+    expect file.body.contains("\r\n{start}\r\nSUMMARY:Supper\r\nLOCATION:Ann's flat\r\n")
   })
 }
