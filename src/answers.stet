@@ -3,13 +3,21 @@ import server/backend { Tx }
 import ./access
 import ./dates
 import ./gathering { Answer }
+import ./news_mail
 import ./state { State }
+import ./verdict
 
 // There's no way to say whose answer this is. It's always the caller's.
 export mutation set(edit db: State, edit tx: Tx, id: Text, date_id: Int, answer: Answer) {
   var (gathering, guest_id) = access.as_guest(db, tx.user_id, id)
   if gathering.fixed_date_id != date_id { dates.check_none_fixed(gathering) }
   dates.check_upcoming(gathering, date_id, tx.now)
-  gathering.guests[guest_id].give_answer(date_id, answer, "", tx.now)
+  was_failing = verdict.fixed_date_fails(gathering, tx.now)
+  is_reply = gathering.guests[guest_id].give_answer(date_id, answer, "", tx.now)
+  if is_reply { news_mail.tell(edit tx, id, gathering.organizer_id, :reply) }
+  if verdict.fixed_date_fails(gathering, tx.now) and not was_failing {
+    news_mail.tell(edit tx, id, gathering.organizer_id, :stopped_working)
+  }
+
   db.save(id, gathering)
 }

@@ -4,6 +4,7 @@ import server/backend { Tx }
 import ./access
 import ./dates
 import ./gathering { Ask, Note }
+import ./news_mail
 import ./state { State }
 import ./verdict
 
@@ -32,6 +33,7 @@ export mutation send(
   }
 
   guest.asks[date_id] = Ask { note, sent_at: tx.now }
+  news_mail.tell_guests(edit tx, id, [guest], :request)
   db.save(id, gathering)
 }
 
@@ -65,5 +67,6 @@ export mutation reply(
   }
 
   guest.give_answer(date_id, if is_yes { :yes } else { :no }, note, tx.now)
+  news_mail.tell(edit tx, id, gathering.organizer_id, :reply)
   db.save(id, gathering)
 }

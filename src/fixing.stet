@@ -4,6 +4,7 @@ import server/backend { Tx }
 import ./access
 import ./dates
 import ./gathering { Gathering }
+import ./news_mail
 import ./state { State }
 import ./verdict
 
@@ -12,6 +13,7 @@ import ./verdict
 export mutation fix(edit db: State, edit tx: Tx, id: Text, date_id: Int) {
   var gathering = access.as_organizer(db, tx.user_id, id)
   settle(edit gathering, date_id, tx.now)
+  news_mail.tell_guests(edit tx, id, gathering.guests.values(), :fixed)
   db.save(id, gathering)
 }
 
@@ -20,6 +22,7 @@ export mutation reopen(edit db: State, edit tx: Tx, id: Text, date_id: Int) {
   var gathering = access.as_organizer(db, tx.user_id, id)
   if gathering.fixed_date_id != date_id { fail calls.invalid("That's no longer the fixed date.") }
   gathering.fixed_date_id = none
+  news_mail.tell_guests(edit tx, id, gathering.guests.values(), :reopened)
   db.save(id, gathering)
 }
 

@@ -56,12 +56,21 @@ pub fn Guest.owes_reply(self, date_id: Int) -> Bool {
   @asks.get(date_id) is some(ask) and ask.reply is none
 }
 
-// A yes or a no also replies to any request for that date, and `note` goes with that reply.
-pub fn Guest.give_answer(edit self, date_id: Int, answer: Answer, note: Note, now: Moment) {
+// A yes or a no also replies, with `note`, to any request for that date. Returns whether it did.
+pub fn Guest.give_answer(
+  edit self,
+  date_id: Int,
+  answer: Answer,
+  note: Note,
+  now: Moment,
+) -> ignorable Bool {
   @answers[date_id] = answer
-  if answer is not :could_rearrange and @owes_reply(date_id) {
+  is_reply = answer is not :could_rearrange and @owes_reply(date_id)
+  if is_reply {
     @asks[date_id].reply = Reply { is_yes: answer is :yes, note, sent_at: now }
   }
+
+  is_reply
 }
 
 pub data Gathering {

@@ -49,19 +49,19 @@ fn summarize(db: State, user_id: Str, id: Str, gathering: Gathering, now: Moment
     unanswered: if is_answering { upcoming.count(date => date.my_answer is none) } else { 0 },
     requests: overview.list_requests(gathering, own_id, now),
     progress: if access.organizes(gathering, user_id) {
-      progress(gathering, upcoming)
+      progress(gathering, upcoming, now)
     } else {
       none
     },
   }
 }
 
-fn progress(gathering: Gathering, upcoming: [ListedDate]) -> Progress {
+fn progress(gathering: Gathering, upcoming: [ListedDate], now: Moment) -> Progress {
   outlooks = upcoming.map(date => board.outlook(gathering, date.id))
   Progress {
     working: outlooks.count(it => it is :works),
     one_ask_away: outlooks.count(it => it is :one_ask_away),
-    has_stopped_working: gathering.fixed_date_id is some(id) and not verdict.works(gathering, id),
+    has_stopped_working: verdict.fixed_date_fails(gathering, now),
     guests: gathering.guests.size,
     guests_answered: gathering.guests.count(
       (_, guest) => upcoming.all(date => guest.answers.has(date.id))

@@ -4,7 +4,9 @@ import ./access
 import ./account
 import ./gathering { Guest }
 import ./guests
+import ./news_mail
 import ./state { State }
+import ./verdict
 
 pub data Preview {
   title: Text,
@@ -51,10 +53,15 @@ export mutation accept(edit db: State, edit tx: Tx, code: Text) -> Text {
 // The place stays on the list. If it went, an essential guest could make a date work by leaving.
 export mutation leave(edit db: State, edit tx: Tx, id: Text) {
   var (gathering, guest_id) = access.as_guest(db, tx.user_id, id)
+  was_failing = verdict.fixed_date_fails(gathering, tx.now)
   edit guest = gathering.guests[guest_id]
   guest.seat = :left(tx.user_id)
   guest.answers.clear()
   guest.asks.clear()
+  if verdict.fixed_date_fails(gathering, tx.now) and not was_failing {
+    news_mail.tell(edit tx, id, gathering.organizer_id, :stopped_working)
+  }
+
   db.save(id, gathering)
 }
 

@@ -12,6 +12,7 @@ import ./guests
 import ./home
 import ./invitations
 import ./overview
+import ./news_mail
 import ./people
 import ./reset
 import ./state { database }
@@ -40,6 +41,7 @@ pub fn add(edit router: backend.Router) {
   backend.add_sign_out(edit router, database)
   router.background(() => account_mail.send_codes(database))
   router.background(() => account_mail.send_links(database))
+  router.background(() => news_mail.send_all())
 }
 
 // Says who sent each request.

@@ -23,6 +23,14 @@ pub fn works(gathering: Gathering, date_id: Int) -> Bool {
     and turnout(gathering, date_id) >= gathering.details.min_turnout
 }
 
+// Once the date has passed, it no longer matters who backs out.
+pub fn fixed_date_fails(gathering: Gathering, now: Moment) -> Bool {
+  date_id = gathering.fixed_date_id else return false
+  gathering.dates.get(date_id) is some(date)
+    and not date.has_passed(now)
+    and not works(gathering, date_id)
+}
+
 // Whether the date is one ask away, with this guest as the one to ask.
 pub fn can_rescue(gathering: Gathering, date_id: Int, guest_id: Int) -> Bool {
   gathering.answer(guest_id, date_id) is some(:could_rearrange)

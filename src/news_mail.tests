@@ -1,0 +1,56 @@
+import server/scenarios { Checkpoint, checkpoint, last_as_reply, wait }
+import ./answers
+import ./asks
+import ./cast { Supper, bo_id, friday, nearly_working_supper, working_supper }
+import ./fixing
+import ./invitations
+import ./main { play }
+
+with scenarios
+
+// The first line of the newest mail to each of Ann, Bo, Cy and Di, or "" if they've had none.
+fn mail_since(since: Checkpoint) -> List<Text> {
+  wait(30s)
+  ["Ann", "Bo", "Cy", "Di"].map(name => {
+    sent = since.outgoing_calls("MAIL {name}@example.com")
+    if sent.is_empty() { Text("") } else { Text(last_as_reply(sent).body.lines()[0]) }
+  })
+}
+
+test "a request is mailed to that guest alone, and their reply to the organizer" {
+  play(() => {
+    Supper { id, ann, bo, .. } = nearly_working_supper()
+    before_asking = checkpoint()
+    ann.send(Server.asks.send(id, friday, bo_id, ""))
+    expect mail_since(before_asking) == ["", "Supper: Could you rearrange?", "", ""]
+
+    before_replying = checkpoint()
+    bo.send(each(Server.asks.reply(id, friday, true, ""), Server.answers.set(id, friday, :no)))
+    expect mail_since(before_replying) == ["Supper: Your request has a reply", "", "", ""]
+  })
+}
+
+test "fixing and reopening are mailed to each guest who hasn't left" {
+  play(() => {
+    Supper { id, ann, di, .. } = working_supper()
+    di.send(Server.invitations.leave(id))
+    since = checkpoint()
+    ann.send(Server.fixing.fix(id, friday))
+    fixed = "Supper: A date has been fixed"
+    expect mail_since(since) == ["", fixed, fixed, ""]
+    ann.send(Server.fixing.reopen(id, friday))
+    expect mail_since(since)[1] == "Supper: The date is open again"
+  })
+}
+
+test "the organizer is mailed if a guest stops the fixed date from working" {
+  play(() => {
+    Supper { id, ann, bo, di, .. } = working_supper()
+    ann.send(Server.fixing.fix(id, friday))
+    since = checkpoint()
+    di.send(Server.answers.set(id, friday, :no))
+    expect mail_since(since)[0] == ""
+    bo.send(each(Server.answers.set(id, friday, :no), Server.invitations.leave(id)))
+    expect mail_since(since)[0] == "Supper: The fixed date has stopped working"
+  })
+}
