@@ -7,12 +7,18 @@ import server/backend { Tx }
 import ../share/limits { max_dates }
 import ./access
 import ./gathering { Candidate, Gathering, Guest, Slot }
+import ./news_mail
 import ./state { State }
 
 export mutation add(edit db: State, edit tx: Tx, id: Text, slots: List<Slot>) {
   var gathering = access.as_organizer(db, tx.user_id, id)
   check_none_fixed(gathering)
+  listed = gathering.dates.size
   propose(edit gathering, slots, tx.now)
+  if gathering.dates.size > listed {
+    news_mail.tell_guests(edit tx, id, gathering.guests.values(), :new_dates)
+  }
+
   db.save(id, gathering)
 }
 

@@ -64,6 +64,8 @@ pub fn Guest.give_answer(
   note: Note,
   now: Moment,
 ) -> ignorable Bool {
+  claim @seat == old @seat and @is_essential == old @is_essential
+
   @answers[date_id] = answer
   is_reply = answer is not :could_rearrange and @owes_reply(date_id)
   if is_reply {

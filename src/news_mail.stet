@@ -12,10 +12,11 @@ import ./gathering { Guest }
 import ./mail_settings { Mailer }
 import ./state { database }
 
-pub type News = request | reply | fixed | reopened | stopped_working
+pub type News = new_dates | request | reply | fixed | reopened | stopped_working
 pub News is Json
 
 table headline(news: News) -> Str {
+  :new_dates       => "There are new dates to answer"
   :request         => "Could you rearrange?"
   :reply           => "Your request has a reply"
   :fixed           => "A date has been fixed"

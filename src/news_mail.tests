@@ -1,7 +1,8 @@
 import server/scenarios { Checkpoint, checkpoint, last_as_reply, wait }
 import ./answers
 import ./asks
-import ./cast { Supper, bo_id, friday, nearly_working_supper, working_supper }
+import ./cast { Supper, bo_id, friday, march, nearly_working_supper, working_supper }
+import ./dates
 import ./fixing
 import ./invitations
 import ./main { play }
@@ -52,5 +53,16 @@ test "the organizer is mailed if a guest stops the fixed date from working" {
     expect mail_since(since)[0] == ""
     bo.send(each(Server.answers.set(id, friday, :no), Server.invitations.leave(id)))
     expect mail_since(since)[0] == "Supper: The fixed date has stopped working"
+  })
+}
+
+test "guests are mailed about a date only if it's new" {
+  play(() => {
+    Supper { id, ann, .. } = working_supper()
+    since = checkpoint()
+    ann.send(Server.dates.add(id, [march(5)]))
+    expect mail_since(since)[1] == ""
+    ann.send(Server.dates.add(id, [march(9)]))
+    expect mail_since(since)[1] == "Supper: There are new dates to answer"
   })
 }

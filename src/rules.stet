@@ -46,11 +46,11 @@ pub fn keeps_plan(before: Gathering, after: Gathering, user_id: Str) -> Bool {
     and group_code == before.group_code
     and dates == before.dates
     and fixed_date_id == before.fixed_date_id
-    and before.guests.all((id, guest) => guests.get(id)?.is_essential == guest.is_essential)
-    and guests.all(
-      (id, guest) => before.guests.has(id)
-        or (guest.seat.belongs_to(user_id) and not guest.is_essential)
-    )
+    and before.guests.all((id, _) => guests.has(id))
+    and guests.all((id, guest) => match before.guests.get(id) {
+      some(was) => guest.is_essential == was.is_essential
+      none => guest.seat.belongs_to(user_id) and not guest.is_essential
+    })
 }
 
 // Only the organizer makes a request, and only of a rescuer. Only that guest replies to it.
