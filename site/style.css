@@ -26,6 +26,7 @@ h1, h2, h3, p { overflow-wrap: anywhere }
 .top-bar a { display: flex; align-items: center; gap: 0.5rem; text-decoration: none }
 .top-bar .wordmark { margin-inline-end: auto; color: var(--primary-text); font: 700 1.25rem var(--font-heading); white-space: nowrap }
 .top-bar .me { color: inherit }
+.top-bar .me .wide-only { max-width: 12rem; overflow: hidden; text-overflow: ellipsis; white-space: nowrap }
 
 /* An element with one of these classes sets the colors for what's in it. */
 .tone-yes { --ink: var(--yes); --tint: var(--yes-tint) }

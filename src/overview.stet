@@ -20,7 +20,7 @@ pub data ListedDate {
 
 // A request that's waiting for this person's reply. It's decisive while their yes would rescue the
 // date.
-pub data Request { key date_id: Int, slot: Slot, note: Text, sent_at: Moment, is_decisive: Bool }
+pub data Request { key date_id: Int, slot: Slot, note: Text, is_decisive: Bool }
 
 pub data Overview {
   title: Text,
@@ -72,6 +72,6 @@ pub fn list_requests(gathering: Gathering, own_id: Int?, now: Moment) -> List<Re
     ask = try gathering.ask(guest_id, date_id)
     if ask.reply is not none or date.has_passed(now) { return none }
     is_decisive = verdict.can_rescue(gathering, date_id, guest_id)
-    Request { date_id, slot: date.slot, note: ask.note, sent_at: ask.sent_at, is_decisive }
+    Request { date_id, slot: date.slot, note: ask.note, is_decisive }
   })
 }

@@ -10,5 +10,6 @@
 .days button:enabled[aria-pressed=true] { background: var(--primary); color: var(--primary-foreground); font-weight: 600 }
 
 .times { display: grid; gap: 0.5rem }
-.times label { display: grid; grid-template-columns: 1fr 9rem; align-items: center }
+.times label { display: flex; flex-direction: row; align-items: center; justify-content: space-between }
+.times input { flex: none; width: 8.5rem }
 .times .link { justify-self: end }

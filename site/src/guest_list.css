@@ -4,3 +4,4 @@
 .standing { row-gap: 0 }
 .standing .link { font-size: 0.9rem; font-weight: 600 }
 .new-name { flex: 1 1 15rem }
+.new-name input { width: 100% }

@@ -28,6 +28,11 @@ pub view GuestList(id: Text, board: Board, is_on_list: Bool) {
     <ul class="list guests">
       for guest in board.guests { <GuestRow id={id} guest={guest} date_ids={@upcoming}/> }
     </ul>
+    if board.guests.any(guest => guest.standing is :invited(_)) {
+      <small class="muted">
+        "If someone you've named joins by the group link, they'll be listed twice. Move their star, and remove the spare."
+      </small>
+    }
     <NewGuestForm id={id}/>
   </div>
 }

@@ -1,4 +1,5 @@
 // What an invitation link opens.
+import icons { Icon }
 import router
 import ../../src/invitations
 import ./layout { Shell }
@@ -8,6 +9,7 @@ view JoinScreen(code: Text) at "/join/{code}" in Shell {
 
   <title>"You're invited"</title>
   <div class="card stack invitation">
+    <span class="seal"><Icon name={icons.mail_open}/></span>
     <p class="muted">"{@invitation.organizer} invites {@invitation.addressee else "you"} to"</p>
     <h1>{@invitation.title}</h1>
     if not @invitation.place.is_blank() { <p class="muted">{@invitation.place}</p> }

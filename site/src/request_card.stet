@@ -1,6 +1,5 @@
 // A request to rearrange, as the guest who was asked sees it.
 import icons { Icon }
-import widgets/relative_time { RelativeTime }
 import widgets/toasts
 import ../../src/asks
 import ../../src/overview { Request }
@@ -17,9 +16,7 @@ pub view RequestCard(id: Text, title: Text, organizer: Text, request: Request) {
     <div class="row">
       <DateLeaf slot={request.slot}/>
       <div class="grow">
-        <p class="muted">
-          "{title} · From {organizer} · " <RelativeTime at={request.sent_at} is_past={true}/>
-        </p>
+        <p class="muted">"{organizer} asks about {title}"</p>
         <h2>"Could you rearrange for {slot_text(request.slot)}?"</h2>
       </div>
     </div>
