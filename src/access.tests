@@ -7,17 +7,18 @@ import ./account { joined, signed_in }
 import ./answers
 import ./asks
 import ./cast {
-  Supper, board_of, bo_id, cy_id, di_id, friday, march, nearly_working_supper, saturday, sunday,
-  supper_plan,
+  Supper, board_of, bo_id, cy_id, di_id, friday, guest_named, march, nearly_working_supper,
+  saturday, sunday, supper_plan,
 }
 import ./dates
 import ./fixing
 import ./gathering { Details }
 import ./gatherings
-import ./guests
+import ./guests { NewGuest }
 import ./invitations
 import ./main { play }
 import ./people { invited }
+import ./overview
 
 // This fails if a user can see or change what's another's, or use what's only for staff. It finds
 // each export by itself.
@@ -30,6 +31,34 @@ test "each route keeps users apart" with scenarios {
     :shared_input("POST /_calls/invitations/preview", "code"),
     :shared_input("POST /_calls/invitations/accept", "code"),
   ])
+}
+
+test "a guest, a stranger and an admin are each refused all that's the organizer's" with scenarios {
+  play(() => {
+    Supper { id, ann, bo, .. } = nearly_working_supper()
+    (stranger, admin, before) = (joined("Mal"), signed_in("admin"), board_of(ann, id))
+    attempts = [
+      Server.dates.add(id, [march(9)]),
+      Server.dates.remove(id, friday),
+      Server.guests.add(id, NewGuest { name: "Mal", is_essential: true }),
+      Server.guests.set_essential(id, bo_id, false),
+      Server.guests.remove(id, cy_id),
+      Server.invitations.replace_group_link(id),
+      Server.asks.send(id, friday, bo_id, ""),
+      Server.asks.withdraw(id, friday, bo_id),
+      Server.fixing.fix(id, friday),
+      Server.fixing.reopen(id, friday),
+      Server.gatherings.delete(id, Seen.of(none)),
+    ]
+    for attempt in attempts {
+      expect bo.send(attempt) fails e and e.message == "Only the organizer can do that."
+      expect stranger.send(attempt) fails e and e.kind is :not_found
+      expect admin.send(attempt) fails e and e.kind is :not_found
+    }
+
+    expect admin.send(Server.overview.show(id)) fails e and e.kind is :not_found
+    expect board_of(ann, id) == before
+  })
 }
 
 // Each of the next tests plays a scene twice, changing only a secret, and fails if any route then
@@ -87,6 +116,8 @@ fn plan_together(organizer: TestClient, guest: TestClient, onlooker: TestClient)
 
   accepting = Server.invitations.accept(board_of(organizer, id).group_code)
   for person in [guest, onlooker] { _ = person.send(accepting) }
+  organizer.send(Server.guests.add(id, NewGuest { name: "Gran", is_essential: false }))
+  organizer.send(Server.guests.remove(id, guest_named(organizer, id, "Gran").id))
   guest_id = board_of(organizer, id).guests[0].id
   organizer.send(Server.guests.set_essential(id, guest_id, true))
   for date_id in [friday, saturday, sunday] {

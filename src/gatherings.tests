@@ -42,3 +42,11 @@ test "only the organizer deletes a gathering, and it then goes from everyone's l
     expect bo.send(Server.home.list()).is_empty()
   })
 }
+
+test "one person organizes up to two hundred gatherings" {
+  play(() => {
+    (ann, creating) = (joined("Ann"), Server.gatherings.create(supper_plan()))
+    for _ in 0..200 { _ = ann.send(creating) }
+    expect refusal(ann, creating).starts_with("You can organize up to 200 gatherings.")
+  })
+}

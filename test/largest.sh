@@ -1,0 +1,59 @@
+#!/bin/sh
+# Gives the built server a gathering with the most dates and guests allowed, fixes a date, and checks
+# that it's all still there after the server is killed.
+exec python3 - <<'END'
+import contextlib, json, os, socket, subprocess, tempfile, time, urllib.request, uuid
+
+with socket.socket() as probe:
+    probe.bind(("127.0.0.1", 0))
+    port = probe.getsockname()[1]
+
+site = f"http://127.0.0.1:{port}"
+email, password = "ann@example.com", uuid.uuid4().hex
+browser = urllib.request.build_opener(
+    urllib.request.HTTPCookieProcessor(), urllib.request.ProxyHandler({}))
+
+
+@contextlib.contextmanager
+def serving(data):
+    settings = {"PORT": str(port), "DATA": data, "ADMIN_EMAIL": email, "ADMIN_PASSWORD": password}
+    server = subprocess.Popen([os.environ["PROGRAM"]], env=os.environ | settings)
+    try:
+        for _ in range(300):
+            with contextlib.suppress(OSError):
+                browser.open(f"{site}/healthz", timeout=5)
+                break
+            time.sleep(0.1)
+        yield
+    finally:
+        server.kill()
+        server.wait()
+
+
+def call(name, **arguments):
+    headers = {"Content-Type": "application/json", "Idempotency-Key": uuid.uuid4().hex, "Origin": site}
+    request = urllib.request.Request(f"{site}/_calls/{name}", json.dumps(arguments).encode(), headers)
+    return json.load(browser.open(request, timeout=30))
+
+
+plan = {
+    "details": {"title": "é" * 80, "place": "é" * 120, "note": "é" * 500, "min_turnout": 1},
+    "time_zone": "Asia/Calcutta",  # Some browsers still report this older name.
+    "slots": [{"day": f"2999-01-{day:02}", "starts": "19:00"} for day in range(1, 31)],
+    "guests": [{"name": "é" * 100, "is_essential": False}] * 99,
+    "organizer_comes": True,
+}
+
+with tempfile.TemporaryDirectory() as folder:
+    with serving(f"{folder}/data"):
+        call("account/sign_in", email=email, password=password)
+        gathering = call("gatherings/create", plan=plan)
+        last_date = call("overview/show", id=gathering)["dates"][-1]
+        call("fixing/fix", id=gathering, date_id=last_date["id"])
+
+    with serving(f"{folder}/data"):
+        shown = call("overview/show", id=gathering)
+        assert shown["fixed"]["slot"]["day"] == "2999-01-30"
+        assert [date["outlook"] for date in shown["board"]["dates"]] == ["works"] * 30
+        assert len(shown["board"]["guests"]) == 100
+END
