@@ -5,7 +5,7 @@ The brief leaves these open. Each has the answer that the app gives today.
 
 - **Who can rescue a date?** Only a guest who answered "could rearrange". A no is taken as a no, and silence as silence.
 - **Does the organizer count toward the turnout?** Only if they put themselves on the guest list. They then answer like any guest.
-- **May guests know who is essential?** No, since that also says who isn't. A guest who is asked to rearrange does learn that their yes would make that date work.
+- **May guests know who is essential?** No, since that also says who isn't. A guest who is asked to rearrange does learn that their yes would make that date work, and anyone can tell that a date which was fixed without someone didn't need them.
 - **What if a date stops working after it's fixed?** It stays fixed, since people have planned around it. The organizer is warned, and can reopen the choice.
 
 ## Rules that always hold
@@ -30,7 +30,7 @@ The brief leaves these open. Each has the answer that the app gives today.
 ## Other rules
 - A guest whom the organizer names gets a personal link, which works for one account. They can be essential before they've joined, and no date works until they have.
 - The group link lets anyone join, as a guest who isn't essential. That includes someone who was removed, until the organizer replaces the link.
-- Nobody is on a guest list twice. A personal link isn't used up by the organizer, or by someone who is already on the list.
+- No account is on a guest list twice. But if a named guest joins by the group link, the place that was kept for them stays until the organizer removes it. A personal link isn't used up by the organizer, or by someone who is already on the list.
 - A guest who leaves loses their answers but stays on the organizer's list, so that an essential guest's leaving never makes a date work. They can come back by the group link.
 - Removing a guest or a date removes its answers and requests too.
 - Dates and times are in the time zone where the gathering was created. A date has passed once its start time has, or its whole day if it has no time. It then can't be added, answered, asked about or fixed.
