@@ -1,10 +1,11 @@
 // A guest's screens.
 import test_tabs { css, open_blank_tab, open_tab }
 import server/scenarios { becomes_true, wait }
-import ../account { join_by_form, sign_in_by_form }
+import ../account { join_by_form, joined, sign_in_by_form }
 import ../answers
 import ../cast { Supper, board_of, friday, nearly_working_supper, saturday, start_supper }
 import ../fixing
+import ../invitations
 import ../main { play }
 
 with scenarios, test_tabs
@@ -86,5 +87,18 @@ test "a guest takes the fixed date to their calendar, with its time if it has on
     [file] = tab.downloads() else panic("there should be one")
     expect file.name == "Supper.ics"
     expect file.body.contains("\r\n{start}\r\nSUMMARY:Supper\r\nLOCATION:Ann's flat\r\n")
+  })
+}
+
+test "a long list of yeses ends in a count" {
+  play(() => {
+    Supper { id, ann, bo, .. } = start_supper()
+    for name in ["Ed", "Flo", "Gus", "Hal", "Ivy"] {
+      guest = joined(name)
+      _ = guest.send(Server.invitations.accept(board_of(ann, id).group_code))
+      guest.send(Server.answers.set(id, friday, :yes))
+    }
+
+    expect bo.open_tab("/gatherings/{id}").is_visible("Yes from Ed, Flo, Gus, and 2 others")
   })
 }

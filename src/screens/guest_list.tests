@@ -56,6 +56,7 @@ test "the table has each guest's answer under its date" {
     Supper { id, ann, cy, .. } = nearly_working_supper()
     cy.send(Server.answers.set(id, sunday, :no))
     tab = ann.open_tab("/gatherings/{id}?section=answers")
+    expect tab.texts(css("tbody :has(> .star)")) == ["Bo"]
     expect tab.texts(css("thead th")) == ["Guest", "Fri, Mar 5", "Sat, Mar 6 7:00 PM", "Sun, Mar 7"]
     expect tab.texts(css("tbody td, tbody th")).chunks(4).map(row => row.join(", ")) == [
       "Bo, Could rearrange, No answer, No answer",

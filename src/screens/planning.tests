@@ -1,10 +1,11 @@
 // The screen where an organizer starts a gathering.
-import test_tabs { css }
+import test_tabs { css, open_blank_tab }
 import server/scenarios { wait }
-import ../account { joined }
+import ../account { joined, sign_in_by_form }
 import ../cast { board_of, march }
 import ../home
 import ../main { play }
+import ../overview
 
 with scenarios, test_tabs
 
@@ -58,5 +59,19 @@ test "the calendar puts each day under its weekday, and offers none that have pa
     tab.click("Next month")
     expect tab.is_visible("April 2027") and tab.count(css(".days button")) == 30
     expect tab.texts(css(".days small"))[tab.count(css(".days span"))] == "Thu"
+  })
+}
+
+test "a gathering takes its time zone from the organizer's device" {
+  play(() => {
+    (ann, tab) = (joined("Ann"), open_blank_tab())
+    tab.set_time_zone("Asia/Tokyo")
+    tab.visit("/new")
+    sign_in_by_form(tab, "Ann", "a-password")
+    tab.type("Name", "Supper")
+    tab.click("March 5, 2027")
+    tab.click("Create and get the links")
+    id = copy ann.send(Server.home.list())[0].id
+    expect ann.send(Server.overview.show(id)).time_zone == "Asia/Tokyo"
   })
 }
