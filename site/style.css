@@ -19,7 +19,7 @@
 main.flow:not(.narrow) { max-width: 58rem }
 h1 { font-size: clamp(1.7rem, 5vw, 2.3rem) }
 h2 { font-family: var(--font-heading); font-size: 1.45rem }
-h3 { font-size: 1.1rem; text-wrap: wrap }
+h3 { font-size: clamp(1rem, 4vw, 1.1rem); text-wrap: wrap }
 h1, h2, h3, p { overflow-wrap: anywhere }
 
 .top-bar { display: flex; align-items: center; gap: 0.75rem; padding: 0.7rem max(1rem, 50% - 27rem); border-bottom: 1px solid var(--border); background: var(--card) }
