@@ -14,6 +14,13 @@ pub fn open(stored: Private<Gathering>, user_id: Str) -> Gathering? {
   if saved.includes(user_id) { saved } else { none }
 }
 
+// `open` and its claim both call `includes`, so only this would notice a mistake in that.
+pub proof fn includes_only_its_people(gathering: Gathering, user_id: Str) {
+  claim if gathering.includes(user_id) and gathering.organizer_id != user_id {
+    any _, guest in gathering.guests { guest.seat is :joined(holder) and holder == user_id }
+  }
+}
+
 // The user's gatherings with their ids, newest first.
 pub fn all_for(db: State, user_id: Str) -> List<(Text, Gathering)> {
   ids = db.gatherings.all_with_key(it => it.person, user_id).reversed().keys()
