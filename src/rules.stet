@@ -7,9 +7,10 @@ import ./verdict
 pub fn keeps_others_answers(before: Gathering, after: Gathering, user_id: Str) -> Bool {
   after.guests.all((guest_id, guest) => {
     guest.seat.belongs_to(user_id)
-      or after.dates.all(
-        (date_id, _) => guest.answers.get(date_id) == before.answer(guest_id, date_id)
-      )
+      or (guest.answers.all((date_id, answer) => before.answer(guest_id, date_id) == answer)
+        and after.dates.all(
+          (date_id, _) => guest.answers.get(date_id) == before.answer(guest_id, date_id)
+        ))
   })
 }
 

@@ -6,6 +6,7 @@ import server/members
 import server/private_rows { Private }
 import server/saved_state
 import server/store
+import ./facts
 import ./gathering { Gathering }
 import ./roles { Role }
 import ./rules
@@ -131,7 +132,19 @@ pub State is saved_state.Stored {
     )
     kept_owners = tx.keeps_rule("only the organizer starts or deletes a gathering", own_rows)
     proved require kept_owners
+
+    kept_listed = tx.keeps_rule(
+      "answers and requests are for listed dates",
+      stays_true(before, after, facts.names_only_listed_dates),
+    )
+    proved require kept_listed
   }
+}
+
+// A proof starts from any rows at all, so it needs the exception for one that was already wrong.
+// No change can make such a row, since each fact is true of an empty gathering.
+fn stays_true(before: State, after: State, fact: fn(Gathering) -> Bool) -> Bool {
+  all_edits(before, after, (was, saved) => fact(saved) or not fact(was))
 }
 
 // Tests each gathering that a change saves, as it was and as it is. A new one is compared with one

@@ -50,6 +50,11 @@ fn is_allowed(user_id: Str, make_edit: fn(edit Gathering)) -> Bool {
   passes_rules(holding(supper()), holding(edited), user_id)
 }
 
+fn remove_friday(edit sample: Gathering) {
+  sample.dates.swap_remove(friday)
+  for _, edit guest in sample.guests { guest.answers.swap_remove(friday) }
+}
+
 test "only staff can set someone else's name" {
   var named = State {}
   named.names.put("ann", "Ann")
@@ -64,6 +69,18 @@ test "only guests change their own answers" {
   expect not is_allowed(other, it => { it.guests[bo].answers[friday] = :yes })
   expect not is_allowed(other, it => it.guests[bo].answers.clear())
   expect not is_allowed(other, it => { it.guests[cy].answers[friday] = :yes })
+}
+
+test "a yes or a request can't be planted for a date that's added later" {
+  user_id = each("ann", "bo", "mal")
+  expect not is_allowed(user_id, it => { it.guests[bo].answers[9] = :yes })
+  ask = Ask { note: "", sent_at: Moment.epoch() }
+  expect not is_allowed(user_id, it => { it.guests[bo].asks[9] = ask })
+}
+
+test "a date that's removed leaves no answers behind" {
+  expect is_allowed("ann", remove_friday)
+  expect not is_allowed("ann", it => it.dates.clear())
 }
 
 test "a date is never moved" {
@@ -84,7 +101,7 @@ test "only the organizer changes the plan" {
   expect is_allowed(user_id, it => { it.details.min_turnout = 2 }) == may
   expect is_allowed(user_id, it => { it.guests[bo].is_essential = false }) == may
   expect is_allowed(user_id, it => it.guests.retain((id, _) => id != cy)) == may
-  expect is_allowed(user_id, it => it.dates.clear()) == may
+  expect is_allowed(user_id, remove_friday) == may
   expect is_allowed(user_id, it => { it.guests[9] = Guest { name: "Di", seat: :invited } }) == may
 }
 
