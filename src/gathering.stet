@@ -94,6 +94,8 @@ pub fn Gathering.includes(self, user_id: Str) -> Bool {
 pub fn Gathering.place_of(self, user_id: Str) -> Int? {
   claim if result is some(id) {
     @guests.get(id) is some(guest) and guest.seat.belongs_to(user_id)
+  } else {
+    every _, guest in @guests { not guest.seat.belongs_to(user_id) }
   }
 
   for id, guest in @guests {

@@ -27,6 +27,25 @@ pub fn keeps_others_seats(before: Gathering, after: Gathering, user_id: Str) -> 
   })
 }
 
+// A place that's kept for a named guest is never the organizer's to take.
+pub fn keeps_organizer_out_of_kept_places(before: Gathering, after: Gathering) -> Bool {
+  after.guests.all((id, guest) => {
+    was = before.guests.get(id)
+    is_kept = if was is some(place) { place.seat is :invited } else { guest.link is not none }
+    not (is_kept and guest.seat.belongs_to(before.organizer_id))
+  })
+}
+
+// Whoever takes a place has no other. Nobody can take one for someone else (`keeps_others_seats`),
+// so this only has to look at the user's.
+pub fn takes_no_second_place(before: Gathering, after: Gathering, user_id: Str) -> Bool {
+  after.guests.all((id, guest) => {
+    not guest.seat.belongs_to(user_id)
+      or (before.guests.get(id) is some(was) and was.seat.belongs_to(user_id))
+      or after.guests.all((other_id, other) => other_id == id or not other.seat.belongs_to(user_id))
+  })
+}
+
 // Whether a change leaves alone all that's the organizer's to decide.
 pub fn keeps_plan(before: Gathering, after: Gathering, user_id: Str) -> Bool {
   // A new field won't compile until it's listed here.

@@ -103,6 +103,17 @@ pub State is saved_state.Stored {
     kept_seats = tx.keeps_rule("nobody joins or leaves for someone else", own_seats)
     proved require kept_seats
 
+    single_places =
+      all_edits(before, after, (was, saved) => rules.takes_no_second_place(was, saved, user_id))
+    kept_single = tx.keeps_rule("nobody takes a second place", single_places)
+    proved require kept_single
+
+    kept_reserved = tx.keeps_rule(
+      "the organizer takes no place that's kept for a guest",
+      all_edits(before, after, rules.keeps_organizer_out_of_kept_places),
+    )
+    proved require kept_reserved
+
     own_plans = all_edits(
       before,
       after,

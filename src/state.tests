@@ -1,7 +1,7 @@
 // These tests break each rule in `State.rules` on purpose. The mutations never do, so nothing else
 // would notice if a rule were weakened or removed.
 import time
-import ./gathering { Ask, Candidate, Details, Guest, Reply, Seat, Slot }
+import ./gathering { Ask, Candidate, Details, Guest, PersonalLink, Reply, Seat, Slot }
 
 const friday = 1
 const bo = 2
@@ -13,6 +13,7 @@ fn supper() -> Gathering {
     organizer_id: "ann",
     group_code: "code",
     details: Details { title: "Supper", min_turnout: 1 },
+    last_id: cy,
   }
 
   sample.dates[friday] = Candidate {
@@ -55,6 +56,16 @@ fn remove_friday(edit sample: Gathering) {
   for _, edit guest in sample.guests { guest.answers.swap_remove(friday) }
 }
 
+fn bo_leaves(edit sample: Gathering) {
+  sample.guests[bo].seat = :left("bo")
+  sample.guests[bo].answers.clear()
+}
+
+fn add_guest(edit sample: Gathering, seat: Seat, link: PersonalLink? = none) {
+  id = sample.new_id()
+  sample.guests[id] = Guest { name: "Di", seat, link }
+}
+
 test "only staff can set someone else's name" {
   var named = State {}
   named.names.put("ann", "Ann")
@@ -95,6 +106,24 @@ test "nobody joins or leaves for someone else" {
   expect not is_allowed("ann", it => { it.guests[bo].seat = seat })
 }
 
+test "nobody takes a second place, even after leaving the first" {
+  expect is_allowed("di", it => add_guest(edit it, :joined("di")))
+  expect not is_allowed("bo", it => add_guest(edit it, :joined("bo")))
+  expect not is_allowed("bo", it => { it.guests[cy].seat = :joined("bo") })
+  expect not is_allowed("ann", it => for _ in 0..2 { add_guest(edit it, :joined("ann")) })
+  expect not is_allowed("bo", it => {
+    bo_leaves(edit it)
+    add_guest(edit it, :joined("bo"))
+  })
+}
+
+test "the organizer takes no place that's kept for a guest" {
+  expect is_allowed("ann", it => add_guest(edit it, :joined("ann")))
+  expect not is_allowed("ann", it => { it.guests[cy].seat = :joined("ann") })
+  link = PersonalLink { name: "Di", code: "for-di" }
+  expect not is_allowed("ann", it => add_guest(edit it, :joined("ann"), link))
+}
+
 test "only the organizer changes the plan" {
   user_id = each("ann", "bo")
   may = user_id == "ann"
@@ -102,7 +131,7 @@ test "only the organizer changes the plan" {
   expect is_allowed(user_id, it => { it.guests[bo].is_essential = false }) == may
   expect is_allowed(user_id, it => it.guests.retain((id, _) => id != cy)) == may
   expect is_allowed(user_id, remove_friday) == may
-  expect is_allowed(user_id, it => { it.guests[9] = Guest { name: "Di", seat: :invited } }) == may
+  expect is_allowed(user_id, it => add_guest(edit it, :invited)) == may
 }
 
 test "the organizer asks a rescuer, who alone replies" {
