@@ -8,3 +8,15 @@ pub fn names_only_listed_dates(gathering: Gathering) -> Bool {
       and guest.asks.all((date_id, _) => gathering.dates.has(date_id))
   })
 }
+
+// Otherwise someone who has left, or has never come, would count toward the turnout.
+pub fn hears_only_from_joined_guests(gathering: Gathering) -> Bool {
+  gathering.guests.all(
+    (_, guest) => guest.seat is :joined(_) or (guest.answers.is_empty() and guest.asks.is_empty())
+  )
+}
+
+pub fn lists_its_fixed_date(gathering: Gathering) -> Bool {
+  date_id = gathering.fixed_date_id else return true
+  gathering.dates.has(date_id)
+}

@@ -149,6 +149,18 @@ pub State is saved_state.Stored {
       stays_true(before, after, facts.names_only_listed_dates),
     )
     proved require kept_listed
+
+    kept_joined = tx.keeps_rule(
+      "only a guest who has joined has answers or requests",
+      stays_true(before, after, facts.hears_only_from_joined_guests),
+    )
+    proved require kept_joined
+
+    kept_fixed_date = tx.keeps_rule(
+      "the fixed date is on the list",
+      stays_true(before, after, facts.lists_its_fixed_date),
+    )
+    proved require kept_fixed_date
   }
 }
 

@@ -46,9 +46,13 @@ fn holding(saved: Gathering) -> State {
 }
 
 fn is_allowed(user_id: Str, make_edit: fn(edit Gathering)) -> Bool {
-  var edited = supper()
+  is_allowed_from(supper(), user_id, make_edit)
+}
+
+fn is_allowed_from(saved: Gathering, user_id: Str, make_edit: fn(edit Gathering)) -> Bool {
+  var edited = copy saved
   make_edit(edit edited)
-  passes_rules(holding(supper()), holding(edited), user_id)
+  passes_rules(holding(saved), holding(edited), user_id)
 }
 
 fn remove_friday(edit sample: Gathering) {
@@ -100,7 +104,7 @@ test "a date is never moved" {
 
 test "nobody joins or leaves for someone else" {
   expect is_allowed("cy", it => { it.guests[cy].seat = :joined("cy") })
-  expect is_allowed("bo", it => { it.guests[bo].seat = :left("bo") })
+  expect is_allowed("bo", bo_leaves)
   expect not is_allowed("ann", it => { it.guests[cy].seat = :joined("cy") })
   seat: Seat = each(:joined("ann"), :left("bo"), :invited)
   expect not is_allowed("ann", it => { it.guests[bo].seat = seat })
@@ -122,6 +126,24 @@ test "the organizer takes no place that's kept for a guest" {
   expect not is_allowed("ann", it => { it.guests[cy].seat = :joined("ann") })
   link = PersonalLink { name: "Di", code: "for-di" }
   expect not is_allowed("ann", it => add_guest(edit it, :joined("ann"), link))
+}
+
+test "a guest who has left keeps no answer and no request" {
+  expect not is_allowed("bo", it => { it.guests[bo].seat = :left("bo") })
+
+  var sample = supper()
+  bo_leaves(edit sample)
+  expect not is_allowed_from(sample, "bo", it => { it.guests[bo].answers[friday] = :yes })
+
+  sample = supper()
+  sample.guests[bo].asks[friday] = Ask { note: "", sent_at: Moment.epoch() }
+  expect not is_allowed_from(sample, "bo", bo_leaves)
+}
+
+test "the fixed date stays on the list until it's reopened" {
+  fixed = Gathering { ..supper(), fixed_date_id: friday }
+  expect not is_allowed_from(fixed, "ann", remove_friday)
+  expect is_allowed_from(fixed, "ann", it => { it.fixed_date_id = none })
 }
 
 test "only the organizer changes the plan" {
