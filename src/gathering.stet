@@ -114,7 +114,7 @@ pub fn Gathering.ask(self, guest_id: Int, date_id: Int) -> Ask? {
 }
 
 pub fn Gathering.emptied(self) -> Gathering {
-  Gathering { ..self, dates: Map(), guests: Map(), fixed_date_id: none }
+  Gathering { ..self, dates: Map(), guests: Map(), fixed_date_id: none, last_id: 0 }
 }
 
 // An id for a date or a guest. None is used twice, so a stale screen can't act on the wrong one.

@@ -1,6 +1,6 @@
 // How a gathering may change. `State.rules` applies each of these to every change that's saved,
 // with the gathering as it was `before` and `after`, and the user who made the change.
-import ./gathering { Ask, Gathering }
+import ./gathering { Ask, Gathering, Guest }
 import ./verdict
 
 // Removing a guest or a date takes its answers along, and doesn't count as changing them.
@@ -17,6 +17,25 @@ pub fn keeps_others_answers(before: Gathering, after: Gathering, user_id: Str) -
 // If a date could be moved, a yes would move with it to a day that the guest never agreed to.
 pub fn moves_no_date(before: Gathering, after: Gathering) -> Bool {
   after.dates.all((id, date) => not before.dates.has(id) or before.dates.get(id) == date)
+}
+
+// Each new date or guest gets an id that has never been used, so that a stale screen can't answer for
+// the wrong date or remove the wrong guest.
+pub fn reuses_no_id(before: Gathering, after: Gathering) -> Bool {
+  before.last_id <= after.last_id
+    and after.dates.all((id, _) => before.dates.has(id) or before.last_id < id <= after.last_id)
+    and after.guests.all((id, _) => before.guests.has(id) or before.last_id < id <= after.last_id)
+}
+
+// A yes is shown under its guest's name, and whoever could rewrite a link could take its place.
+pub fn keeps_names_and_links(before: Gathering, after: Gathering, user_id: Str) -> Bool {
+  after.guests.all((id, guest) => {
+    was = before.guests.get(id) else return true
+
+    // A new field won't compile until it's listed here. The rest have rules of their own.
+    Guest { name, link, seat, is_essential: _, answers: _, asks: _ } = guest
+    link == was.link and (name == was.name or seat == :joined(user_id))
+  })
 }
 
 pub fn keeps_others_seats(before: Gathering, after: Gathering, user_id: Str) -> Bool {
@@ -57,7 +76,7 @@ pub fn keeps_plan(before: Gathering, after: Gathering, user_id: Str) -> Bool {
     dates,
     fixed_date_id,
     guests,
-    last_id: _,
+    last_id,
   } = after
 
   organizer_id == before.organizer_id
@@ -66,11 +85,19 @@ pub fn keeps_plan(before: Gathering, after: Gathering, user_id: Str) -> Bool {
     and group_code == before.group_code
     and dates == before.dates
     and fixed_date_id == before.fixed_date_id
+    and (last_id == before.last_id or adds_next_guest(before, after))
     and before.guests.all((id, _) => guests.has(id))
     and guests.all((id, guest) => match before.guests.get(id) {
       some(was) => guest.is_essential == was.is_essential
       none => guest.seat.belongs_to(user_id) and not guest.is_essential
     })
+}
+
+// Whether a change uses up just one id, for a guest that it adds.
+fn adds_next_guest(before: Gathering, after: Gathering) -> Bool {
+  before.last_id.checked_add(1) == after.last_id
+    and after.guests.has(after.last_id)
+    and not before.guests.has(after.last_id)
 }
 
 // Only the organizer makes a request, and only of a rescuer. Only that guest replies to it.

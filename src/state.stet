@@ -98,6 +98,14 @@ pub State is saved_state.Stored {
       tx.keeps_rule("a date is never moved", all_edits(before, after, rules.moves_no_date))
     proved require kept_dates
 
+    kept_ids = tx.keeps_rule("no id is used twice", all_edits(before, after, rules.reuses_no_id))
+    proved require kept_ids
+
+    own_names =
+      all_edits(before, after, (was, saved) => rules.keeps_names_and_links(was, saved, user_id))
+    kept_names = tx.keeps_rule("nobody renames another guest or changes a personal link", own_names)
+    proved require kept_names
+
     own_seats =
       all_edits(before, after, (was, saved) => rules.keeps_others_seats(was, saved, user_id))
     kept_seats = tx.keeps_rule("nobody joins or leaves for someone else", own_seats)

@@ -102,6 +102,34 @@ test "a date is never moved" {
   expect not is_allowed("ann", it => { it.dates[friday].slot.starts = time.TimeOfDay.of(9, 0, 0) })
 }
 
+test "no id is used twice" {
+  expect not is_allowed(each("ann", "bo", "mal"), it => { it.last_id = 0 })
+
+  (date, guest) = (supper().dates[friday], supper().guests[cy])
+  id = each(friday, cy, cy + 1, cy + 2)
+  cleared = Gathering { ..supper(), dates: Map(), guests: Map() }
+  expect is_allowed_from(cleared, "ann", it => {
+    it.last_id = cy + 1
+    if each(true, false) { it.dates[id] = date } else { it.guests[id] = guest }
+  }) == (id == cy + 1)
+}
+
+test "nobody but the organizer can use up the ids" {
+  expect not is_allowed(each("bo", "mal"), it => { it.last_id += 1 })
+  expect not is_allowed("mal", it => {
+    it.last_id = Int.max_value() - 1
+    add_guest(edit it, :joined("mal"))
+  })
+}
+
+test "nobody renames another guest or changes a personal link" {
+  user_id = each("ann", "bo", "mal", "")
+  expect is_allowed(user_id, it => { it.guests[bo].name = "Gran" }) == (user_id == "bo")
+  expect not is_allowed(user_id, it => { it.guests[cy].name = "Gran" })
+  link = PersonalLink { name: "Cy", code: "known" }
+  expect not is_allowed(user_id, it => { it.guests[cy].link = link })
+}
+
 test "nobody joins or leaves for someone else" {
   expect is_allowed("cy", it => { it.guests[cy].seat = :joined("cy") })
   expect is_allowed("bo", bo_leaves)
