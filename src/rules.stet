@@ -19,8 +19,8 @@ pub fn moves_no_date(before: Gathering, after: Gathering) -> Bool {
   after.dates.all((id, date) => not before.dates.has(id) or before.dates.get(id) == date)
 }
 
-// Each new date or guest gets an id that has never been used, so that a stale screen can't answer for
-// the wrong date or remove the wrong guest.
+// Each new date or guest gets an id that has never been used, so that a stale screen can't answer
+// for the wrong date or remove the wrong guest.
 pub fn reuses_no_id(before: Gathering, after: Gathering) -> Bool {
   before.last_id <= after.last_id
     and after.dates.all((id, _) => before.dates.has(id) or before.last_id < id <= after.last_id)
@@ -115,6 +115,20 @@ pub fn keeps_requests_genuine(before: Gathering, after: Gathering, user_id: Str)
         some(replied) => is_own and earlier == Ask { ..replied, reply: none }
       }
     })
+  })
+}
+
+// A guest who stays loses no answer and no reply for a date that stays. A request only goes if the
+// organizer withdraws it while it's waiting.
+pub fn drops_nothing(before: Gathering, after: Gathering, user_id: Str) -> Bool {
+  is_organizer = before.organizer_id == user_id
+  after.guests.all((id, guest) => {
+    was = before.guests.get(id) else return true
+    if guest.seat is :left(_) { return true }
+    was.answers.all((date_id, _) => guest.answers.has(date_id) or not after.dates.has(date_id))
+      and was.asks.all((date_id, ask) => {
+        guest.asks.has(date_id) or not after.dates.has(date_id) or (is_organizer and ask.reply is none)
+      })
   })
 }
 

@@ -136,6 +136,11 @@ pub State is saved_state.Stored {
       tx.keeps_rule("the organizer asks a rescuer, who alone replies", genuine_requests)
     proved require kept_requests
 
+    nothing_dropped =
+      all_edits(before, after, (was, saved) => rules.drops_nothing(was, saved, user_id))
+    kept_everything = tx.keeps_rule("no answer, request or reply is dropped", nothing_dropped)
+    proved require kept_everything
+
     sound_fixes =
       all_edits(before, after, (was, saved) => rules.fixes_only_what_works(was, saved, now))
     kept_fixes = tx.keeps_rule("a date is fixed only while it works", sound_fixes)

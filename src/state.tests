@@ -199,6 +199,17 @@ test "the organizer asks a rescuer, who alone replies" {
   expect not passes_rules(asked, holding(supper()), "cy")
 }
 
+test "no answer, request or reply is dropped" {
+  expect not is_allowed("bo", it => it.guests[bo].answers.clear())
+
+  user_id = each("ann", "bo")
+  var sample = supper()
+  sample.guests[bo].asks[friday] = Ask { note: "", sent_at: Moment.epoch() }
+  expect is_allowed_from(sample, user_id, it => it.guests[bo].asks.clear()) == (user_id == "ann")
+  sample.guests[bo].asks[friday].reply = Reply { is_yes: false, note: "", sent_at: Moment.epoch() }
+  expect not is_allowed_from(sample, user_id, it => it.guests[bo].asks.clear())
+}
+
 test "a date is fixed only while it works, before it has passed, and by the organizer" {
   expect not is_allowed("ann", it => { it.fixed_date_id = friday })
 
