@@ -71,6 +71,7 @@ pub fn by_link(db: State, user_id: Str, code: Str) -> Admission {
     match result.guest_id {
       none => result.gathering.group_code == code
       some(kept_id) => result.gathering.guests.get(kept_id) is some(kept)
+        and result.gathering.organizer_id != user_id
         and kept.link?.code == code
         and (kept.seat is :invited or kept.seat.belongs_to(user_id))
     }

@@ -8,6 +8,7 @@ import ../share/limits { max_dates }
 import ./access
 import ./gathering { Candidate, Gathering, Guest, Slot }
 import ./news_mail
+import ./rules
 import ./state { State }
 
 export mutation add(edit db: State, edit tx: Tx, id: Text, slots: List<Slot>) {
@@ -25,16 +26,29 @@ export mutation add(edit db: State, edit tx: Tx, id: Text, slots: List<Slot>) {
 export mutation remove(edit db: State, edit tx: Tx, id: Text, date_id: Int) {
   var gathering = access.as_organizer(db, tx.user_id, id)
   check_none_fixed(gathering)
+  take_off(edit gathering, date_id)
+  db.save(id, gathering)
+}
+
+fn take_off(edit gathering: Gathering, date_id: Int) {
+  claim rules.hold_for_guests(old gathering, gathering, old gathering.organizer_id)
+
   gathering.dates.swap_remove(date_id)
   forget(edit gathering.guests, date_id)
-  db.save(id, gathering)
 }
 
 // Removes every guest's answer and request for a date.
 fn forget(edit guests: Map<Int, Guest>, date_id: Int) {
+  claim every id, _ in old guests { guests.has(id) }
+  claim every id, kept in guests {
+    (old guests).get(id) is some(was) and has_lost_only(date_id, was, kept)
+  }
+
+  claim every _, kept in guests { not kept.answers.has(date_id) and not kept.asks.has(date_id) }
+
   for _, edit guest in guests {
     invariant every id, kept in guests {
-      (old guests).get(id) is some(was) and differ_only_on(date_id, was, kept)
+      (old guests).get(id) is some(was) and has_lost_only(date_id, was, kept)
     }
 
     guest.answers.swap_remove(date_id)
@@ -42,12 +56,21 @@ fn forget(edit guests: Map<Int, Guest>, date_id: Int) {
   }
 }
 
-spec fn differ_only_on(date_id: Int, a: Guest, b: Guest) -> Bool {
-  a.seat == b.seat and every other: Int {
-    if other != date_id {
-      a.answers.get(other) == b.answers.get(other) and a.asks.get(other) == b.asks.get(other)
+spec fn has_lost_only(date_id: Int, was: Guest, kept: Guest) -> Bool {
+  kept.name == was.name
+    and kept.seat == was.seat
+    and kept.link == was.link
+    and kept.is_essential == was.is_essential
+    and kept.answers.size <= was.answers.size
+    and kept.asks.size <= was.asks.size
+    and (every id, answer in kept.answers { was.answers.get(id) == answer })
+    and (every id, _ in kept.asks { was.asks.has(id) })
+    and every other: Int {
+      if other != date_id {
+        was.answers.get(other) == kept.answers.get(other)
+          and was.asks.get(other) == kept.asks.get(other)
+      }
     }
-  }
 }
 
 pub fn check_none_fixed(gathering: Gathering) {
@@ -62,15 +85,12 @@ pub fn check_upcoming(gathering: Gathering, date_id: Int, now: Moment) {
 
 // Adds the slots that aren't listed yet.
 pub fn propose(edit gathering: Gathering, slots: [Slot], now: Moment) {
+  claim only_adds_dates(old gathering, gathering)
+
   if slots.is_empty() { fail calls.invalid("Pick at least one date.") }
 
   for slot in slots {
-    invariant every date_id, date in old gathering.dates { gathering.dates.get(date_id) == date }
-    invariant identical(gathering, Gathering {
-      ..old gathering,
-      dates: gathering.dates,
-      last_id: gathering.last_id,
-    })
+    invariant only_adds_dates(old gathering, gathering)
 
     if gathering.dates.any((_, date) => date.slot == slot) { continue }
     if gathering.dates.size >= max_dates {
@@ -85,6 +105,13 @@ pub fn propose(edit gathering: Gathering, slots: [Slot], now: Moment) {
     date_id = gathering.new_id()
     gathering.dates[date_id] = Candidate { slot, passes_at }
   }
+}
+
+spec fn only_adds_dates(was: Gathering, changed: Gathering) -> Bool {
+  identical(changed, Gathering { ..was, dates: changed.dates, last_id: changed.last_id })
+    and changed.last_id >= was.last_id
+    and (every id, date in was.dates { changed.dates.get(id) == date })
+    and every id, _ in changed.dates { was.dates.has(id) or was.last_id < id <= changed.last_id }
 }
 
 // A slot passes when it starts, or at the end of its day if it has no time.

@@ -38,11 +38,20 @@ export mutation create(edit db: State, edit tx: Tx, plan: Plan) -> Text {
     seat_organizer(edit gathering, account.name_of(db, tx.user_id))
   }
 
+  spec own_id = gathering.last_id
   for guest in plan.guests {
     invariant gathering.organizer_id == tx.user_id and gathering.fixed_date_id is none
+    invariant gathering.last_id >= 0
+    invariant every id, listed in gathering.guests { listed.seat is :invited or id == own_id }
+    invariant every id, _ in gathering.dates { 0 < id <= gathering.last_id }
+    invariant every id, _ in gathering.guests { 0 < id <= gathering.last_id }
+    invariant every _, listed in gathering.guests {
+      every date_id, _ in listed.answers { gathering.dates.has(date_id) }
+    }
+
     invariant every _, listed in gathering.guests {
       listed.asks.is_empty()
-        and (listed.seat == :joined(tx.user_id)
+        and ((listed.seat == :joined(tx.user_id) and listed.link is none)
           or (listed.seat is :invited and listed.answers.is_empty()))
     }
 

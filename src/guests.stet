@@ -48,10 +48,22 @@ pub fn invite(edit gathering: Gathering, guest: NewGuest, code: Str) {
 }
 
 pub fn put_on_list(edit gathering: Gathering, take guest: Guest) {
+  claim if succeeds { only_adds(old guest, old gathering, gathering) }
+
   if gathering.guests.size >= max_guests {
     fail calls.invalid("The guest list is full. A gathering can have up to {max_guests} guests.")
   }
 
   guest_id = gathering.new_id()
   gathering.guests[guest_id] = guest
+}
+
+pub spec fn only_adds(guest: Guest, was: Gathering, changed: Gathering) -> Bool {
+  identical(changed, Gathering { ..was, guests: changed.guests, last_id: changed.last_id })
+    and changed.last_id == was.last_id + 1
+    and not was.guests.has(changed.last_id)
+    and identical(changed.guests.get(changed.last_id), some(guest))
+    and every id: Int {
+      id == changed.last_id or identical(changed.guests.get(id), was.guests.get(id))
+    }
 }

@@ -2,9 +2,10 @@
 import server/backend { Tx, User }
 import ./access
 import ./account
-import ./gathering { Guest }
+import ./gathering { Gathering, Guest }
 import ./guests
 import ./news_mail
+import ./rules
 import ./state { State }
 import ./verdict
 
@@ -33,21 +34,30 @@ export query preview(user: User, db: State, code: Text) -> Preview {
 export mutation accept(edit db: State, edit tx: Tx, code: Text) -> Text {
   admission = access.by_link(db, tx.user_id, code)
   var gathering = admission.gathering
-  name = account.name_of(db, tx.user_id)
-
-  // Someone who has a place already keeps that one, so that they never count twice.
-  if gathering.place_of(tx.user_id) is some(own_id) {
-    gathering.guests[own_id].seat = :joined(tx.user_id)
-  } else if admission.guest_id is some(kept_id) {
-    edit guest = gathering.guests[kept_id]
-    guest.name = name
-    guest.seat = :joined(tx.user_id)
-  } else {
-    guests.put_on_list(edit gathering, Guest { name, seat: :joined(tx.user_id) })
-  }
-
+  seat(edit gathering, tx.user_id, account.name_of(db, tx.user_id), admission.guest_id)
   db.save(admission.id, gathering)
   admission.id
+}
+
+fn seat(edit gathering: Gathering, user_id: Str, name: Str, kept_place: Int?) {
+  proved require if kept_place is some(id) {
+    gathering.organizer_id != user_id
+      and gathering.guests.get(id) is some(kept)
+      and (kept.seat is :invited or kept.seat.belongs_to(user_id))
+  }
+
+  claim if succeeds { rules.hold_for_guests(old gathering, gathering, user_id) }
+
+  // Someone who has a place already keeps that one, so that they never count twice.
+  if gathering.place_of(user_id) is some(own_id) {
+    gathering.guests[own_id].seat = :joined(user_id)
+  } else if kept_place is some(kept_id) {
+    edit guest = gathering.guests[kept_id]
+    guest.name = name
+    guest.seat = :joined(user_id)
+  } else {
+    guests.put_on_list(edit gathering, Guest { name, seat: :joined(user_id) })
+  }
 }
 
 // The place stays on the list. If it went, an essential guest could make a date work by leaving.

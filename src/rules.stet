@@ -1,5 +1,6 @@
 // How a gathering may change. `State.rules` applies each of these to every change that's saved,
 // with the gathering as it was `before` and `after`, and the user who made the change.
+import ./facts
 import ./gathering { Ask, Gathering, Guest }
 import ./verdict
 
@@ -127,7 +128,9 @@ pub fn drops_nothing(before: Gathering, after: Gathering, user_id: Str) -> Bool 
     if guest.seat is :left(_) { return true }
     was.answers.all((date_id, _) => guest.answers.has(date_id) or not after.dates.has(date_id))
       and was.asks.all((date_id, ask) => {
-        guest.asks.has(date_id) or not after.dates.has(date_id) or (is_organizer and ask.reply is none)
+        guest.asks.has(date_id)
+          or not after.dates.has(date_id)
+          or (is_organizer and ask.reply is none)
       })
   })
 }
@@ -136,4 +139,21 @@ pub fn fixes_only_what_works(before: Gathering, after: Gathering, now: Moment) -
   date_id = after.fixed_date_id else return true
   if before.fixed_date_id == date_id { return true }
   after.dates.get(date_id) is some(date) and now < date.passes_at and verdict.works(after, date_id)
+}
+
+// The rules that go through the guest list. If the proofs of `State.rules` get lost in a mutation,
+// move its edit to a function that claims this, which is much quicker to prove there.
+pub spec fn hold_for_guests(before: Gathering, after: Gathering, user_id: Str) -> Bool {
+  keeps_others_answers(before, after, user_id)
+    and reuses_no_id(before, after)
+    and keeps_names_and_links(before, after, user_id)
+    and keeps_others_seats(before, after, user_id)
+    and keeps_organizer_out_of_kept_places(before, after)
+    and takes_no_second_place(before, after, user_id)
+    and (before.organizer_id == user_id or keeps_plan(before, after, user_id))
+    and keeps_requests_genuine(before, after, user_id)
+    and drops_nothing(before, after, user_id)
+    and (facts.names_only_listed_dates(after) or not facts.names_only_listed_dates(before))
+    and (facts.hears_only_from_joined_guests(after)
+      or not facts.hears_only_from_joined_guests(before))
 }
