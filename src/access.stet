@@ -29,6 +29,9 @@ pub fn all_for(db: State, user_id: Str) -> List<(Text, Gathering)> {
 
 // A stranger is told the same whether or not the gathering exists.
 pub fn as_anyone_included(db: State, user_id: Str, id: Str) -> Gathering {
+  claim succeeds == (db.saved(id) is some(saved) and saved.includes(user_id))
+  claim if succeeds { identical(db.saved(id), some(result)) }
+
   if db.gatherings.get(id) is some(stored) and open(stored, user_id) is some(found) { return found }
   fail calls.not_found("This gathering has been deleted, or you aren't on its guest list.")
 }
@@ -49,6 +52,14 @@ pub fn as_guest(db: State, user_id: Str, id: Str) -> (Gathering, Int) {
 }
 
 pub fn own_place(gathering: Gathering, user_id: Str) -> Int? {
+  claim if result is some(id) { gathering.guests.get(id)?.seat == :joined(user_id) }
+
+  // Nobody has two places (rules.stet), so whoever has joined hasn't also left.
+  claim if result is none {
+    (every _, guest in gathering.guests { guest.seat != :joined(user_id) })
+      or any _, guest in gathering.guests { guest.seat == :left(user_id) }
+  }
+
   guest_id = try gathering.place_of(user_id)
   if gathering.guests[guest_id].seat is :joined(_) { guest_id } else { none }
 }

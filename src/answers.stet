@@ -2,6 +2,7 @@
 import server/backend { Tx }
 import ./access
 import ./dates
+import ./effects { changes_only, is_upcoming, with_reply }
 import ./gathering { Answer }
 import ./news_mail
 import ./state { State }
@@ -9,6 +10,23 @@ import ./verdict
 
 // There's no way to say whose answer this is. It's always the caller's.
 export mutation set(edit db: State, edit tx: Tx, id: Text, date_id: Int, answer: Answer) {
+  claim succeeds
+    == ((old db).saved(id) is some(was)
+      and access.own_place(was, tx.user_id) is not none
+      and is_upcoming(was, date_id, tx.now)
+      and (was.fixed_date_id is none or was.fixed_date_id == date_id))
+  claim if succeeds {
+    db.has_edit(old db, id, (was, saved) => {
+      access.own_place(was, tx.user_id) is some(own_id)
+        and saved.answer(own_id, date_id) == answer
+        and changes_only(was, saved, own_id, date_id)
+        and saved.ask(own_id, date_id) == match answer {
+          :could_rearrange => was.ask(own_id, date_id)
+          :yes | :no => with_reply(was.ask(own_id, date_id), answer is :yes, "", tx.now)
+        }
+    })
+  }
+
   var (gathering, guest_id) = access.as_guest(db, tx.user_id, id)
   if gathering.fixed_date_id != date_id { dates.check_none_fixed(gathering) }
   dates.check_upcoming(gathering, date_id, tx.now)

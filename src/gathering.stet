@@ -1,5 +1,6 @@
 // A gathering as it's saved. Nothing here knows about the store or about who is calling.
 import time
+import ./effects { changes_only_date, is_waiting, with_reply }
 
 // A form shows the message that follows each `where`.
 pub type Title = Text
@@ -64,7 +65,14 @@ pub fn Guest.give_answer(
   note: Note,
   now: Moment,
 ) -> ignorable Bool {
-  claim @seat == old @seat and @is_essential == old @is_essential
+  spec asked = old @asks.get(date_id)
+  claim @answers.get(date_id) == answer and changes_only_date(old self, self, date_id)
+  claim @asks.get(date_id) == match answer {
+    :could_rearrange => asked
+    :yes | :no => with_reply(asked, answer is :yes, note, now)
+  }
+
+  claim result == (answer is not :could_rearrange and is_waiting(asked))
 
   @answers[date_id] = answer
   is_reply = answer is not :could_rearrange and @owes_reply(date_id)

@@ -52,8 +52,27 @@ pub fn State.add(edit self, id: Str, take started: Gathering) {
 }
 
 pub fn State.save(edit self, id: Str, take changed: Gathering) {
+  claim identical(@saved(id), some(old changed))
+  claim @gatherings.differs_only_at(old @gatherings, id)
+
   owner = copy changed.organizer_id
   @gatherings.put(id, Private(owner, changed))
+}
+
+// What's saved under an id. Only claims can call this.
+pub spec fn State.saved(self, id: Str) -> Gathering? { contents(@gatherings.row(id)) }
+
+// Whether only this gathering differs from `before`, and `is_right` of it as it was and as it is.
+pub spec fn State.has_edit(
+  self,
+  before: State,
+  id: Str,
+  is_right: fn(Gathering, Gathering) -> Bool,
+) -> Bool {
+  @gatherings.differs_only_at(before.gatherings, id)
+    and before.saved(id) is some(was)
+    and @saved(id) is some(saved)
+    and is_right(was, saved)
 }
 
 pub State is store.Tables
