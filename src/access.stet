@@ -19,10 +19,20 @@ pub proof fn includes_only_its_people(gathering: Gathering, user_id: Str) {
   claim if gathering.includes(user_id) and gathering.organizer_id != user_id {
     any _, guest in gathering.guests { guest.seat is :joined(holder) and holder == user_id }
   }
+
+  // Nor does it leave any of them out.
+  claim gathering.includes(gathering.organizer_id)
+  claim every _, guest in gathering.guests {
+    if guest.seat == :joined(user_id) { gathering.includes(user_id) }
+  }
 }
 
 // The user's gatherings with their ids, newest first.
 pub fn all_for(db: State, user_id: Str) -> List<(Text, Gathering)> {
+  claim every entry in result {
+    identical(db.saved(entry.0), some(entry.1)) and entry.1.includes(user_id)
+  }
+
   ids = db.gatherings.all_with_key(it => it.person, user_id).reversed().keys()
   ids.filter_map(id => (copy id, try open(try db.gatherings.get(id), user_id)))
 }
@@ -68,6 +78,7 @@ pub fn organizes(gathering: Gathering, user_id: Str) -> Bool { gathering.organiz
 
 pub fn board_for(gathering: Gathering, user_id: Str, now: Moment) -> Board? {
   claim (result is not none) == (gathering.organizer_id == user_id)
+  claim if result is some(shown) { shown.is_true_of(gathering, now) }
 
   if organizes(gathering, user_id) { Board(gathering, now) } else { none }
 }

@@ -37,7 +37,61 @@ pub data Board {
   guests: List<GuestReport>,
 }
 
+// Every date is reported, and reported truly.
+pub spec fn Board.is_true_of(self, gathering: Gathering, now: Moment) -> Bool {
+  (every id, _ in gathering.dates {
+    any report in @dates { report.id == id }
+  })
+    and every report in @dates {
+      gathering.dates.get(report.id) is some(date) and report.is_true_of(gathering, date, now)
+    }
+}
+
+spec fn DateReport.is_true_of(self, gathering: Gathering, date: Candidate, now: Moment) -> Bool {
+  is_upcoming = now < date.passes_at
+  @slot == date.slot
+    and (@outlook is :passed) == (not is_upcoming)
+    and (@outlook is :works) == (is_upcoming and verdict.works(gathering, @id))
+    and (@outlook is :one_ask_away) == (is_upcoming and @rescuers.size > 0)
+    and @turnout == gathering.guests.count((_, guest) => guest.answers.get(@id) is some(:yes))
+    and names_just(
+      @rescuers,
+      gathering,
+      @id,
+      (guest_id, _) => verdict.can_rescue(gathering, @id, guest_id),
+    )
+    and names_just(@asked, gathering, @id, (_, guest) => guest.asks.has(@id))
+    and names_just(@missing_essentials, gathering, @id, (_, guest) => {
+      guest.is_essential and guest.answers.get(@id) is not some(:yes)
+    })
+}
+
+// Whether a list has each guest who `belongs` and no other, with their own name, answer and
+// request.
+spec fn names_just(
+  listed: [KeyGuest],
+  gathering: Gathering,
+  date_id: Int,
+  belongs: fn(Int, Guest) -> Bool,
+) -> Bool {
+  (every id, guest in gathering.guests {
+    if belongs(id, guest) {
+      any named in listed { named.id == id }
+    }
+  })
+    and every named in listed {
+      gathering.guests.get(named.id) is some(guest)
+        and belongs(named.id, guest)
+        and named.name == guest.name
+        and named.is_essential == guest.is_essential
+        and named.answer == guest.answers.get(date_id)
+        and named.ask == guest.asks.get(date_id)
+    }
+}
+
 pub fn Board.new(gathering: Gathering, now: Moment) -> Board {
+  claim result.is_true_of(gathering, now)
+
   Board {
     details: gathering.details,
     group_code: gathering.group_code,
@@ -47,16 +101,9 @@ pub fn Board.new(gathering: Gathering, now: Moment) -> Board {
 }
 
 fn report_date(gathering: Gathering, id: Int, date: Candidate, now: Moment) -> DateReport {
-  everyone = gathering.guests
-    .map((guest_id, guest) => KeyGuest {
-      id: guest_id,
-      name: guest.name,
-      is_essential: guest.is_essential,
-      answer: guest.answers.get(id),
-      ask: guest.asks.get(id),
-    })
-    .sorted_by(guest => guest.id)
+  claim result.id == id and result.is_true_of(gathering, date, now)
 
+  everyone = key_guests(gathering, id)
   DateReport {
     id,
     slot: date.slot,
@@ -70,6 +117,20 @@ fn report_date(gathering: Gathering, id: Int, date: Candidate, now: Moment) -> D
     rescuers: everyone.filter(guest => verdict.can_rescue(gathering, id, guest.id)),
     asked: everyone.filter(guest => guest.ask is not none),
   }
+}
+
+fn key_guests(gathering: Gathering, date_id: Int) -> List<KeyGuest> {
+  claim names_just(result, gathering, date_id, (_, _) => true)
+
+  gathering.guests
+    .map((id, guest) => KeyGuest {
+      id,
+      name: guest.name,
+      is_essential: guest.is_essential,
+      answer: guest.answers.get(date_id),
+      ask: guest.asks.get(date_id),
+    })
+    .sorted_by(guest => guest.id)
 }
 
 // How a date stands, if it's still to come.

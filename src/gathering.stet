@@ -134,5 +134,10 @@ pub fn Gathering.new_id(edit self) -> Int {
 
 // The dates with their ids, earliest first.
 pub fn Gathering.dates_in_order(self) -> List<(Int, Candidate)> {
+  claim every entry in result { identical(@dates.get(entry.0), some(entry.1)) }
+  claim every id, _ in @dates {
+    any entry in result { entry.0 == id }
+  }
+
   @dates.map((id, date) => (id, date)).sorted_by(((_, date)) => (date.slot.day, date.passes_at))
 }

@@ -29,11 +29,25 @@ pub data Summary {
   progress: Progress?,  // Only the organizer gets this.
 }
 
+spec fn Summary.is_true_of(self, gathering: Gathering, user_id: Str, now: Moment) -> Bool {
+  overview.are_requests_for(@requests, gathering, access.own_place(gathering, user_id), now)
+    and overview.is_fixed_date(@fixed, gathering)
+    and (@progress is not none) == (gathering.organizer_id == user_id)
+}
+
 export query list(user: User, db: State, now: Now) -> List<Summary> {
+  claim succeeds and every summary in result {
+    db.saved(summary.id) is some(saved)
+      and saved.includes(user.id)
+      and summary.is_true_of(saved, user.id, now)
+  }
+
   access.all_for(db, user.id).map(((id, gathering)) => summarize(db, user.id, id, gathering, now))
 }
 
 fn summarize(db: State, user_id: Str, id: Str, gathering: Gathering, now: Moment) -> Summary {
+  claim result.id == id and result.is_true_of(gathering, user_id, now)
+
   own_id = access.own_place(gathering, user_id)
   dates = overview.list_dates(gathering, own_id, now)
   upcoming = dates.filter(date => not date.has_passed)

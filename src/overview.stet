@@ -3,6 +3,7 @@ import server/backend { Now, User }
 import ./access
 import ./account
 import ./board { Board }
+import ./effects { is_waiting }
 import ./gathering { Answer, Gathering, Slot }
 import ./state { State }
 import ./verdict
@@ -36,6 +37,21 @@ pub data Overview {
 }
 
 export query show(user: User, db: State, now: Now, id: Text) -> Overview {
+  claim succeeds == (db.saved(id) is some(saved) and saved.includes(user.id))
+  claim if succeeds and db.saved(id) is some(saved) {
+    if result.board is some(shown) {
+      saved.organizer_id == user.id and shown.is_true_of(saved, now)
+    } else {
+      saved.organizer_id != user.id
+    }
+  }
+
+  claim if succeeds and db.saved(id) is some(saved) {
+    are_requests_for(result.requests, saved, access.own_place(saved, user.id), now)
+  }
+
+  claim if succeeds and db.saved(id) is some(saved) { is_fixed_date(result.fixed, saved) }
+
   gathering = access.as_anyone_included(db, user.id, id)
   own_id = access.own_place(gathering, user.id)
   dates = list_dates(gathering, own_id, now)
@@ -54,6 +70,12 @@ export query show(user: User, db: State, now: Now, id: Text) -> Overview {
 }
 
 pub fn list_dates(gathering: Gathering, own_id: Int?, now: Moment) -> List<ListedDate> {
+  claim every id, _ in gathering.dates {
+    any listed in result { listed.id == id }
+  }
+
+  claim every listed in result { gathering.dates.get(listed.id)?.slot == listed.slot }
+
   guests = gathering.guests.values()
   gathering.dates_in_order().map(((id, date)) => ListedDate {
     id,
@@ -66,6 +88,8 @@ pub fn list_dates(gathering: Gathering, own_id: Int?, now: Moment) -> List<Liste
 }
 
 pub fn list_requests(gathering: Gathering, own_id: Int?, now: Moment) -> List<Request> {
+  claim are_requests_for(result, gathering, own_id, now)
+
   guest_id = own_id else return []
   if gathering.fixed_date_id is not none { return [] }
   gathering.dates_in_order().filter_map(((date_id, date)) => {
@@ -74,4 +98,35 @@ pub fn list_requests(gathering: Gathering, own_id: Int?, now: Moment) -> List<Re
     is_decisive = verdict.can_rescue(gathering, date_id, guest_id)
     Request { date_id, slot: date.slot, note: ask.note, is_decisive }
   })
+}
+
+// Whether these are all the requests that a guest can reply to, and no others, and each says truly
+// whether their yes is all that its date needs.
+pub spec fn are_requests_for(
+  requests: [Request],
+  gathering: Gathering,
+  own_id: Int?,
+  now: Moment,
+) -> Bool {
+  guest_id = own_id else return requests.is_empty()
+  if gathering.fixed_date_id is not none { return requests.is_empty() }
+  (every date_id, date in gathering.dates {
+    if is_waiting(gathering.ask(guest_id, date_id)) and now < date.passes_at {
+      any request in requests { request.date_id == date_id }
+    }
+  })
+    and every request in requests {
+      gathering.dates.get(request.date_id) is some(date)
+        and now < date.passes_at
+        and request.slot == date.slot
+        and gathering.ask(guest_id, request.date_id) is some(ask)
+        and ask.reply is none
+        and request.note == ask.note
+        and request.is_decisive == verdict.can_rescue(gathering, request.date_id, guest_id)
+    }
+}
+
+pub spec fn is_fixed_date(shown: ListedDate?, gathering: Gathering) -> Bool {
+  date_id = gathering.fixed_date_id else return shown is none
+  shown?.slot == gathering.dates.get(date_id)?.slot
 }
