@@ -89,6 +89,7 @@ pub data Admission { id: Text, gathering: Gathering, guest_id: Int? }
 const dead_link = "This invitation link doesn't work. Ask the organizer for a new one."
 
 pub fn by_link(db: State, user_id: Str, code: Str) -> Admission {
+  claim if succeeds { identical(db.saved(result.id), some(result.gathering)) }
   claim if succeeds {
     match result.guest_id {
       none => result.gathering.group_code == code

@@ -3,6 +3,7 @@ import calls
 import server/backend { Tx }
 import ./access
 import ./dates
+import ./effects { is_upcoming }
 import ./gathering { Gathering }
 import ./news_mail
 import ./state { State }
@@ -11,6 +12,18 @@ import ./verdict
 // The screen says only which date. Whether it works is decided here, from the answers as they are
 // now.
 export mutation fix(edit db: State, edit tx: Tx, id: Text, date_id: Int) {
+  claim succeeds
+    == ((old db).saved(id) is some(was)
+      and was.organizer_id == tx.user_id
+      and was.fixed_date_id is none
+      and is_upcoming(was, date_id, tx.now)
+      and verdict.works(was, date_id))
+  claim if succeeds {
+    db.has_edit(old db, id, (was, saved) => {
+      identical(saved, Gathering { ..was, fixed_date_id: date_id })
+    })
+  }
+
   var gathering = access.as_organizer(db, tx.user_id, id)
   settle(edit gathering, date_id, tx.now)
   news_mail.tell_guests(edit tx, id, gathering.guests.values(), :fixed)
@@ -19,6 +32,16 @@ export mutation fix(edit db: State, edit tx: Tx, id: Text, date_id: Int) {
 
 // This takes the date, so that a stale screen can't undo the fixing of another.
 export mutation reopen(edit db: State, edit tx: Tx, id: Text, date_id: Int) {
+  claim succeeds
+    == ((old db).saved(id) is some(was)
+      and was.organizer_id == tx.user_id
+      and was.fixed_date_id == date_id)
+  claim if succeeds {
+    db.has_edit(old db, id, (was, saved) => {
+      identical(saved, Gathering { ..was, fixed_date_id: none })
+    })
+  }
+
   var gathering = access.as_organizer(db, tx.user_id, id)
   if gathering.fixed_date_id != date_id { fail calls.invalid("That's no longer the fixed date.") }
   gathering.fixed_date_id = none

@@ -64,6 +64,10 @@ export mutation create(edit db: State, edit tx: Tx, plan: Plan) -> Text {
 }
 
 export mutation update(edit db: State, edit tx: Tx, id: Text, change: Edit<Details>) -> Details {
+  claim if succeeds {
+    db.has_edit(old db, id, (was, saved) => identical(saved, Gathering { ..was, details: result }))
+  }
+
   var gathering = access.as_organizer(db, tx.user_id, id)
   details = change.over(gathering.details)
   gathering.details = details

@@ -3,6 +3,7 @@ import calls
 import server/backend { Tx }
 import ../share/limits { max_guests }
 import ./access
+import ./effects { changes_only_guest }
 import ./gathering { Gathering, Guest, PersonalLink }
 import ./state { State }
 
@@ -22,6 +23,18 @@ export mutation set_essential(
   guest_id: Int,
   is_essential: Bool,
 ) {
+  claim succeeds
+    == ((old db).saved(id) is some(was)
+      and was.organizer_id == tx.user_id
+      and was.guests.has(guest_id))
+  claim if succeeds {
+    db.has_edit(old db, id, (was, saved) => {
+      was.guests.get(guest_id) is some(listed)
+        and identical(saved.guests.get(guest_id), some(Guest { ..listed, is_essential }))
+        and changes_only_guest(was, saved, guest_id)
+    })
+  }
+
   var gathering = access.as_organizer(db, tx.user_id, id)
   edit guest =
     gathering.guests.get(guest_id) else fail calls.invalid("That guest is no longer on the list.")

@@ -32,11 +32,27 @@ export query preview(user: User, db: State, code: Text) -> Preview {
 
 // Returns the gathering's id.
 export mutation accept(edit db: State, edit tx: Tx, code: Text) -> Text {
+  claim if succeeds {
+    db.has_edit(old db, result, (was, saved) => admits(was, saved, tx.user_id, code))
+  }
+
   admission = access.by_link(db, tx.user_id, code)
   var gathering = admission.gathering
   seat(edit gathering, tx.user_id, account.name_of(db, tx.user_id), admission.guest_id)
   db.save(admission.id, gathering)
   admission.id
+}
+
+// Whether the user has joined, by one of the gathering's links, and has taken a place that was kept
+// only if this is that place's link. The rules can't see a link, so they can't say that.
+spec fn admits(was: Gathering, saved: Gathering, user_id: Str, code: Str) -> Bool {
+  (any _, guest in saved.guests { guest.seat == :joined(user_id) })
+    and (was.group_code == code or any _, guest in was.guests { guest.link?.code == code })
+    and every id, guest in was.guests {
+      if guest.seat is :invited and guest.link?.code != code {
+        saved.guests.get(id)?.seat is some(:invited)
+      }
+    }
 }
 
 fn seat(edit gathering: Gathering, user_id: Str, name: Str, kept_place: Int?) {
@@ -47,6 +63,15 @@ fn seat(edit gathering: Gathering, user_id: Str, name: Str, kept_place: Int?) {
   }
 
   claim if succeeds { rules.hold_for_guests(old gathering, gathering, user_id) }
+  claim if succeeds {
+    any _, guest in gathering.guests { guest.seat == :joined(user_id) }
+  }
+
+  claim every id, guest in old gathering.guests {
+    if succeeds and guest.seat is :invited and kept_place != id {
+      gathering.guests.get(id)?.seat is some(:invited)
+    }
+  }
 
   // Someone who has a place already keeps that one, so that they never count twice.
   if gathering.place_of(user_id) is some(own_id) {
