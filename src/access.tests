@@ -92,6 +92,40 @@ test "a guest can't tell who is essential, who was asked, or another's no from a
   })
 }
 
+test "a guest can't tell what turnout is needed, or how another replied" with scenarios {
+  set_time_limit(5m)
+  two_worlds.run(play, worlds => {
+    Supper { id, ann, bo, cy, .. } = nearly_working_supper()
+    _ = start_own_supper(cy)
+    ann.send(Server.asks.send(id, friday, bo_id, ""))
+    _ = worlds.secretly(owner: ann, outsiders: [cy], () => {
+      bo.send(Server.asks.reply(id, friday, false, "I'm in hospital."))
+      raising = Edit.of(supper_plan().details, supper_plan(3).details)
+      ann.post_call(Server.gatherings.update(id, raising))
+    })
+  })
+}
+
+test "neither a link nor having once been a guest shows the dates or the answers" with scenarios {
+  set_time_limit(5m)
+  two_worlds.run(
+    play,
+    worlds => {
+      Supper { id, ann, bo, di, .. } = nearly_working_supper()
+      stranger = joined("Mal")
+      _ = start_own_supper(stranger)
+      _ = stranger.send(Server.invitations.preview(board_of(ann, id).group_code))
+      di.send(Server.invitations.leave(id))
+      _ = worlds.secretly(owner: ann, outsiders: [stranger, di], () => {
+        ann.send(Server.dates.add(id, [march(9)]))
+        bo.send(Server.answers.set(id, friday, :yes))
+        ann.post_call(Server.fixing.fix(id, friday))
+      })
+    },
+    except: ["POST /_calls/invitations/accept"],
+  )  // Joining is meant to show them.
+}
+
 test "no request breaks a rule or panics" (seed: request_search.Seed) with scenarios {
   set_time_limit(5m)
   request_search.run(play, seed, set_up_users)

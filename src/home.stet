@@ -45,7 +45,7 @@ export query list(user: User, db: State, now: Now) -> List<Summary> {
   access.all_for(db, user.id).map(((id, gathering)) => summarize(db, user.id, id, gathering, now))
 }
 
-fn summarize(db: State, user_id: Str, id: Str, gathering: Gathering, now: Moment) -> Summary {
+pub fn summarize(db: State, user_id: Str, id: Str, gathering: Gathering, now: Moment) -> Summary {
   claim result.id == id and result.is_true_of(gathering, user_id, now)
 
   own_id = access.own_place(gathering, user_id)

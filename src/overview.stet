@@ -4,7 +4,7 @@ import ./access
 import ./account
 import ./board { Board }
 import ./effects { is_waiting }
-import ./gathering { Answer, Gathering, Slot }
+import ./gathering { Answer, Candidate, Gathering, Guest, Slot }
 import ./state { State }
 import ./verdict
 
@@ -75,6 +75,9 @@ pub fn list_dates(gathering: Gathering, own_id: Int?, now: Moment) -> List<Liste
   }
 
   claim every listed in result { gathering.dates.get(listed.id)?.slot == listed.slot }
+  claim result.size == gathering.dates_in_order().size and every i in 0..result.size {
+    result[i].is_true_of(gathering, gathering.dates_in_order()[i], own_id, now)
+  }
 
   guests = gathering.guests.values()
   gathering.dates_in_order().map(((id, date)) => ListedDate {
@@ -87,17 +90,46 @@ pub fn list_dates(gathering: Gathering, own_id: Int?, now: Moment) -> List<Liste
   })
 }
 
+pub spec fn ListedDate.is_true_of(
+  self,
+  gathering: Gathering,
+  entry: (Int, Candidate),
+  own_id: Int?,
+  now: Moment,
+) -> Bool {
+  (id, date) = entry
+  @id == id
+    and @slot == date.slot
+    and @starts_at == (if date.slot.starts is none { none } else { some(date.passes_at) })
+    and @has_passed == (now >= date.passes_at)
+    and @coming == said_yes(gathering.guests.values(), id)
+    and @my_answer == (if own_id is some(guest_id) { gathering.answer(guest_id, id) } else { none })
+}
+
+pub spec fn said_yes(guests: [Guest], date_id: Int) -> [Text] {
+  guests.filter(guest => guest.answers.get(date_id) is some(:yes)).map(guest => guest.name)
+}
+
 pub fn list_requests(gathering: Gathering, own_id: Int?, now: Moment) -> List<Request> {
   claim are_requests_for(result, gathering, own_id, now)
 
   guest_id = own_id else return []
   if gathering.fixed_date_id is not none { return [] }
-  gathering.dates_in_order().filter_map(((date_id, date)) => {
-    ask = try gathering.ask(guest_id, date_id)
-    if ask.reply is not none or date.has_passed(now) { return none }
-    is_decisive = verdict.can_rescue(gathering, date_id, guest_id)
-    Request { date_id, slot: date.slot, note: ask.note, is_decisive }
-  })
+  gathering.dates_in_order()
+    .filter_map(((date_id, date)) => request_for(gathering, guest_id, date_id, date, now))
+}
+
+pub fn request_for(
+  gathering: Gathering,
+  guest_id: Int,
+  date_id: Int,
+  date: Candidate,
+  now: Moment,
+) -> Request? {
+  ask = try gathering.ask(guest_id, date_id)
+  if ask.reply is not none or date.has_passed(now) { return none }
+  is_decisive = verdict.can_rescue(gathering, date_id, guest_id)
+  Request { date_id, slot: date.slot, note: ask.note, is_decisive }
 }
 
 // Whether these are all the requests that a guest can reply to, and no others, and each says truly

@@ -1,0 +1,185 @@
+// Proves that a gathering's screen gives away nothing that its reader may not know. Nothing calls
+// this code.
+import calls { CallError }
+import error
+import server/backend { Now, User }
+import ./access
+import ./effects { is_waiting }
+import ./gathering { Candidate, Details, Gathering, Guest }
+import ./home
+import ./overview { Overview, request_for, said_yes }
+import ./state { State }
+import ./verdict
+
+type Outcome = shown(Overview) | refused(CallError) | failed(error.Error)
+
+fn outcome(user: User, db: State, now: Now, id: Text) -> Outcome {
+  shown = overview.show(user, db, now, id) catch failure {
+    return match failure {
+      CallError(refusal) => :refused(refusal)
+      error.Error(other) => :failed(other)
+    }
+  }
+
+  :shown(shown)
+}
+
+spec fn is_stranger(db: State, user_id: Str, id: Str) -> Bool {
+  saved = db.saved(id) else return true
+  saved.organizer_id != user_id
+    and every _, guest in saved.guests { guest.seat != :joined(user_id) }
+}
+
+// A stranger can't even tell whether a gathering exists.
+pub fn tells_a_stranger_nothing(
+  user: User,
+  db: State,
+  other_db: State,
+  now: Now,
+  id: Text,
+) -> ProofOnly<Bool> fails nothing {
+  claim result
+
+  (one, other) = (outcome(user, db, now, id), outcome(user, other_db, now, id))
+  proof_only(
+    if is_stranger(db, user.id, id) and is_stranger(other_db, user.id, id) {
+      one is :refused(_) and identical(one, other)
+    }
+  )
+}
+
+// Whether two gatherings differ only in what's hidden from this guest: the turnout that's needed,
+// the stars, the links, others' requests and replies, and others' answers apart from a yes.
+spec fn look_alike(a: Gathering, b: Gathering, own_id: Int) -> Bool {
+  a.organizer_id == b.organizer_id
+    and a.details == Details { ..b.details, min_turnout: a.details.min_turnout }
+    and a.time_zone == b.time_zone
+    and identical(a.dates, b.dates)
+    and a.fixed_date_id == b.fixed_date_id
+    and have_same_yeses(a.guests.values(), b.guests.values())
+    and every date_id: Int {
+      a.answer(own_id, date_id) == b.answer(own_id, date_id)
+        and a.ask(own_id, date_id) == b.ask(own_id, date_id)
+        // A guest with a waiting request is meant to learn whether their yes would rescue that
+        // date.
+        and if is_waiting(a.ask(own_id, date_id)) {
+          verdict.can_rescue(a, date_id, own_id) == verdict.can_rescue(b, date_id, own_id)
+        }
+    }
+}
+
+spec fn have_same_yeses(a: [Guest], b: [Guest]) -> Bool {
+  a.size == b.size and every i in 0..a.size {
+    a[i].name == b[i].name and every date_id: Int {
+      (a[i].answers.get(date_id) is some(:yes)) == (b[i].answers.get(date_id) is some(:yes))
+    }
+  }
+}
+
+spec fn look_alike_to(user_id: Str, db: State, other_db: State, id: Str) -> Bool {
+  identical(db.names, other_db.names)
+    and db.saved(id) is some(a)
+    and other_db.saved(id) is some(b)
+    and a.organizer_id != user_id
+    and access.own_place(a, user_id) is some(own_id)
+    and access.own_place(b, user_id) == own_id
+    and look_alike(a, b, own_id)
+}
+
+pub fn tells_a_guest_no_secret(
+  user: User,
+  db: State,
+  other_db: State,
+  now: Now,
+  id: Text,
+) -> ProofOnly<Bool> fails nothing {
+  claim result
+
+  (one, other) = (outcome(user, db, now, id), outcome(user, other_db, now, id))
+  proof if db.saved(id) is some(a)
+      and other_db.saved(id) is some(b)
+      and access.own_place(a, user.id) is some(own_id)
+      and look_alike(a, b, own_id) {
+    same_dates(a, b, own_id, now)
+    same_requests(a, b, own_id, now)
+  }
+
+  proof_only(if look_alike_to(user.id, db, other_db, id) { identical(one, other) })
+}
+
+// The same goes for the gathering's lines on a guest's first screen.
+pub fn summary_tells_a_guest_no_secret(
+  db: State,
+  user_id: Str,
+  id: Str,
+  a: Gathering,
+  b: Gathering,
+  now: Moment,
+) -> ProofOnly<Bool> fails nothing {
+  claim result
+
+  own_id = access.own_place(a, user_id) else return proof_only(true)
+  if a.organizer_id == user_id or access.own_place(b, user_id) != own_id { return proof_only(true) }
+  (one, other) = (home.summarize(db, user_id, id, a, now), home.summarize(db, user_id, id, b, now))
+  proof if look_alike(a, b, own_id) {
+    same_dates(a, b, own_id, now)
+    same_requests(a, b, own_id, now)
+  }
+
+  proof_only(if look_alike(a, b, own_id) { identical(one, other) })
+}
+
+// ## Lemmas
+
+proof fn same_dates(a: Gathering, b: Gathering, own_id: Int, now: Moment) {
+  require look_alike(a, b, own_id)
+  claim if overview.list_dates(a, own_id, now) returns one
+      and overview.list_dates(b, own_id, now) returns other {
+    identical(one, other)
+  }
+
+  prove every date_id: Int {
+    identical(said_yes(a.guests.values(), date_id), said_yes(b.guests.values(), date_id))
+  } by {
+    same_coming(a.guests.values(), b.guests.values(), date_id)
+  }
+}
+
+proof fn same_requests(a: Gathering, b: Gathering, own_id: Int, now: Moment) {
+  require look_alike(a, b, own_id)
+  claim if overview.list_requests(a, own_id, now) returns one
+      and overview.list_requests(b, own_id, now) returns other {
+    identical(one, other)
+  }
+
+  same_requests_among(a.dates_in_order(), a, b, own_id, now)
+}
+
+proof fn same_requests_among(
+  dates: [(Int, Candidate)],
+  a: Gathering,
+  b: Gathering,
+  own_id: Int,
+  now: Moment,
+) {
+  require look_alike(a, b, own_id)
+  claim identical(
+    dates.filter_map(((date_id, date)) => request_for(a, own_id, date_id, date, now)),
+    dates.filter_map(((date_id, date)) => request_for(b, own_id, date_id, date, now)),
+  )
+
+  if dates.last() is some((date_id, date)) {
+    prove identical(
+      request_for(a, own_id, date_id, date, now),
+      request_for(b, own_id, date_id, date, now),
+    )
+    same_requests_among(dates[..dates.size - 1], a, b, own_id, now)
+  }
+}
+
+proof fn same_coming(a: [Guest], b: [Guest], date_id: Int) {
+  require have_same_yeses(a, b)
+  claim identical(said_yes(a, date_id), said_yes(b, date_id))
+
+  if a.size > 0 { same_coming(a[..a.size - 1], b[..b.size - 1], date_id) }
+}
