@@ -1,0 +1,83 @@
+// What must never happen to a guest. A rule that allows too much is proved as easily as a sound
+// one, so these show that the rules together leave no way round. Nothing calls them.
+import ./facts
+import ./gathering { Gathering }
+import ./rules
+
+// After anyone else's change, each of a guest's answers is one that they'd given, for that very day
+// and time. The `require` on `before` is kept too, so several changes can do no more than one.
+pub proof fn no_answer_is_forged(
+  before: Gathering,
+  after: Gathering,
+  user_id: Str,
+  guest_id: Int,
+  date_id: Int,
+) {
+  require facts.names_only_listed_dates(before)
+  require rules.hold_for_guests(before, after, user_id), rules.moves_no_date(before, after)
+
+  claim facts.names_only_listed_dates(after)
+  claim if after.guests.get(guest_id) is some(guest)
+      and not guest.seat.belongs_to(user_id)
+      and guest.answers.get(date_id) is some(answer) {
+    before.guests.get(guest_id) is some(was)
+      and was.seat == guest.seat
+      and was.name == guest.name
+      and was.answers.get(date_id) == answer
+      and before.dates.get(date_id) is some(date)
+      and after.dates.get(date_id) == date
+  }
+}
+
+spec fn has_at_most_one_place(gathering: Gathering, person_id: Str) -> Bool {
+  every id, guest in gathering.guests {
+    every other_id, other in gathering.guests {
+      if guest.seat.belongs_to(person_id) and other.seat.belongs_to(person_id) { id == other_id }
+    }
+  }
+}
+
+pub proof fn nobody_counts_twice(
+  before: Gathering,
+  after: Gathering,
+  user_id: Str,
+  person_id: Str,
+) {
+  require has_at_most_one_place(before, person_id), rules.hold_for_guests(before, after, user_id)
+
+  claim has_at_most_one_place(after, person_id)
+}
+
+// Someone who isn't the organizer, and doesn't get onto the list, changes nothing at all.
+pub proof fn a_stranger_changes_nothing(before: Gathering, after: Gathering, user_id: Str) {
+  require facts.names_only_listed_dates(before), rules.hold_for_guests(before, after, user_id)
+  require before.organizer_id != user_id
+  require every _, guest in after.guests { not guest.seat.belongs_to(user_id) }
+
+  claim after == before
+
+  prove every id, guest in after.guests {
+    before.guests.get(id) is some(was) and every date_id: Int {
+      guest.answers.get(date_id) == was.answers.get(date_id)
+        and guest.asks.get(date_id) == was.asks.get(date_id)
+    }
+  }
+
+  prove every id, guest in after.guests {
+    before.guests.get(id) is some(was) and guest.answers == was.answers
+  }
+
+  prove every id, guest in after.guests {
+    before.guests.get(id) is some(was) and guest.asks == was.asks
+  }
+
+  prove every id, guest in after.guests { before.guests.get(id) is some(was) and guest == was }
+}
+
+// The rules compare a new gathering with an empty one, so this is where each fact begins.
+pub proof fn each_fact_starts_true(gathering: Gathering, person_id: Str) {
+  claim facts.names_only_listed_dates(gathering.emptied())
+  claim facts.hears_only_from_joined_guests(gathering.emptied())
+  claim facts.lists_its_fixed_date(gathering.emptied())
+  claim has_at_most_one_place(gathering.emptied(), person_id)
+}
