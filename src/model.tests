@@ -1,0 +1,160 @@
+// A plain model of one gathering, written from NOTES.md. It calls none of the server's code, so
+// that a slip there can't change it too. walk.tests compares the two.
+import ./gathering { Answer }
+
+pub type Person = ann | bo | cy | di
+pub type Request = waiting | agreed | declined
+
+pub data Place { name: Text, holder: Person?, has_left: Bool = false, is_essential: Bool = false }
+
+pub type Step =
+  | answer(date_id: Int, answer: Answer)
+  | reply(date_id: Int, is_yes: Bool)
+  | join
+  | take_place(guest_id: Int)
+  | leave
+  | ask(date_id: Int, guest_id: Int)
+  | withdraw(date_id: Int, guest_id: Int)
+  | fix(date_id: Int)
+  | reopen(date_id: Int)
+  | star(guest_id: Int, is_essential: Bool)
+  | set_turnout(needed: Int)
+  | invite(is_essential: Bool)
+  | remove_guest(guest_id: Int)
+  | add_date(day: Int)
+  | remove_date(date_id: Int)
+
+// Ann is the organizer, and each day is in March.
+pub data Model {
+  today: Int = 1,
+  needed: Int,
+  last_id: Int,
+  days: Map<Int, Int>,                         // by date id
+  places: Map<Int, Place>,                     // by guest id
+  answers: Map<(Int, Int), Answer> = Map(),    // by guest id and date id
+  requests: Map<(Int, Int), Request> = Map(),  // likewise
+  fixed_id: Int? = none,
+}
+
+pub fn Model.place_of(self, person: Person) -> Int? {
+  @places.keys().first_where(id => @places[id].holder == person and not @places[id].has_left)
+}
+
+pub fn Model.is_upcoming(self, date_id: Int) -> Bool {
+  @days.get(date_id) is some(day) and day >= @today
+}
+
+pub fn Model.who_said(self, answer: Answer?, date_id: Int) -> List<Int> {
+  @places.keys().filter(id => @answers.get((id, date_id)) == answer).sorted()
+}
+
+fn Model.are_enough(self, coming: [Int]) -> Bool {
+  coming.size >= @needed and @places.all((id, place) => coming.has(id) or not place.is_essential)
+}
+
+pub fn Model.works(self, date_id: Int) -> Bool { @are_enough(@who_said(:yes, date_id)) }
+
+pub fn Model.rescuers(self, date_id: Int) -> List<Int> {
+  if @works(date_id) { return [] }
+  @who_said(:could_rearrange, date_id).filter(id => @are_enough(@who_said(:yes, date_id) + [id]))
+}
+
+pub fn Model.allows(self, person: Person, step: Step) -> Bool {
+  (organizes, is_open, own_id) = (person is :ann, @fixed_id is none, @place_of(person))
+  match step {
+    :answer(date_id, _) =>
+      own_id is not none and @is_upcoming(date_id) and (is_open or @fixed_id == date_id)
+    :reply(date_id, _) => own_id is some(id)
+      and @is_upcoming(date_id)
+      and is_open
+      and @requests.get((id, date_id)) is some(:waiting)
+    :join => true
+    :take_place(id) =>
+      not organizes and @places.get(id) is some(place) and (place.holder else person) == person
+    :leave => own_id is not none
+    :ask(date_id, id) => organizes
+      and is_open
+      and @is_upcoming(date_id)
+      and @rescuers(date_id).has(id)
+      and @requests.get((id, date_id)) is not some(:waiting)
+    :withdraw(date_id, id) => organizes and @requests.get((id, date_id)) is none | some(:waiting)
+    :fix(date_id) => organizes and is_open and @is_upcoming(date_id) and @works(date_id)
+    :reopen(date_id) => organizes and @fixed_id == date_id
+    :star(id, _) => organizes and @places.has(id)
+    :set_turnout(_) | :invite(_) | :remove_guest(_) => organizes
+    :add_date(day) => organizes and is_open and (day >= @today or @days.values().has(day))
+    :remove_date(_) => organizes and is_open
+  }
+}
+
+// Takes a step that's allowed.
+pub fn Model.apply(edit self, person: Person, step: Step) {
+  match step {
+    :answer(date_id, answer) => @answer(person, date_id, answer)
+    :reply(date_id, is_yes) => @answer(person, date_id, if is_yes { :yes } else { :no })
+    :join => @join(person, none)
+    :take_place(id) => @join(person, id)
+    :leave => {
+      id = @place_of(person) else panic("only a guest may")
+      @places[id].has_left = true
+      @forget(key => key.0 == id)
+    }
+    :ask(date_id, id) => @requests[(id, date_id)] = :waiting
+    :withdraw(date_id, id) => @requests.retain((key, _) => key != (id, date_id))
+    :fix(date_id) => @fixed_id = date_id
+    :reopen(_) => @fixed_id = none
+    :star(id, is_essential) => @places[id].is_essential = is_essential
+    :set_turnout(needed) => @needed = needed
+    :invite(is_essential) => @add_place(Place { name: "Gran", holder: none, is_essential })
+    :remove_guest(id) => {
+      @places.swap_remove(id)
+      @forget(key => key.0 == id)
+    }
+    :add_date(day) => if not @days.values().has(day) {
+      @last_id += 1
+      @days[@last_id] = day
+    }
+    :remove_date(date_id) => {
+      @days.swap_remove(date_id)
+      @forget(key => key.1 == date_id)
+    }
+  }
+}
+
+pub table name_of(person: Person) -> Str {
+  :ann => "Ann"
+  :bo  => "Bo"
+  :cy  => "Cy"
+  :di  => "Di"
+}
+
+fn Model.answer(edit self, person: Person, date_id: Int, answer: Answer) {
+  key = (@place_of(person) else panic("only a guest may"), date_id)
+  @answers[key] = answer
+  match (@requests.get(key), answer) {
+    (some(:waiting), :yes) => @requests[key] = :agreed
+    (some(:waiting), :no) => @requests[key] = :declined
+    else => {}
+  }
+}
+
+fn Model.join(edit self, person: Person, kept_id: Int?) {
+  name = name_of(person)
+  if @places.keys().first_where(id => @places[id].holder == person) is some(own_id) {
+    @places[own_id].has_left = false
+  } else if kept_id is some(id) {
+    @places[id] = Place { name, holder: person, is_essential: @places[id].is_essential }
+  } else {
+    @add_place(Place { name, holder: person })
+  }
+}
+
+fn Model.add_place(edit self, place: Place) {
+  @last_id += 1
+  @places[@last_id] = place
+}
+
+fn Model.forget(edit self, goes: fn((Int, Int)) -> Bool) {
+  @answers.retain((key, _) => not goes(key))
+  @requests.retain((key, _) => not goes(key))
+}

@@ -1,0 +1,239 @@
+// Takes the server and the plain model through the same random steps, and after each one compares
+// whether it was accepted and what everyone then sees.
+import calls { Edit }
+import random { Rng }
+import server/scenarios { TestClient, kill, start, wait }
+import ./answers
+import ./asks
+import ./board { Board, DateReport, Outlook }
+import ./cast {
+  Supper, bo_id, board_of, cy_id, di_id, friday, march, saturday, start_supper, sunday, supper_plan,
+}
+import ./dates
+import ./fixing
+import ./gathering { Answer, Ask }
+import ./gatherings
+import ./guests { NewGuest }
+import ./home { Progress }
+import ./invitations
+import ./main { play }
+import ./model { Model, Person, Place, Request, Step }
+import ./overview
+
+test "the server agrees with a plain model" (seed: u64) with scenarios {
+  set_time_limit(5m)
+  play(() => {
+    Supper { id, ann, bo, cy, di } = start_supper()
+    clients = [copy ann, bo, cy, di]
+    var rng = random.new(seed), expected = model_of_supper(), codes = Map<Int, Text>()
+    for _ in 0..60 {
+      for guest in board_of(ann, id).guests {
+        if guest.standing is :invited(code) { codes[guest.id] = code }
+      }
+
+      (person, step) = draw_move(edit rng, expected, codes.keys())
+      code = if step is :take_place(guest_id) {
+        copy codes[guest_id]
+      } else {
+        board_of(ann, id).group_code
+      }
+
+      status = send(clients[Int(person)], step, id, code, expected.needed)
+      if expected.allows(person, step) {
+        expect status == 200
+        expected.apply(person, step)
+      } else {
+        expect status is 400 | 403 | 404
+      }
+
+      if rng.chance(0.04) {
+        wait(48h)
+        expected.today += 2
+      } else if rng.chance(0.02) {
+        kill()
+        start([])
+      }
+
+      for reader in Person.all { compare_screens(clients[Int(reader)], reader, id, expected) }
+    }
+  })
+}
+
+fn model_of_supper() -> Model {
+  Model {
+    needed: 2,
+    last_id: di_id,
+    days: Map.of_pairs([(friday, 5), (saturday, 6), (sunday, 7)]),
+    places: Map.of_pairs([
+      (bo_id, Place { name: "Bo", holder: :bo, is_essential: true }),
+      (cy_id, Place { name: "Cy", holder: :cy }),
+      (di_id, Place { name: "Di", holder: :di }),
+    ]),
+  }
+}
+
+// ## Drawing a step
+
+// Most random moves are refused, so this usually looks for one of the same kind that isn't.
+fn draw_move(edit rng: Rng, expected: Model, kept_ids: [Int]) -> (Person, Step) {
+  (roll, tries) = (rng.below(100), if rng.chance(0.75) { 200 } else { 0 })
+  var move = (pick(edit rng, Person.all), draw_step(edit rng, roll, expected, kept_ids))
+  for _ in 0..tries {
+    if expected.allows(move.0, move.1) { break }
+    move = (pick(edit rng, Person.all), draw_step(edit rng, roll, expected, kept_ids))
+  }
+
+  move
+}
+
+fn draw_step(edit rng: Rng, roll: Int, expected: Model, kept_ids: [Int]) -> Step {
+  any_id = rng.below(expected.last_id + 2)  // It may be stale, unused or of the wrong kind.
+  date_id = pick(edit rng, expected.days.keys() + [any_id])
+  guest_id = pick(edit rng, expected.places.keys() + [any_id])
+  match roll {
+    0..=39 =>
+      :answer(date_id, pick(edit rng, [Answer.yes, :yes, :could_rearrange, :could_rearrange, :no]))
+    40..=54 => :ask(date_id, guest_id)
+    55..=62 => :reply(date_id, rng.chance(0.6))
+    63..=65 => :withdraw(date_id, guest_id)
+    66..=71 => :fix(date_id)
+    72..=78 => :reopen(date_id)
+    79..=82 => :star(guest_id, rng.chance(0.3))
+    83..=85 => :set_turnout(pick(edit rng, [1, 1, 2, 3]))
+    86..=87 => :leave
+    88..=89 => :invite(rng.chance(0.3))
+    90 => :remove_guest(guest_id)
+    91 => :add_date(pick(edit rng, [2, 5, 7, 9]))
+    92 => :remove_date(date_id)
+    93..=96 if not kept_ids.is_empty() => :take_place(pick(edit rng, kept_ids))
+    else => :join
+  }
+}
+
+fn pick<T: Copy>(edit rng: Rng, choices: [T]) -> T { rng.choice(choices) else panic("no choices") }
+
+// Returns the reply's status. `code` is the link to join by, and `needed` is the turnout on screen.
+fn send(client: TestClient, step: Step, id: Str, code: Str, needed: Int) -> Int {
+  reply = match step {
+    :answer(date_id, answer) => client.post_call(Server.answers.set(id, date_id, answer))
+    :reply(date_id, is_yes) => client.post_call(Server.asks.reply(id, date_id, is_yes, ""))
+    :join | :take_place(_) => client.post_call(Server.invitations.accept(code))
+    :leave => client.post_call(Server.invitations.leave(id))
+    :ask(date_id, guest_id) => client.post_call(Server.asks.send(id, date_id, guest_id, ""))
+    :withdraw(date_id, guest_id) => client.post_call(Server.asks.withdraw(id, date_id, guest_id))
+    :fix(date_id) => client.post_call(Server.fixing.fix(id, date_id))
+    :reopen(date_id) => client.post_call(Server.fixing.reopen(id, date_id))
+    :star(guest_id, is_essential) =>
+      client.post_call(Server.guests.set_essential(id, guest_id, is_essential))
+    :set_turnout(wanted) => {
+      change = Edit.of(supper_plan(needed).details, supper_plan(wanted).details)
+      client.post_call(Server.gatherings.update(id, change))
+    }
+    :invite(is_essential) =>
+      client.post_call(Server.guests.add(id, NewGuest { name: "Gran", is_essential }))
+    :remove_guest(guest_id) => client.post_call(Server.guests.remove(id, guest_id))
+    :add_date(day) => client.post_call(Server.dates.add(id, [march(day)]))
+    :remove_date(date_id) => client.post_call(Server.dates.remove(id, date_id))
+  }
+
+  reply.status()
+}
+
+// ## Comparing
+
+fn compare_screens(client: TestClient, reader: Person, id: Str, expected: Model) {
+  (own_id, summaries) = (expected.place_of(reader), client.send(Server.home.list()))
+  if own_id is none and reader is not :ann {
+    expect client.send(Server.overview.show(id)) fails e and e.kind is :not_found
+    expect summaries.is_empty()
+    return
+  }
+
+  shown = client.send(Server.overview.show(id))
+  date_ids = expected.days.keys().sorted_by(date_id => expected.days[date_id])
+  expect shown.dates.map(date => date.id) == date_ids
+  expect shown.fixed?.id == expected.fixed_id and shown.is_guest == (own_id is not none)
+  for date in shown.dates {
+    coming = expected.who_said(:yes, date.id).map(guest_id => expected.places[guest_id].name)
+    expect date.coming.sorted() == coming.sorted()
+    expect date.slot.day.day == expected.days[date.id]
+    expect date.my_answer
+      == (if own_id is some(own) { expected.answers.get((own, date.id)) } else { none })
+  }
+
+  to_answer: List<(Int, Int)> = if own_id is some(own) and expected.fixed_id is none {
+    date_ids.filter(date_id => expected.is_upcoming(date_id)).map(date_id => (own, date_id))
+  } else {
+    []
+  }
+
+  waiting = to_answer.filter(key => expected.requests.get(key) is some(:waiting))
+  expect shown.requests.map(it => (it.date_id, it.is_decisive))
+    == waiting.map(((own, date_id)) => (date_id, expected.rescuers(date_id).has(own)))
+
+  [summary] = summaries else panic("it should be listed once")
+  expect summary.requests == shown.requests and summary.fixed == shown.fixed
+  expect summary.unanswered == to_answer.count(key => not expected.answers.has(key))
+  expect summary.is_over == not date_ids.any(
+    date_id => expected.is_upcoming(date_id) and (expected.fixed_id else date_id) == date_id
+  )
+  expect summary.progress == (if reader is :ann { some(progress_of(expected)) } else { none })
+  expect (shown.board is not none) == (reader is :ann)
+  if shown.board is some(reports) { compare_board(reports, date_ids, expected) }
+}
+
+fn progress_of(expected: Model) -> Progress {
+  upcoming = expected.days.keys().filter(date_id => expected.is_upcoming(date_id))
+  Progress {
+    working: upcoming.count(date_id => expected.works(date_id)),
+    one_ask_away: upcoming.count(date_id => not expected.rescuers(date_id).is_empty()),
+    guests: expected.places.size,
+    guests_answered: expected.places.count(
+      (id, _) => upcoming.all(date_id => expected.answers.has((id, date_id)))
+    ),
+    has_stopped_working: upcoming.any(
+      date_id => expected.fixed_id == date_id and not expected.works(date_id)
+    ),
+  }
+}
+
+fn compare_board(shown: Board, date_ids: [Int], expected: Model) {
+  expect shown.dates.map(date => date.id) == date_ids
+  for date in shown.dates { compare_date(date, expected) }
+
+  expect shown.guests.map(guest => guest.id) == expected.places.keys().sorted()
+  expect shown.guests.sum(guest => guest.answers.size) == expected.answers.size
+  for guest in shown.guests {
+    place = expected.places[guest.id]
+    expect guest.name == place.name and guest.is_essential == place.is_essential
+    expect (guest.standing is :left) == place.has_left
+    expect (guest.standing is :invited(_)) == (place.holder is none)
+    expect guest.answers.all(
+      (date_id, answer) => expected.answers.get((guest.id, date_id)) == answer
+    )
+  }
+}
+
+fn compare_date(date: DateReport, expected: Model) {
+  (guest_ids, coming) = (expected.places.keys().sorted(), expected.who_said(:yes, date.id))
+  expect date.outlook == outlook_of(date.id, expected)
+  expect date.rescuers.map(guest => guest.id) == expected.rescuers(date.id)
+  expect date.turnout == coming.size
+  expect date.offers == expected.who_said(:could_rearrange, date.id).size
+  expect date.unanswered == expected.who_said(none, date.id).size
+  expect date.missing_essentials.map(guest => guest.id)
+    == guest_ids.filter(id => expected.places[id].is_essential and not coming.has(id))
+  expect date.asked.map(guest => (guest.id, standing_of(guest.ask)))
+    == guest_ids.filter_map(id => (id, try expected.requests.get((id, date.id))))
+}
+
+fn outlook_of(date_id: Int, expected: Model) -> Outlook {
+  if not expected.is_upcoming(date_id) { return :passed }
+  if expected.works(date_id) { return :works }
+  if expected.rescuers(date_id).is_empty() { :further_off } else { :one_ask_away }
+}
+
+fn standing_of(ask: Ask?) -> Request {
+  reply = ask?.reply else return :waiting
+  if reply.is_yes { :agreed } else { :declined }
+}
