@@ -1,3 +1,4 @@
+import tasks
 import server/scenarios { kill, start, wait }
 import ./account { joined }
 import ./cast { Supper, board_of, friday, refusal, saturday, start_supper, sunday }
@@ -50,5 +51,18 @@ test "a guest sees their own answers and who said yes, and these outlast a crash
     shown = cy.send(Server.overview.show(id))
     expect shown.board is none and shown.dates[0].coming == ["Di"]
     expect shown.dates.map(date => date.my_answer) == [some(:no), none, none]
+  })
+}
+
+test "when three guests answer at the same time, each answer is kept" {
+  play(() => {
+    Supper { id, ann, bo, cy, di } = start_supper()
+    (racers, given) = ([bo, cy, di], [Answer.could_rearrange, :yes, :no])
+    simulate(only: [], () => {
+      replies =
+        tasks.map_index(3, i => racers[i].post_call(Server.answers.set(id, friday, given[i])))
+      expect replies.all(reply => reply.status() == 200)
+      expect board_of(ann, id).guests.map(guest => guest.answers[friday]) == given
+    })
   })
 }

@@ -1,3 +1,4 @@
+import tasks
 import server/scenarios { wait }
 import ./answers
 import ./cast { Supper, bo_id, board_of, cy_id, di_id, friday, nearly_working_supper, refusal }
@@ -66,5 +67,39 @@ test "a request stops promising a rescue once that's untrue, and goes when its d
     expect not bo.send(Server.overview.show(id)).requests[0].is_decisive
     wait(24h * 5)
     expect bo.send(Server.overview.show(id)).requests.is_empty()
+  })
+}
+
+test "of a reply and a withdrawal that cross, just one takes effect" {
+  play(() => {
+    Supper { id, ann, bo, .. } = nearly_working_supper()
+    ann.send(Server.asks.send(id, friday, bo_id, ""))
+    racers = [bo, copy ann]
+    moves = [Server.asks.reply(id, friday, true, ""), Server.asks.withdraw(id, friday, bo_id)]
+    simulate(only: [], () => {
+      statuses = tasks.map_index(2, i => racers[i].post_call(moves[i]).status())
+      report = copy board_of(ann, id).dates[0]
+      if statuses == [200, 400] {
+        expect report.outlook is :works and report.asked[0].ask?.reply?.is_yes == true
+      } else {
+        expect statuses == [400, 200]
+          and report.outlook is :one_ask_away
+          and report.asked.is_empty()
+      }
+    })
+  })
+}
+
+test "a reply that's sent again is saved whole, even if the server crashes or its disk fails" {
+  play(() => {
+    Supper { id, ann, bo, .. } = nearly_working_supper()
+    ann.send(Server.asks.send(id, friday, bo_id, "Please?"))
+    same_call = bo.with_header("idempotency-key", "agreeing-to-friday")
+    agreeing = Server.asks.reply(id, friday, true, "Done.")
+    _ = simulate(() => same_call.post_call(agreeing))
+    same_call.send(agreeing)
+    report = copy board_of(ann, id).dates[0]
+    expect report.outlook is :works
+    expect report.asked[0].ask is some(ask) and ask.note == "Please?" and ask.reply?.note == "Done."
   })
 }

@@ -1,3 +1,4 @@
+import tasks
 import server/scenarios { Checkpoint, checkpoint, last_as_reply, wait }
 import ./answers
 import ./asks
@@ -6,6 +7,7 @@ import ./dates
 import ./fixing
 import ./invitations
 import ./main { play }
+import ./overview
 
 with scenarios
 
@@ -53,6 +55,22 @@ test "the organizer is mailed if a guest stops the fixed date from working" {
     expect mail_since(since)[0] == ""
     bo.send(each(Server.answers.set(id, friday, :no), Server.invitations.leave(id)))
     expect mail_since(since)[0] == "Supper: The fixed date has stopped working"
+  })
+}
+
+test "if a guest backs out as the date is fixed, the organizer is either refused or warned" {
+  play(() => {
+    Supper { id, ann, bo, .. } = working_supper()
+    (since, racers) = (checkpoint(), [copy ann, bo])
+    moves = [Server.fixing.fix(id, friday), Server.answers.set(id, friday, :no)]
+    statuses =
+      simulate(only: [], () => tasks.map_index(2, i => racers[i].post_call(moves[i]).status()))
+    (fixed_id, warning) = (ann.send(Server.overview.show(id)).fixed?.id, copy mail_since(since)[0])
+    if statuses == [200, 200] {
+      expect fixed_id == friday and warning == "Supper: The fixed date has stopped working"
+    } else {
+      expect statuses == [400, 200] and fixed_id is none and warning == ""
+    }
   })
 }
 
