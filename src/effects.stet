@@ -1,6 +1,6 @@
 // Words for the claims that say when a mutation is accepted, and just what it then saves. The rules
 // would all hold for a server that refused or ignored every call, and those claims wouldn't.
-import ./gathering { Answer, Ask, Gathering, Guest, Note, Reply }
+import ./gathering { Ask, Gathering, Guest, Note, Reply }
 
 pub spec fn is_upcoming(gathering: Gathering, date_id: Int, now: Moment) -> Bool {
   gathering.dates.get(date_id) is some(date) and now < date.passes_at

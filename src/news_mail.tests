@@ -33,6 +33,17 @@ test "a request is mailed to that guest alone, and their reply to the organizer"
   })
 }
 
+test "a mail has only the gathering's name, the kind of news and a link" {
+  play(() => {
+    Supper { id, ann, .. } = nearly_working_supper()
+    since = checkpoint()
+    ann.send(Server.asks.send(id, friday, bo_id, "Just between us."))
+    wait(30s)
+    expect last_as_reply(since.outgoing_calls("MAIL Bo@example.com")).body.lines()
+      == ["Supper: Could you rearrange?", "", "https://app.example/gatherings/{id}"]
+  })
+}
+
 test "fixing and reopening are mailed to each guest who hasn't left" {
   play(() => {
     Supper { id, ann, di, .. } = working_supper()

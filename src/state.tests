@@ -86,6 +86,18 @@ test "only guests change their own answers" {
   expect not is_allowed(other, it => { it.guests[cy].answers[friday] = :yes })
 }
 
+// Other rules refuse these too, so only a direct call would notice if this one stopped.
+test "the rule on answers refuses a planted or an erased one by itself" {
+  var edited = supper()
+  if each(true, false) {
+    edited.guests[bo].answers[9] = :yes
+  } else {
+    edited.guests[bo].answers.clear()
+  }
+
+  expect not rules.keeps_others_answers(supper(), edited, "ann")
+}
+
 test "a yes or a request can't be planted for a date that's added later" {
   user_id = each("ann", "bo", "mal")
   expect not is_allowed(user_id, it => { it.guests[bo].answers[9] = :yes })
@@ -119,6 +131,10 @@ test "nobody but the organizer can use up the ids" {
   expect not is_allowed("mal", it => {
     it.last_id = Int.max_value() - 1
     add_guest(edit it, :joined("mal"))
+  })
+
+  expect not is_allowed_from(Gathering { ..supper(), last_id: bo }, "mal", it => {
+    it.last_id = cy
   })
 }
 
@@ -181,7 +197,28 @@ test "only the organizer changes the plan" {
   expect is_allowed(user_id, it => { it.guests[bo].is_essential = false }) == may
   expect is_allowed(user_id, it => it.guests.retain((id, _) => id != cy)) == may
   expect is_allowed(user_id, remove_friday) == may
+  expect is_allowed(user_id, it => { it.time_zone = "Asia/Tokyo" }) == may
+  expect is_allowed(user_id, it => { it.group_code = "known" }) == may
   expect is_allowed(user_id, it => add_guest(edit it, :invited)) == may
+}
+
+test "nobody joins as an essential guest" {
+  expect not is_allowed("di", it => {
+    add_guest(edit it, :joined("di"))
+    it.guests[cy + 1].is_essential = true
+  })
+}
+
+test "a guest who said no isn't asked, and a reply can't make up or reword its request" {
+  ask = Ask { note: "Please?", sent_at: Moment.epoch() }
+  var sample = supper()
+  sample.guests[bo].answers[friday] = :no
+  expect not is_allowed_from(sample, "ann", it => { it.guests[bo].asks[friday] = ask })
+
+  replied = Ask { ..ask, reply: Reply { is_yes: false, note: "", sent_at: Moment.epoch() } }
+  expect not is_allowed_from(sample, "bo", it => { it.guests[bo].asks[friday] = replied })
+  sample.guests[bo].asks[friday] = Ask { ..ask, note: "No pressure." }
+  expect not is_allowed_from(sample, "bo", it => { it.guests[bo].asks[friday] = replied })
 }
 
 test "the organizer asks a rescuer, who alone replies" {
