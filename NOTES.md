@@ -6,6 +6,7 @@ The brief leaves these open. Each has the answer that the app gives today.
 - **Who can rescue a date?** Only a guest who answered "could rearrange". A no is taken as a no, and silence as silence.
 - **Does the organizer count toward the turnout?** Only if they put themselves on the guest list. They then answer like any guest.
 - **May guests know who is essential?** No, since that also says who isn't. A guest who is asked to rearrange does learn that their yes would make that date work, and anyone can tell that a date which was fixed without someone didn't need them.
+- **Should a waiting request go on saying whether it's decisive?** It does, so that nobody rearranges for nothing. But a guest who leaves it waiting can watch that change as others say yes or back out, and so may work out that one of them is essential.
 - **What if a date stops working after it's fixed?** It stays fixed, since people have planned around it. The organizer is warned, and can reopen the choice.
 
 ## Rules that always hold
@@ -17,6 +18,10 @@ The brief leaves these open. Each has the answer that the app gives today.
 6. A date is fixed only if it works at that moment and hasn't passed, whatever the organizer's screen showed.
 7. Only the organizer changes the details, the dates, the turnout or who is essential, removes a guest, fixes or reopens the date, or deletes the gathering.
 8. Only the organizer asks someone to rearrange, and only someone whose yes would rescue that date.
+9. No account has two places on a guest list, and the organizer never takes one that's kept for a guest.
+10. Only a guest who has joined and not left has answers or requests, and only for listed dates. The fixed date is always listed.
+11. Nobody renames another guest, changes a personal link or moves a date, and no id is used twice.
+12. An answer, a request or a reply that's accepted is saved as it was sent. It stays until it's replaced, or its guest or its date goes. Only a waiting request can be withdrawn, by the organizer.
 
 | Who | Sees | Does |
 |-|-|-|
@@ -30,11 +35,12 @@ The brief leaves these open. Each has the answer that the app gives today.
 ## Other rules
 - A guest whom the organizer names gets a personal link, which works for one account. They can be essential before they've joined, and no date works until they have.
 - The group link lets anyone join, as a guest who isn't essential. That includes someone who was removed, until the organizer replaces the link.
-- No account is on a guest list twice. But if a named guest joins by the group link, the place that was kept for them stays until the organizer removes it. A personal link isn't used up by the organizer, or by someone who is already on the list.
+- If a named guest joins by the group link, the place that was kept for them stays until the organizer removes it. A personal link isn't used up by the organizer, or by someone who is already on the list.
 - A guest who leaves loses their answers but stays on the organizer's list, so that an essential guest's leaving never makes a date work. They can come back by the group link.
 - Removing a guest or a date removes its answers and requests too.
 - Dates and times are in the time zone where the gathering was created. A date has passed once its start time has, or its whole day if it has no time. It then can't be added, answered, asked about or fixed.
 - Agreeing to a request changes that guest's answer to yes, and declining changes it to no. Answering yes or no for that date is a reply too.
+- A guest has one request at a time for each date. Once they've replied, the organizer can ask again, which replaces that reply.
 - While a date is fixed, guests can change their answer for that date alone, the dates can't be changed, and requests are put aside. Reopening brings them back.
 - A gathering has up to 30 dates and 100 guests, and a person organizes up to 200 gatherings.
 - A guest is mailed when dates are added, when they're asked to rearrange, and when the date is fixed or reopened. The organizer is mailed a reply, and when a guest stops the fixed date from working. A mail has only the gathering's name, the kind of news and a link. Deleting a gathering mails nobody.
