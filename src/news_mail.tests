@@ -95,3 +95,18 @@ test "guests are mailed about a date only if it's new" {
     expect mail_since(since)[1] == "Supper: There are new dates to answer"
   })
 }
+
+test "a guest who keeps backing out doesn't flood the organizer" {
+  play(() => {
+    Supper { id, ann, bo, .. } = working_supper()
+    ann.send(Server.fixing.fix(id, friday))
+    since = checkpoint()
+    for _ in 0..20 {
+      bo.send(Server.answers.set(id, friday, :no))
+      wait(5s)
+      bo.send(Server.answers.set(id, friday, :yes))
+    }
+
+    expect since.outgoing_calls("MAIL Ann@example.com").size == 1
+  })
+}
