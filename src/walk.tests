@@ -2,7 +2,7 @@
 // whether it was accepted and what everyone then sees.
 import calls { Edit }
 import random { Rng }
-import server/scenarios { TestClient, kill, start, wait }
+import server/scenarios { Checkpoint, TestClient, checkpoint, kill, start, wait }
 import ./answers
 import ./asks
 import ./board { Board, DateReport, Outlook }
@@ -27,25 +27,7 @@ test "the server agrees with a plain model" (seed: u64) with scenarios {
     clients = [copy ann, bo, cy, di]
     var rng = random.new(seed), expected = model_of_supper(), codes = Map<Int, Text>()
     for _ in 0..60 {
-      for guest in board_of(ann, id).guests {
-        if guest.standing is :invited(code) { codes[guest.id] = code }
-      }
-
-      (person, step) = draw_move(edit rng, expected, codes.keys())
-      code = if step is :take_place(guest_id) {
-        copy codes[guest_id]
-      } else {
-        board_of(ann, id).group_code
-      }
-
-      status = send(clients[Int(person)], step, id, code, expected.needed)
-      if expected.allows(person, step) {
-        expect status == 200
-        expected.apply(person, step)
-      } else {
-        expect status is 400 | 403 | 404
-      }
-
+      take_step(edit rng, edit expected, edit codes, clients, id)
       if rng.chance(0.04) {
         wait(48h)
         expected.today += 2
@@ -57,6 +39,69 @@ test "the server agrees with a plain model" (seed: u64) with scenarios {
       for reader in Person.all { compare_screens(clients[Int(reader)], reader, id, expected) }
     }
   })
+}
+
+test "nobody is mailed the same news twice in ten minutes, and the last word is true" (seed: u64)
+    with scenarios {
+  set_time_limit(5m)
+  play(() => {
+    Supper { id, ann, bo, cy, di } = start_supper()
+    (clients, since) = ([ann, bo, cy, di], checkpoint())
+    var rng = random.new(seed), expected = model_of_supper(), codes = Map<Int, Text>()
+    var stayers: List<Person> = [:bo, :cy, :di]
+    for _ in 0..60 {
+      take_step(edit rng, edit expected, edit codes, clients, id)
+      stayers.retain(person => expected.place_of(person) is not none)
+      wait(9s)
+    }
+
+    for person in Person.all { expect most_repeats(subjects_for(person, since)) <= 1 }
+    wait(30m)
+    for person in Person.all { expect most_repeats(subjects_for(person, since)) <= 2 }
+
+    (fixed, reopened) = ("A date has been fixed", "The date is open again")
+    for person in stayers {
+      last_word = copy subjects_for(person, since).last_where(it => it == fixed or it == reopened)
+      expect (last_word == fixed) == (expected.fixed_id is not none)
+    }
+  })
+}
+
+fn subjects_for(person: Person, since: Checkpoint) -> List<Text> {
+  since.outgoing_calls("MAIL {model.name_of(person)}@example.com").map(it => it.header("subject"))
+}
+
+fn most_repeats(subjects: [Text]) -> Int {
+  subjects.map(subject => subjects.count(it => it == subject)).max() else 0
+}
+
+// `codes` has each personal link that there has been, by guest id.
+fn take_step(
+  edit rng: Rng,
+  edit expected: Model,
+  edit codes: Map<Int, Text>,
+  clients: [TestClient],
+  id: Str,
+) {
+  ann = clients[Int(Person.ann)]
+  for guest in board_of(ann, id).guests {
+    if guest.standing is :invited(code) { codes[guest.id] = code }
+  }
+
+  (person, step) = draw_move(edit rng, expected, codes.keys())
+  code = if step is :take_place(guest_id) {
+    copy codes[guest_id]
+  } else {
+    board_of(ann, id).group_code
+  }
+
+  status = send(clients[Int(person)], step, id, code, expected.needed)
+  if expected.allows(person, step) {
+    expect status == 200
+    expected.apply(person, step)
+  } else {
+    expect status is 400 | 403 | 404
+  }
 }
 
 fn model_of_supper() -> Model {
