@@ -8,9 +8,11 @@ import server/jobs
 import server/mail
 import ./access
 import ./account_mail
-import ./gathering { Guest }
+import ./gathering { Gathering, Guest }
 import ./mail_settings { Mailer }
-import ./state { database }
+import ./overview
+import ./state { database, State }
+import ./verdict
 
 pub type News = new_dates | request | reply | fixed | reopened | stopped_working
 pub News is Json
@@ -34,10 +36,31 @@ Letters is jobs.Queue {
   Value = Letter
 }
 
+// Each letter begins a pause, and all of its repeats meanwhile are sent as one when that ends.
+// Otherwise whoever kept changing their mind could flood a mailbox, and fill the queue.
+const pause_length = 10m
+
+data Pause { letter: Letter, ends_at: Moment, has_repeat: Bool = false }
+Pause is Json { is_saved = true }
+
+data Pauses {}
+
+Pauses is jobs.Queue {
+  name = "news_pauses"
+  Value = Pause
+}
+
+// A queue finds a job by its owner, so this owns the letter's pause.
+fn Letter.topic(self) -> Text { "{@gathering_id} {@user_id} {@news.name}" }
+
 // Nobody is told of what they did themselves.
 pub fn tell(edit tx: Tx, gathering_id: Str, user_id: Str, news: News) {
-  if user_id != tx.user_id {
-    Letters {}.add(edit tx, gathering_id, Letter { gathering_id, user_id, news })
+  if user_id == tx.user_id { return }
+  letter = Letter { gathering_id, user_id, news }
+  pause = Pauses {}.first_for(tx, letter.topic()) else return post(edit tx, letter)
+  if not pause.value.has_repeat {
+    Pauses {}.cancel(edit tx, pause)
+    Pauses {}.add(edit tx, letter.topic(), Pause { ..pause.value, has_repeat: true })
   }
 }
 
@@ -45,6 +68,23 @@ pub fn tell_guests(edit tx: Tx, gathering_id: Str, guests: [Guest], news: News) 
   for guest in guests {
     if guest.seat is :joined(user_id) { tell(edit tx, gathering_id, user_id, news) }
   }
+}
+
+fn post(edit tx: Tx, letter: Letter) {
+  Letters {}.add(edit tx, letter.gathering_id, letter)
+  Pauses {}.add(edit tx, letter.topic(), Pause { letter, ends_at: tx.now + pause_length })
+}
+
+// Ends each pause when its time comes, until the server stops.
+pub fn end_pauses() { Pauses {}.run(database, :exact, wait_out, post_repeat) }
+
+fn wait_out(job: jobs.Job<Pause>) {
+  left = job.value.ends_at - Clock.now()
+  if left > 0s { fail jobs.again_in(left) }
+}
+
+fn post_repeat(edit _db: State, edit tx: Tx, pause: Pause, _: ()) {
+  if pause.has_repeat { post(edit tx, pause.letter) }
 }
 
 // Sends the mail until the server stops. account_mail.stet logs what's wrong with the settings.
@@ -57,6 +97,7 @@ fn send(mailer: Mailer, site_url: Href, letter: Letter) {
   // They may have left by now, or the gathering may have been deleted.
   stored = database.state().gatherings.get(letter.gathering_id) else return
   gathering = access.open(stored, letter.user_id) else return
+  if not letter.is_still_true(gathering, Clock.now()) { return }
   member = database.members().get(letter.user_id) else return
   if member.disabled { return }
 
@@ -71,4 +112,16 @@ fn send(mailer: Mailer, site_url: Href, letter: Letter) {
   }
 
   with mail.Transport = mailer.relay { jobs.require_sent(mail.try_send("", message)) }
+}
+
+// A letter can wait for a pause or an outage, and be overtaken by the opposite news.
+fn Letter.is_still_true(self, gathering: Gathering, now: Moment) -> Bool {
+  match @news {
+    :new_dates | :reply => true
+    :request =>
+      not overview.list_requests(gathering, access.own_place(gathering, @user_id), now).is_empty()
+    :fixed => gathering.fixed_date_id is not none
+    :reopened => gathering.fixed_date_id is none
+    :stopped_working => verdict.fixed_date_fails(gathering, now)
+  }
 }

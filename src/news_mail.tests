@@ -1,10 +1,13 @@
 import tasks
-import server/scenarios { Checkpoint, checkpoint, last_as_reply, wait }
+import server/scenarios { Checkpoint, checkpoint, kill, last_as_reply, start, wait }
 import ./answers
 import ./asks
-import ./cast { Supper, bo_id, friday, march, nearly_working_supper, working_supper }
+import ./cast {
+  Supper, bo_id, board_of, friday, march, nearly_working_supper, supper_plan, working_supper,
+}
 import ./dates
 import ./fixing
+import ./gatherings
 import ./invitations
 import ./main { play }
 import ./overview
@@ -107,6 +110,39 @@ test "a guest who keeps backing out doesn't flood the organizer" {
       bo.send(Server.answers.set(id, friday, :yes))
     }
 
+    wait(30m)
     expect since.outgoing_calls("MAIL Ann@example.com").size == 1
+  })
+}
+
+test "a repeat is mailed when its pause ends, even after a crash, if it's still true" {
+  play(() => {
+    Supper { id, ann, .. } = nearly_working_supper()
+    (asking, withdrawing) =
+      (Server.asks.send(id, friday, bo_id, ""), Server.asks.withdraw(id, friday, bo_id))
+    ann.send(asking)
+    wait(30s)
+    since = checkpoint()
+    for step in [copy withdrawing, asking] { ann.send(step) }
+    is_withdrawn = each(false, true)
+    if is_withdrawn { ann.send(withdrawing) }
+    kill()
+    start([])
+    wait(8m)
+    expect mail_since(since)[1] == ""
+    wait(1m)
+    expect mail_since(since)[1] == if is_withdrawn { "" } else { "Supper: Could you rearrange?" }
+  })
+}
+
+test "one gathering's news doesn't hold back another's" {
+  play(() => {
+    Supper { id, ann, bo, .. } = working_supper()
+    other_id = ann.send(Server.gatherings.create(supper_plan()))
+    _ = bo.send(Server.invitations.accept(board_of(ann, other_id).group_code))
+    since = checkpoint()
+    for gathering_id in [id, other_id] { ann.send(Server.dates.add(gathering_id, [march(9)])) }
+    wait(30s)
+    expect since.outgoing_calls("MAIL Bo@example.com").size == 2
   })
 }
