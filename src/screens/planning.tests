@@ -36,6 +36,17 @@ test "an organizer picks dates, names guests and sets the turnout, and a lost re
   })
 }
 
+test "a plan that's half made outlasts a reload" {
+  play(() => {
+    tab = joined("Ann").open_tab("/new")
+    tab.type("Name", "Supper")
+    tab.click("March 5, 2027")
+    tab.reload()
+    expect tab.attribute("March 5, 2027", "aria-pressed") == "true"
+    expect tab.value("Name") == "Supper"
+  })
+}
+
 test "a mistake is explained, and what was typed stays" {
   play(() => {
     tab = joined("Ann").open_tab("/new")
