@@ -1,8 +1,9 @@
 // The screen where an organizer starts a gathering.
-import test_tabs { css, open_blank_tab }
+import random { Rng }
+import test_tabs { BrowserTab, css, open_blank_tab }
 import server/scenarios { wait }
 import ../account { joined, sign_in_by_form }
-import ../cast { board_of, march }
+import ../cast { Supper, board_of, march, start_supper }
 import ../home
 import ../main { play }
 import ../overview
@@ -85,4 +86,59 @@ test "a gathering takes its time zone from the organizer's device" {
     id = copy ann.send(Server.home.list())[0].id
     expect ann.send(Server.overview.show(id)).time_zone == "Asia/Tokyo"
   })
+}
+
+test "whatever is put in a form with a calendar is there when the organizer comes back" {
+  play(() => {
+    Supper { id, ann, .. } = start_supper()
+    (is_new, way) = (each(true, false), each(Absence.all))
+    address: Text = if is_new { "/new" } else { "/gatherings/{id}" }
+    var rng = random.new(u64(Int(way))), tab = ann.open_tab(address)
+    if is_new { fill_plan(tab, edit rng) } else { tab.click("Add dates") }
+    fill_calendar(tab, edit rng)
+    wait(2s)
+    before = tab.screen()
+    match way {
+      :reload => tab.reload()
+      :other_screen => {
+        tab.visit("/")
+        tab.back()
+      }
+      :closed_tab => {
+        tab.close()
+        tab = ann.open_tab(address)
+      }
+    }
+
+    if not is_new { tab.click("Add dates") }
+    wait(2s)
+    after = tab.screen()
+    expect before.lines().filter(line => not after.contains(line)) == []
+  })
+}
+
+type Absence = reload | other_screen | closed_tab
+
+fn fill_plan(tab: BrowserTab, edit rng: Rng) {
+  for label in [
+    "Name",
+    "Place (optional)",
+    "Note for your guests (optional)",
+    "Smallest worthwhile turnout",
+  ] {
+    tab.type(label, "{4 + rng.below(90)}")
+  }
+
+  tab.click(css("[type=checkbox]"))
+  for number in 1..=5 {
+    tab.type("Guest {number}", "Cousin {rng.below(100)}")
+    if rng.chance(0.5) { tab.click("Guest {number} is essential") }
+    tab.click("Another guest")
+  }
+}
+
+fn fill_calendar(tab: BrowserTab, edit rng: Rng) {
+  tab.click("March 12, 2027")
+  tab.type("Friday, Mar 12", "{10 + rng.below(10)}:30")
+  for _ in 0..8 { tab.click("March {9 + 2 * rng.below(5)}, 2027") }
 }
