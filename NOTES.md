@@ -45,3 +45,4 @@ The brief leaves these open. Each has the answer that the app gives today.
 - A gathering has up to 30 dates and 100 guests, and a person organizes up to 200 gatherings.
 - A guest is mailed when dates are added, when they're asked to rearrange, and when the date is fixed or reopened. The organizer is mailed a reply, and when a guest stops the fixed date from working. A mail has only the gathering's name, the kind of news and a link. Deleting a gathering mails nobody.
 - A person is mailed each kind of news about a gathering at once, and then at most every ten minutes. Repeats in between come as one mail. A request, a fixing, a reopening or a warning that no longer holds when its mail is due isn't mailed.
+- A plan or a choice of more dates that hasn't been sent stays on that device, for that account, until it's sent or discarded.

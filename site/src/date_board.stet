@@ -1,4 +1,6 @@
 // The organizer's dates, in groups by how close each is to working.
+import drafts
+import editing { Draft }
 import icons { Icon }
 import widgets/dialog
 import ../../src/board { Board, DateReport, KeyGuest, Outlook }
@@ -89,19 +91,22 @@ view FixDialog(id: Text, date: DateReport, on.close) {
 }
 
 view NewDatesDialog(id: Text, on.close) {
-  var slots = List<Slot>()
+  var slots = Draft<List<Slot>>.blank()
 
   <dialog.Dialog aria-label="More dates" class="roomy" on.close={on.close()}>
     <form
+      edits={edit @slots}
+      key={id}
       on.submit={
-        await Server.dates.add(id, @slots)
+        await Server.dates.add(id, form)
         on.close()
       }
     >
       <h2>"Which other dates are possible?"</h2>
       <DatePicker slots={edit @slots}/>
+      <drafts.Autosave name="more dates"/>
       <footer>
-        <button type="button" on.click={on.close()}>"Cancel"</button>
+        <button type="button" on.click={form.reset(); on.close()}>"Cancel"</button>
         <button class="primary">"Add these dates"</button>
       </footer>
     </form>

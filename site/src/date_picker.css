@@ -10,6 +10,7 @@
 .days button:enabled[aria-pressed=true] { background: var(--primary); color: var(--primary-foreground); font-weight: 600 }
 
 .times { display: grid; gap: 0.5rem }
-.times label { display: flex; flex-direction: row; align-items: center; justify-content: space-between }
+.picked { display: flex; align-items: center; gap: 0.25rem }
+.times label { flex: 1; display: flex; flex-direction: row; align-items: center; justify-content: space-between }
 .times input { flex: none; width: 8.5rem }
 .times .link { justify-self: end }

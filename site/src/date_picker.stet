@@ -1,24 +1,29 @@
 // A calendar for picking several days, each with an optional start time.
+import editing { Draft }
 import icons { Icon }
 import locale
 import time
 import ../../src/gathering { Slot }
 import ./date_parts { slot_text }
 
-pub view DatePicker(edit slots: List<Slot>) {
+pub view DatePicker(edit slots: Draft<List<Slot>>) {
   fn toggle(day: time.Date) {
-    if @slots.any(slot => slot.day == day) {
-      @slots.retain(slot => slot.day != day)
+    if @slots.any(slot => day_of(slot) == day) {
+      @slots.retain(slot => day_of(slot) != day)
     } else {
-      @slots.push(Slot { day })
-      @slots.sort_by(slot => slot.day)
+      @slots.push(Draft.of(Slot { day }))
+      @slots.sort_by(day_of)
     }
   }
 
   <div class="picker">
-    <Calendar picked={@slots.map(slot => slot.day)} on.pick={toggle(value)}/>
+    <Calendar picked={@slots.map(day_of)} on.pick={toggle(value)}/>
     <StartTimes slots={edit @slots}/>
   </div>
+}
+
+fn day_of(slot: Draft<Slot>) -> time.Date {
+  slot.day.value() else panic("only the calendar sets a day")
 }
 
 view Calendar(picked: List<time.Date>, on.pick: time.Date) {
@@ -72,8 +77,14 @@ view Calendar(picked: List<time.Date>, on.pick: time.Date) {
   </div>
 }
 
-view StartTimes(edit slots: List<Slot>) {
-  live first_time = @slots.filter_map(slot => slot.starts).first()
+view StartTimes(edit slots: Draft<List<Slot>>) {
+  live first_time = @slots.filter_map(slot => slot.starts.value()).first()
+
+  fn fill_blanks(starts: time.TimeOfDay) {
+    for edit slot in @slots {
+      if slot.starts.value() is none { slot.starts.set(starts) }
+    }
+  }
 
   <div class="times">
     if @slots.is_empty() {
@@ -83,18 +94,22 @@ view StartTimes(edit slots: List<Slot>) {
         "{@slots.size.with_noun("date", "dates")} picked. Start times are optional."
       </p>
     }
-    for i, slot in @slots key "{slot.day}" {
-      <label>
-        {slot_text(Slot { day: slot.day })}
-        <input type="time" value={edit @slots[i].starts}/>
-      </label>
+    for i, slot in @slots key "{day_of(slot)}" {
+      day = slot_text(Slot { day: day_of(slot) })
+      <div class="picked">
+        <label>{day} <input type="time" value={edit @slots[i].starts}/></label>
+
+        // A draft may have a day that the calendar no longer offers.
+        <button type="button" class="ghost icon small" aria-label="Drop {day}" on.click={_ = @slots.remove(i)}>
+          <Icon name={icons.x}/>
+        </button>
+      </div>
     }
-    if @first_time is some(starts) and @slots.any(slot => slot.starts is none) {
+    if @first_time is some(starts) and @slots.any(slot => slot.starts.value() is none) {
       <button
         type="button"
         class="link"
-        on.click={@slots =
-          @slots.map(slot => Slot { day: slot.day, starts: slot.starts else starts })}
+        on.click={fill_blanks(starts)}
       >
         "Use {locale.time(starts)} for the rest"
       </button>

@@ -52,6 +52,12 @@ test "the organizer adds and removes dates" {
     }
 
     expect tab.texts(css(".leaf b")) == ["2", "6", "7"] and tab.is_visible("No date works yet.")
+
+    // Neither what's been added nor what's been canceled is offered again.
+    tab.click("Add dates")
+    expect tab.is_visible("Pick a few days in the calendar.")
+    for step in ["March 3, 2027", "Cancel", "Add dates"] { tab.click(step) }
+    expect tab.is_visible("Pick a few days in the calendar.")
   })
 }
 

@@ -48,6 +48,25 @@ test "a plan that's half made outlasts a reload" {
   })
 }
 
+test "a kept day that has passed can be dropped, and a plan that's been sent isn't kept" {
+  play(() => {
+    ann = joined("Ann")
+    var tab = ann.open_tab("/new")
+    tab.type("Name", "Supper")
+    for day in [1, 5] { tab.click("March {day}, 2027") }
+    tab.close()
+    wait(24h)
+    tab = ann.open_tab("/new")
+    tab.click("Create and get the links")
+    expect tab.is_visible("One of those dates has already passed. Check its day and time.")
+    for step in ["Drop Monday, Mar 1", "Create and get the links"] { tab.click(step) }
+    id = copy ann.send(Server.home.list())[0].id
+    expect board_of(ann, id).dates.map(it => it.slot) == [march(5)]
+    tab.visit("/new")
+    expect tab.value("Name") == "" and tab.is_visible("Pick a few days in the calendar.")
+  })
+}
+
 test "a mistake is explained, and what was typed stays" {
   play(() => {
     tab = joined("Ann").open_tab("/new")
