@@ -1,0 +1,34 @@
+// The screens of someone whose device isn't in the gathering's time zone.
+import test_tabs { BrowserTab, css, open_blank_tab }
+import server/scenarios
+import ../account { sign_in_by_form }
+import ../answers
+import ../asks
+import ../cast { Supper, bo_id, saturday, start_supper }
+import ../main { play }
+
+with scenarios, test_tabs
+
+fn tab_in(zone: Str, name: Str) -> BrowserTab {
+  tab = open_blank_tab()
+  tab.set_time_zone(zone)
+  tab.visit("/")
+  sign_in_by_form(tab, name, "a-password")
+  tab
+}
+
+fn supper_with_bo_asked() -> Supper {
+  supper = start_supper()
+  supper.cy.send(Server.answers.set(supper.id, saturday, :yes))
+  supper.bo.send(Server.answers.set(supper.id, saturday, :could_rearrange))
+  supper.ann.send(Server.asks.send(supper.id, saturday, bo_id, ""))
+  supper
+}
+
+test "a request on the first screen says whose time it's in" {
+  play(() => {
+    _ = supper_with_bo_asked()
+    expect tab_in("Asia/Tokyo", "Bo").texts(css(".request h2"))
+      == ["Could you rearrange for Saturday, Mar 6 at 7:00 PM, UTC time?"]
+  })
+}
