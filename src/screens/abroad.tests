@@ -5,6 +5,7 @@ import ../account { sign_in_by_form }
 import ../answers
 import ../asks
 import ../cast { Supper, bo_id, saturday, start_supper }
+import ../fixing
 import ../main { play }
 
 with scenarios, test_tabs
@@ -30,5 +31,26 @@ test "a request on the first screen says whose time it's in" {
     _ = supper_with_bo_asked()
     expect tab_in("Asia/Tokyo", "Bo").texts(css(".request h2"))
       == ["Could you rearrange for Saturday, Mar 6 at 7:00 PM, UTC time?"]
+  })
+}
+
+test "a screen that shows a time names its zone exactly when that isn't the reader's" {
+  play(() => {
+    Supper { id, ann, bo, .. } = supper_with_bo_asked()
+    zone = each("Asia/Tokyo", "UTC")
+    tab = tab_in(zone, each("Ann", "Bo"))
+    for is_fixed in [false, true] {
+      if is_fixed {
+        bo.send(Server.answers.set(id, saturday, :yes))
+        ann.send(Server.fixing.fix(id, saturday))
+      }
+
+      addresses: List<Text> = ["/", "/gatherings/{id}", "/gatherings/{id}?section=answers"]
+      for address in addresses {
+        tab.visit(address)
+        shown = tab.screen()
+        if shown.contains("7:00") { expect shown.contains("UTC time") == (zone != "UTC") }
+      }
+    }
   })
 }
