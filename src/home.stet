@@ -22,6 +22,7 @@ pub data Summary {
   title: Text,
   place: Text,
   organizer: Text,
+  time_zone: Text,
   fixed: ListedDate?,
   is_over: Bool,
   unanswered: Int,  // how many dates are waiting for this person's answer
@@ -58,6 +59,7 @@ pub fn summarize(db: State, user_id: Str, id: Str, gathering: Gathering, now: Mo
     title: gathering.details.title,
     place: gathering.details.place,
     organizer: account.name_of(db, gathering.organizer_id),
+    time_zone: gathering.time_zone,
     fixed,
     is_over: fixed?.has_passed else upcoming.is_empty(),
     unanswered: if is_answering { upcoming.count(date => date.my_answer is none) } else { 0 },

@@ -8,6 +8,20 @@ pub fn slot_text(slot: Slot) -> Text {
   if slot.starts is some(starts) { "{day} at {locale.time(starts)}" } else { day }
 }
 
+// As in "Asia/Tokyo time", or none if that's the reader's own.
+pub fn foreign_zone_text(time_zone: Str) -> Text? {
+  if locale.zone_name() == time_zone { none } else { "{time_zone.replace("_", " ")} time" }
+}
+
+// For a slot that may be read away from its gathering's heading, which names the zone.
+pub fn zoned_slot_text(slot: Slot, time_zone: Str) -> Text {
+  if slot.starts is not none and foreign_zone_text(time_zone) is some(zone) {
+    return "{slot_text(slot)}, {zone}"
+  }
+
+  slot_text(slot)
+}
+
 // A page from a tear-off calendar, in the tone of whatever it's in.
 pub view DateLeaf(slot: Slot) {
   <span class="leaf" role="img" aria-label={locale.date(slot.day, :long)}>

@@ -1,11 +1,11 @@
 // One gathering, for its guests and its organizer.
 import icons { Icon }
-import locale
 import router
 import widgets/dialog
 import ../../src/invitations
 import ../../src/overview { Overview }
 import ./answer_sheet { AnswerSheet }
+import ./date_parts { foreign_zone_text }
 import ./fixed_banner { FixedBanner }
 import ./layout { Shell }
 import ./organizer_menu { OrganizerMenu }
@@ -23,7 +23,7 @@ view GatheringScreen(id: Text, edit section: Section = :dates) at "/gatherings/{
     }
   </header>
   for request in @shown.requests {
-    <RequestCard id={id} title={@shown.title} organizer={@shown.organizer} request={request}/>
+    <RequestCard id={id} title={@shown.title} organizer={@shown.organizer} time_zone={@shown.time_zone} request={request}/>
   }
   if @shown.fixed is some(date) { <FixedBanner id={id} shown={@shown} date={date}/> }
   if @shown.board is some(board) {
@@ -43,8 +43,8 @@ view Heading(shown: Overview) {
     <p class="facts muted">
       <span><Icon name={icons.user}/>"Organized by {shown.organizer}"</span>
       if not shown.place.is_blank() { <span><Icon name={icons.map_pin}/>{shown.place}</span> }
-      if @has_times and locale.zone_name() != shown.time_zone {
-        <span><Icon name={icons.globe}/>"{shown.time_zone.replace("_", " ")} time"</span>
+      if @has_times and foreign_zone_text(shown.time_zone) is some(zone) {
+        <span><Icon name={icons.globe}/>{zone}</span>
       }
     </p>
     if not shown.note.is_blank() { <p class="note">{shown.note}</p> }

@@ -1,7 +1,7 @@
 // The first screen has any requests that are waiting for a person, and then their gatherings.
 import icons { Icon }
 import ../../src/home { Summary }
-import ./date_parts { DateLeaf, slot_text }
+import ./date_parts { DateLeaf, zoned_slot_text }
 import ./layout { Shell }
 import ./request_card { RequestCard }
 
@@ -15,6 +15,7 @@ view HomeScreen() at "/" in Shell {
         id={summary.id}
         title={summary.title}
         organizer={summary.organizer}
+        time_zone={summary.time_zone}
         request={request}
       />
     }
@@ -63,7 +64,7 @@ view Gatherings(summaries: List<Summary>) {
 
 fn byline(summary: Summary) -> Text {
   if summary.fixed is some(date) {
-    when = slot_text(date.slot)
+    when = zoned_slot_text(date.slot, summary.time_zone)
     return if summary.place.is_blank() { when } else { "{when} · {summary.place}" }
   }
 

@@ -3,9 +3,9 @@ import icons { Icon }
 import widgets/toasts
 import ../../src/asks
 import ../../src/overview { Request }
-import ./date_parts { DateLeaf, slot_text }
+import ./date_parts { DateLeaf, zoned_slot_text }
 
-pub view RequestCard(id: Text, title: Text, organizer: Text, request: Request) {
+pub view RequestCard(id: Text, title: Text, organizer: Text, time_zone: Text, request: Request) {
   <form
     class="card request tone-could_rearrange"
     on.submit={
@@ -17,7 +17,7 @@ pub view RequestCard(id: Text, title: Text, organizer: Text, request: Request) {
       <DateLeaf slot={request.slot}/>
       <div class="grow">
         <p class="muted">"{organizer} asks about {title}"</p>
-        <h2>"Could you rearrange for {slot_text(request.slot)}?"</h2>
+        <h2>"Could you rearrange for {zoned_slot_text(request.slot, time_zone)}?"</h2>
       </div>
     </div>
     <p class="stakes">
