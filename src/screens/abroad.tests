@@ -1,6 +1,6 @@
 // The screens of someone whose device isn't in the gathering's time zone.
 import test_tabs { BrowserTab, css, open_blank_tab }
-import server/scenarios
+import server/scenarios { wait }
 import ../account { sign_in_by_form }
 import ../answers
 import ../asks
@@ -52,5 +52,21 @@ test "a screen that shows a time names its zone exactly when that isn't the read
         if shown.contains("7:00") { expect shown.contains("UTC time") == (zone != "UTC") }
       }
     }
+  })
+}
+
+test "an organizer who is abroad is offered the days that are still to come at the gathering" {
+  play(() => {
+    Supper { id, .. } = start_supper()
+
+    // It's March 2 at the gathering, but March 1 in Honolulu, or March 3 in Tokyo.
+    (zone, delay) = each(("Pacific/Honolulu", 16h), ("Asia/Tokyo", 31h))
+    wait(delay)
+    tab = tab_in(zone, "Ann")
+    tab.visit("/gatherings/{id}")
+    tab.click("Add dates")
+    expect tab.is_disabled("March 1, 2027") and not tab.is_disabled("March 2, 2027")
+    tab.click("March 2, 2027")
+    expect tab.is_visible("1 date picked. Start times are optional, and in UTC time.")
   })
 }
