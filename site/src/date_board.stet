@@ -26,7 +26,7 @@ table empty_text(outlook: Outlook) -> Str? {
   else          => none
 }
 
-pub view DateBoard(id: Text, board: Board, is_open: Bool) {
+pub view DateBoard(id: Text, board: Board, time_zone: Text, is_open: Bool) {
   var is_adding = false
 
   // These dialogs aren't in the card, which moves to another group if an answer changes meanwhile.
@@ -69,7 +69,7 @@ pub view DateBoard(id: Text, board: Board, is_open: Bool) {
   if @confirming is some(date) {
     <FixDialog id={id} date={date} on.close={@confirming = none}/>
   }
-  if @is_adding { <NewDatesDialog id={id} on.close={@is_adding = false}/> }
+  if @is_adding { <NewDatesDialog id={id} time_zone={time_zone} on.close={@is_adding = false}/> }
 }
 
 view FixDialog(id: Text, date: DateReport, on.close) {
@@ -90,7 +90,7 @@ view FixDialog(id: Text, date: DateReport, on.close) {
   </dialog.Dialog>
 }
 
-view NewDatesDialog(id: Text, on.close) {
+view NewDatesDialog(id: Text, time_zone: Text, on.close) {
   var slots = Draft<List<Slot>>.blank()
 
   <dialog.Dialog aria-label="More dates" class="roomy" on.close={on.close()}>
@@ -103,7 +103,7 @@ view NewDatesDialog(id: Text, on.close) {
       }
     >
       <h2>"Which other dates are possible?"</h2>
-      <DatePicker slots={edit @slots}/>
+      <DatePicker slots={edit @slots} time_zone={time_zone}/>
       <drafts.Autosave name="more dates"/>
       <footer>
         <button type="button" on.click={form.reset(); on.close()}>"Cancel"</button>

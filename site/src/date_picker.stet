@@ -4,9 +4,9 @@ import icons { Icon }
 import locale
 import time
 import ../../src/gathering { Slot }
-import ./date_parts { slot_text }
+import ./date_parts { foreign_zone_text, slot_text }
 
-pub view DatePicker(edit slots: Draft<List<Slot>>) {
+pub view DatePicker(edit slots: Draft<List<Slot>>, time_zone: Text) {
   fn toggle(day: time.Date) {
     if @slots.any(slot => day_of(slot) == day) {
       @slots.retain(slot => day_of(slot) != day)
@@ -17,8 +17,8 @@ pub view DatePicker(edit slots: Draft<List<Slot>>) {
   }
 
   <div class="picker">
-    <Calendar picked={@slots.map(day_of)} on.pick={toggle(value)}/>
-    <StartTimes slots={edit @slots}/>
+    <Calendar picked={@slots.map(day_of)} time_zone={time_zone} on.pick={toggle(value)}/>
+    <StartTimes slots={edit @slots} time_zone={time_zone}/>
   </div>
 }
 
@@ -26,8 +26,8 @@ fn day_of(slot: Draft<Slot>) -> time.Date {
   slot.day.value() else panic("only the calendar sets a day")
 }
 
-view Calendar(picked: List<time.Date>, on.pick: time.Date) {
-  var today = locale.local_date(Clock.now()) else time.date(Clock.now())
+view Calendar(picked: List<time.Date>, time_zone: Text, on.pick: time.Date) {
+  var today = locale.local_date(Clock.now(), time_zone) else time.date(Clock.now())
   var months_ahead = 0
   live first = @today.with_day(1).plus_months(@months_ahead) else panic("that's past the year 9999")
   live blanks = (@first.weekday() - locale.first_weekday()).floor_mod(7)
@@ -77,7 +77,7 @@ view Calendar(picked: List<time.Date>, on.pick: time.Date) {
   </div>
 }
 
-view StartTimes(edit slots: Draft<List<Slot>>) {
+view StartTimes(edit slots: Draft<List<Slot>>, time_zone: Text) {
   live first_time = @slots.filter_map(slot => slot.starts.value()).first()
 
   fn fill_blanks(starts: time.TimeOfDay) {
@@ -91,7 +91,8 @@ view StartTimes(edit slots: Draft<List<Slot>>) {
       <p class="empty">"Pick a few days in the calendar."</p>
     } else {
       <p class="muted">
-        "{@slots.size.with_noun("date", "dates")} picked. Start times are optional."
+        "{@slots.size.with_noun("date", "dates")} picked. Start times are optional"
+        if foreign_zone_text(time_zone) is some(zone) { ", and in {zone}." } else { "." }
       </p>
     }
     for i, slot in @slots key "{day_of(slot)}" {

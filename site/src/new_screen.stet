@@ -18,6 +18,8 @@ data GuestRow { key number: Int, name: Text = "", is_essential: Bool = false }
 // All that the form holds. It stays on the device until the gathering has been created.
 data Sketch { details: Details, slots: List<Slot>, rows: List<GuestRow>, organizer_comes: Bool }
 
+fn own_zone() -> Text { locale.zone_name() else "UTC" }
+
 // Returns the gathering's id.
 fn create(sketch: Sketch) -> Text {
   Sketch { details, slots, rows, organizer_comes } = sketch
@@ -26,7 +28,7 @@ fn create(sketch: Sketch) -> Text {
     is_essential: row.is_essential,
   })
 
-  time_zone = locale.zone_name() else "UTC"
+  time_zone = own_zone()
   await Server.gatherings.create(Plan { details, time_zone, slots, guests: named, organizer_comes })
 }
 
@@ -59,7 +61,7 @@ view NewScreen() at "/new" in Shell {
     </div>
     <div class="card stack">
       <h2>"Which dates are possible?"</h2>
-      <DatePicker slots={edit @draft.slots}/>
+      <DatePicker slots={edit @draft.slots} time_zone={own_zone()}/>
     </div>
     <div class="card stack">
       <h2>"Who has to be there?"</h2>
