@@ -3,6 +3,8 @@ import test_tabs { css }
 import server/scenarios { becomes_true, wait }
 import ../answers
 import ../cast { Supper, friday, nearly_working_supper, saturday, sunday, working_supper }
+import ../fixing
+import ../invitations
 import ../main { play }
 import ../overview
 
@@ -114,5 +116,17 @@ test "the organizer raises the turnout, and then deletes the gathering" {
 
     for step in ["Manage this gathering", "Delete this gathering", "Delete"] { tab.click(step) }
     expect tab.address() == "/" and tab.has_text(css("main"), "Nothing is coming up.")
+  })
+}
+
+test "the organizer isn't left waiting for a guest who has left" {
+  play(() => {
+    Supper { id, ann, bo, .. } = working_supper()
+    ann.send(Server.fixing.fix(id, friday))
+    bo.send(Server.invitations.leave(id))
+    tab = ann.open_tab("/gatherings/{id}")
+    expect tab.texts(css(".alert"))
+      == ["This date has stopped working. Needs a yes from Bo (has left)."]
+    expect tab.texts(css(".tally"))[0] == "1 yes, 2 needed · 1 could rearrange"
   })
 }
