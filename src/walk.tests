@@ -232,7 +232,7 @@ fn progress_of(expected: Model) -> Progress {
   Progress {
     working: upcoming.count(date_id => expected.works(date_id)),
     one_ask_away: upcoming.count(date_id => not expected.rescuers(date_id).is_empty()),
-    guests: expected.places.size,
+    guests: expected.places.count((_, place) => not place.has_left),
     guests_answered: expected.places.count(
       (id, _) => upcoming.all(date_id => expected.answers.has((id, date_id)))
     ),
@@ -265,7 +265,8 @@ fn compare_date(date: DateReport, expected: Model) {
   expect date.rescuers.map(guest => guest.id) == expected.rescuers(date.id)
   expect date.turnout == coming.size
   expect date.offers == expected.who_said(:could_rearrange, date.id).size
-  expect date.unanswered == expected.who_said(none, date.id).size
+  expect date.unanswered
+    == expected.who_said(none, date.id).count(id => not expected.places[id].has_left)
   expect date.missing_essentials.map(guest => guest.id)
     == guest_ids.filter(id => expected.places[id].is_essential and not coming.has(id))
   expect date.asked.map(guest => (guest.id, standing_of(guest.ask)))
