@@ -36,7 +36,7 @@ The brief leaves these open. Each has the answer that the app gives today.
 - A guest whom the organizer names gets a personal link, which works for one account. They can be essential before they've joined, and no date works until they have.
 - The group link lets anyone join, as a guest who isn't essential. That includes someone who was removed, until the organizer replaces the link.
 - If a named guest joins by the group link, the place that was kept for them stays until the organizer removes it. A personal link isn't used up by the organizer, or by someone who is already on the list.
-- A guest who leaves loses their answers but stays on the organizer's list, so that an essential guest's leaving never makes a date work. They can come back by the group link.
+- A guest who leaves loses their answers but stays on the organizer's list, so that an essential guest's leaving never makes a date work. They aren't counted as yet to answer. Any link that works for them brings them back to their old place, including their own personal link after the group link is replaced.
 - Removing a guest or a date removes its answers and requests too.
 - Dates and times are in the time zone where the gathering was created. A date has passed once its start time has, or its whole day if it has no time. It then can't be added, answered, asked about or fixed.
 - Agreeing to a request changes that guest's answer to yes, and declining changes it to no. Answering yes or no for that date is a reply too.

@@ -5,7 +5,7 @@ import ./verdict
 pub type Outlook = works | one_ask_away | further_off | passed
 
 // A guest who matters to one date, with their answer for it.
-pub data KeyGuest { key id: Int, name: Text, is_essential: Bool, answer: Answer?, ask: Ask? }
+pub data KeyGuest { key id: Int, name: Text, is_essential: Bool, has_left: Bool, answer: Answer?, ask: Ask? }
 
 pub data DateReport {
   key id: Int,
@@ -84,6 +84,7 @@ spec fn names_just(
         and belongs(named.id, guest)
         and named.name == guest.name
         and named.is_essential == guest.is_essential
+        and named.has_left == (guest.seat is :left(_))
         and named.answer == guest.answers.get(date_id)
         and named.ask == guest.asks.get(date_id)
     }
@@ -110,7 +111,7 @@ fn report_date(gathering: Gathering, id: Int, date: Candidate, now: Moment) -> D
     outlook: if date.has_passed(now) { :passed } else { outlook(gathering, id) },
     turnout: verdict.turnout(gathering, id),
     offers: everyone.count(guest => guest.answer is some(:could_rearrange)),
-    unanswered: everyone.count(guest => guest.answer is none),
+    unanswered: everyone.count(guest => guest.answer is none and not guest.has_left),
     missing_essentials: everyone.filter(
       guest => guest.is_essential and guest.answer is not some(:yes)
     ),
@@ -127,6 +128,7 @@ fn key_guests(gathering: Gathering, date_id: Int) -> List<KeyGuest> {
       id,
       name: guest.name,
       is_essential: guest.is_essential,
+      has_left: guest.seat is :left(_),
       answer: guest.answers.get(date_id),
       ask: guest.asks.get(date_id),
     })

@@ -78,7 +78,7 @@ fn progress(gathering: Gathering, upcoming: [ListedDate], now: Moment) -> Progre
     working: outlooks.count(it => it is :works),
     one_ask_away: outlooks.count(it => it is :one_ask_away),
     has_stopped_working: verdict.fixed_date_fails(gathering, now),
-    guests: gathering.guests.size,
+    guests: gathering.guests.count((_, guest) => guest.seat is not :left(_)),
     guests_answered: gathering.guests.count(
       (_, guest) => upcoming.all(date => guest.answers.has(date.id))
     ),

@@ -86,6 +86,7 @@ pub fn obstacles_text(date: DateReport, min_turnout: Int) -> Text {
 
 fn describe(guest: KeyGuest) -> Text {
   match guest.answer {
+    none if guest.has_left => "{guest.name} (has left)"
     none => "{guest.name} (no answer yet)"
     some(:could_rearrange) => "{guest.name} (could rearrange)"
     some(answer) => "{guest.name} (said {answer.name})"
