@@ -4,6 +4,7 @@ import server/scenarios { TestClient, wait }
 import ../answers
 import ../asks
 import ../cast { Supper, bo_id, friday, nearly_working_supper, saturday, sunday, working_supper }
+import ../dates
 import ../fixing
 import ../main { play }
 
@@ -49,5 +50,18 @@ test "a guest can reply to a request from the first screen" {
     ann.send(Server.asks.send(id, friday, bo_id, ""))
     bo.open_tab("/").click("Yes, I'll be there")
     expect lines_for(ann).has("1 date works")
+  })
+}
+
+test "a gathering with no dates left doesn't say that everyone has answered" {
+  play(() => {
+    Supper { id, ann, .. } = nearly_working_supper()
+    if each(true, false) {
+      wait(24h * 7)
+    } else {
+      for date_id in [friday, saturday, sunday] { ann.send(Server.dates.remove(id, date_id)) }
+    }
+
+    expect lines_for(ann) == ["Past", "You're organizing", "No dates left"]
   })
 }
