@@ -69,6 +69,7 @@ fn byline(summary: Summary) -> Text {
   }
 
   progress = summary.progress else return "Organized by {summary.organizer}"
+  if summary.is_over { return "You're organizing" }
   "You're organizing · {progress.guests_answered} of {progress.guests} answered"
 }
 
