@@ -48,3 +48,4 @@ fn folded(line: Str) -> Text {
 
 expect escaped("a, b;\r\nc\\") == `a\, b\;\nc\\`
 expect folded("a" + "é".repeat(38)) == "a{"é".repeat(36)}\r\n éé"
+expect escaped("a\u{b}b") == "a b"

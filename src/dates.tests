@@ -14,6 +14,14 @@ test "a date passes when it starts, or with its day, where the gathering is" {
   expect passing_moment(march(5), "Atlantis") fails _
 }
 
+test "the calendar's last day is refused, with or without a time" {
+  last_day = time.Date.of(9999, 12, 31) else panic("no such day")
+  expect passing_moment(
+    Slot { day: last_day, starts: each(none, time.TimeOfDay.of(23, 0, 0)) },
+    "America/New_York",
+  ) fails _
+}
+
 test "dates are listed once each, in order, until they're removed" with scenarios {
   play(() => {
     ann = joined("ann")
