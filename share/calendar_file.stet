@@ -49,3 +49,13 @@ fn folded(line: Str) -> Text {
 expect escaped("a, b;\r\nc\\") == `a\, b\;\nc\\`
 expect folded("a" + "é".repeat(38)) == "a{"é".repeat(36)}\r\n éé"
 expect escaped("a\u{b}b") == "a b"
+
+test "any text gives twelve well-formed lines" (text: Text, bytes: List<u8>) {
+  words = text + bytes.map(byte => "{Char(byte)}").join("")
+  event = Event { id: "1", title: words, place: words, note: words, start: :at(Moment.epoch()) }
+  file = write(event, Moment.epoch())
+  expect file.replace("\r\n ", "").lines().size == 12
+  for line in file.split_text("\r\n") {
+    expect line.size <= 75 and line.bytes.all(byte => byte is '\t' | ' '..='~' | 128..=255)
+  }
+}
