@@ -31,12 +31,15 @@ fn digits(written: Str) -> Text { written.replace("-", "").replace(":", "") }
 fn stamp(moment: Moment) -> Text { "{digits("{moment}").first_bytes(15)}Z" }
 
 fn escaped(text: Str) -> Text {
-  text
+  written = text
     .replace(`\`, `\\`)
     .replace(";", `\;`)
     .replace(",", `\,`)
     .replace("\r", "")
     .replace("\n", `\n`)
+
+  // The format has no way to write any other control character.
+  written.bytes.map(byte => if byte is 0..=31 | 127 { u8(' ') } else { byte }).utf8_lossy()
 }
 
 // A line can have 75 bytes. A longer one goes on in lines that begin with a space.

@@ -118,12 +118,12 @@ spec fn only_adds_dates(was: Gathering, changed: Gathering) -> Bool {
 fn passing_moment(slot: Slot, zone_name: Str) -> Moment {
   local_zone =
     tzdata.load(zone_name) else fail calls.invalid("We don't know your device's time zone.")
+  next_day = slot.day.plus_days(1) else fail calls.invalid("That date is too far away.")
   if slot.starts is some(starts) {
     return match local_zone.to_moment(LocalTime { date: slot.day, time: starts }) {
       :unique(moment) | :ambiguous(moment, _) | :skipped(_, moment) => moment
     }
   }
 
-  next_day = slot.day.plus_days(1) else fail calls.invalid("That date is too far away.")
   local_zone.start_of_day(next_day)
 }
