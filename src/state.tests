@@ -112,6 +112,7 @@ test "a date that's removed leaves no answers behind" {
 
 test "a date is never moved" {
   expect not is_allowed("ann", it => { it.dates[friday].slot.starts = time.TimeOfDay.of(9, 0, 0) })
+  expect not is_allowed("ann", it => { it.time_zone = "Asia/Tokyo" })
 }
 
 test "no id is used twice" {
