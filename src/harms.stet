@@ -26,6 +26,7 @@ pub proof fn no_answer_is_forged(
       and was.answers.get(date_id) == answer
       and before.dates.get(date_id) is some(date)
       and after.dates.get(date_id) == date
+      and after.time_zone == before.time_zone
   }
 }
 
