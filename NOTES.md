@@ -20,7 +20,7 @@ The brief leaves these open. Each has the answer that the app gives today.
 8. Only the organizer asks someone to rearrange, and only someone whose yes would rescue that date.
 9. No account has two places on a guest list, and the organizer never takes one that's kept for a guest.
 10. Only a guest who has joined and not left has answers or requests, and only for listed dates. The fixed date is always listed.
-11. Nobody renames another guest, changes a personal link or moves a date, and no id is used twice.
+11. Nobody renames another guest, changes a personal link or moves a date, even by changing its time zone, and no id is used twice.
 12. An answer, a request or a reply that's accepted is saved as it was sent. It stays until it's replaced, or its guest or its date goes. Only a waiting request can be withdrawn, by the organizer.
 
 | Who | Sees | Does |

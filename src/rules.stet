@@ -16,8 +16,11 @@ pub fn keeps_others_answers(before: Gathering, after: Gathering, user_id: Str) -
 }
 
 // If a date could be moved, a yes would move with it to a day that the guest never agreed to.
+// Changing the time zone moves them all.
 pub fn moves_no_date(before: Gathering, after: Gathering) -> Bool {
-  after.dates.all((id, date) => not before.dates.has(id) or before.dates.get(id) == date)
+  after.dates.all((id, date) => {
+    not before.dates.has(id) or (before.dates.get(id) == date and before.time_zone == after.time_zone)
+  })
 }
 
 // Each new date or guest gets an id that has never been used, so that a stale screen can't answer

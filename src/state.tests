@@ -198,7 +198,7 @@ test "only the organizer changes the plan" {
   expect is_allowed(user_id, it => { it.guests[bo].is_essential = false }) == may
   expect is_allowed(user_id, it => it.guests.retain((id, _) => id != cy)) == may
   expect is_allowed(user_id, remove_friday) == may
-  expect is_allowed(user_id, it => { it.time_zone = "Asia/Tokyo" }) == may
+  expect is_allowed_from(supper().emptied(), user_id, it => { it.time_zone = "Asia/Tokyo" }) == may
   expect is_allowed(user_id, it => { it.group_code = "known" }) == may
   expect is_allowed(user_id, it => add_guest(edit it, :invited)) == may
 }
