@@ -57,7 +57,10 @@ fn Letter.topic(self) -> Text { "{@gathering_id} {@user_id} {@news.name}" }
 pub fn tell(edit tx: Tx, gathering_id: Str, user_id: Str, news: News) {
   if user_id == tx.user_id { return }
   letter = Letter { gathering_id, user_id, news }
-  pause = Pauses {}.first_for(tx, letter.topic()) else return post(edit tx, letter)
+
+  // After a rollback a newer release's pause may be unreadable, which mustn't refuse the call.
+  found = Pauses {}.first_for(tx, letter.topic()) catch _ { none }
+  pause = found else return post(edit tx, letter)
   if not pause.value.has_repeat {
     Pauses {}.cancel(edit tx, pause)
     Pauses {}.add(edit tx, letter.topic(), Pause { ..pause.value, has_repeat: true })
