@@ -5,7 +5,14 @@ import ./verdict
 pub type Outlook = works | one_ask_away | further_off | passed
 
 // A guest who matters to one date, with their answer for it.
-pub data KeyGuest { key id: Int, name: Text, is_essential: Bool, has_left: Bool, answer: Answer?, ask: Ask? }
+pub data KeyGuest {
+  key id: Int,
+  name: Text,
+  is_essential: Bool,
+  has_left: Bool,
+  answer: Answer?,
+  ask: Ask?,
+}
 
 pub data DateReport {
   key id: Int,

@@ -19,7 +19,8 @@ pub fn keeps_others_answers(before: Gathering, after: Gathering, user_id: Str) -
 // Changing the time zone moves them all.
 pub fn moves_no_date(before: Gathering, after: Gathering) -> Bool {
   after.dates.all((id, date) => {
-    not before.dates.has(id) or (before.dates.get(id) == date and before.time_zone == after.time_zone)
+    not before.dates.has(id)
+      or (before.dates.get(id) == date and before.time_zone == after.time_zone)
   })
 }
 

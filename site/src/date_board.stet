@@ -69,7 +69,9 @@ pub view DateBoard(id: Text, board: Board, time_zone: Text, is_open: Bool) {
   if @confirming is some(date) {
     <FixDialog id={id} date={date} on.close={@confirming = none}/>
   }
-  if @is_adding { <NewDatesDialog id={id} time_zone={time_zone} on.close={@is_adding = false}/> }
+  if @is_adding {
+    <NewDatesDialog id={id} time_zone={time_zone} on.close={@is_adding = false}/>
+  }
 }
 
 view FixDialog(id: Text, date: DateReport, on.close) {
@@ -106,7 +108,15 @@ view NewDatesDialog(id: Text, time_zone: Text, on.close) {
       <DatePicker slots={edit @slots} time_zone={time_zone}/>
       <drafts.Autosave name="more dates"/>
       <footer>
-        <button type="button" on.click={form.reset(); on.close()}>"Cancel"</button>
+        <button
+          type="button"
+          on.click={
+            form.reset()
+            on.close()
+          }
+        >
+          "Cancel"
+        </button>
         <button class="primary">"Add these dates"</button>
       </footer>
     </form>

@@ -101,17 +101,18 @@ view StartTimes(edit slots: Draft<List<Slot>>, time_zone: Text) {
         <label>{day} <input type="time" value={edit @slots[i].starts}/></label>
 
         // A draft may have a day that the calendar no longer offers.
-        <button type="button" class="ghost icon small" aria-label="Drop {day}" on.click={_ = @slots.remove(i)}>
+        <button
+          type="button"
+          class="ghost icon small"
+          aria-label="Drop {day}"
+          on.click={_ = @slots.remove(i)}
+        >
           <Icon name={icons.x}/>
         </button>
       </div>
     }
     if @first_time is some(starts) and @slots.any(slot => slot.starts.value() is none) {
-      <button
-        type="button"
-        class="link"
-        on.click={fill_blanks(starts)}
-      >
+      <button type="button" class="link" on.click={fill_blanks(starts)}>
         "Use {locale.time(starts)} for the rest"
       </button>
     }

@@ -23,7 +23,13 @@ view GatheringScreen(id: Text, edit section: Section = :dates) at "/gatherings/{
     }
   </header>
   for request in @shown.requests {
-    <RequestCard id={id} title={@shown.title} organizer={@shown.organizer} time_zone={@shown.time_zone} request={request}/>
+    <RequestCard
+      id={id}
+      title={@shown.title}
+      organizer={@shown.organizer}
+      time_zone={@shown.time_zone}
+      request={request}
+    />
   }
   if @shown.fixed is some(date) { <FixedBanner id={id} shown={@shown} date={date}/> }
   if @shown.board is some(board) {

@@ -54,10 +54,18 @@ view NewScreen() at "/new" in Shell {
     <div class="card stack">
       <h2>"What's the occasion?"</h2>
       <div class="columns">
-        <Field label="Name" value={edit @draft.details.title} placeholder="Gran's 80th" required autocomplete="off"/>
+        <Field
+          label="Name"
+          value={edit @draft.details.title}
+          placeholder="Gran's 80th"
+          required
+          autocomplete="off"
+        />
         <Field label="Place (optional)" value={edit @draft.details.place} autocomplete="off"/>
       </div>
-      <label>"Note for your guests (optional)" <textarea value={edit @draft.details.note}></textarea></label>
+      <label>
+        "Note for your guests (optional)" <textarea value={edit @draft.details.note}></textarea>
+      </label>
     </div>
     <div class="card stack">
       <h2>"Which dates are possible?"</h2>
@@ -75,7 +83,13 @@ view NewScreen() at "/new" in Shell {
       </label>
       <label>
         "Smallest worthwhile turnout"
-        <input class="turnout" type="number" value={edit @draft.details.min_turnout} min="1" required/>
+        <input
+          class="turnout"
+          type="number"
+          value={edit @draft.details.min_turnout}
+          min="1"
+          required
+        />
       </label>
     </div>
     <footer><button class="primary">"Create and get the links"</button></footer>

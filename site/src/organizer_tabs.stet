@@ -34,7 +34,12 @@ pub view OrganizerTabs(id: Text, shown: Overview, board: Board, edit section: Se
   </tabs.Tabs>
   <tabs.Panel id="sections" class="stack">
     match @current {
-      :dates => <DateBoard id={id} board={board} time_zone={shown.time_zone} is_open={shown.fixed is none}/>
+      :dates => <DateBoard
+        id={id}
+        board={board}
+        time_zone={shown.time_zone}
+        is_open={shown.fixed is none}
+      />
       :guests => <GuestList id={id} board={board} is_on_list={shown.is_guest}/>
       :answers => <AnswerTable board={board}/>
       :mine => <AnswerSheet id={id} dates={shown.dates}/>
