@@ -1,7 +1,7 @@
 import calls { Edit, Seen }
 import server/access_test { Customer }
 import server/request_search
-import server/scenarios { TestClient, anonymous }
+import server/scenarios { TestClient, anonymous, wait }
 import server/two_worlds
 import ./account { joined, signed_in }
 import ./answers
@@ -85,6 +85,7 @@ test "a guest can't tell who is essential, who was asked, or another's no from a
     _ = start_own_supper(cy)
     _ = worlds.secretly(owner: ann, outsiders: [cy], () => {
       ann.send(Server.asks.send(id, friday, bo_id, "Please?"))
+      wait_out_pauses()
       di.send(Server.answers.set(id, friday, :no))
       ann.send(Server.guests.set_essential(id, cy_id, true))
       ann.post_call(Server.guests.set_essential(id, di_id, true))
@@ -100,6 +101,7 @@ test "a guest can't tell what turnout is needed, or how another replied" with sc
     ann.send(Server.asks.send(id, friday, bo_id, ""))
     _ = worlds.secretly(owner: ann, outsiders: [cy], () => {
       bo.send(Server.asks.reply(id, friday, false, "I'm in hospital."))
+      wait_out_pauses()
       raising = Edit.of(supper_plan().details, supper_plan(3).details)
       ann.post_call(Server.gatherings.update(id, raising))
     })
@@ -119,7 +121,9 @@ test "neither a link nor having once been a guest shows the dates or the answers
       _ = worlds.secretly(owner: ann, outsiders: [stranger, di], () => {
         ann.send(Server.dates.add(id, [march(9)]))
         bo.send(Server.answers.set(id, friday, :yes))
-        ann.post_call(Server.fixing.fix(id, friday))
+        reply = ann.post_call(Server.fixing.fix(id, friday))
+        wait_out_pauses()
+        reply
       })
     },
     except: ["POST /_calls/invitations/accept"],
@@ -130,6 +134,10 @@ test "no request breaks a rule or panics" (seed: request_search.Seed) with scena
   set_time_limit(5m)
   request_search.run(play, seed, set_up_users)
 }
+
+// A queue draws random numbers for as long as it holds a mail's pause. A simulation has just one
+// stream of them, so that would change the random part of an outsider's next id in one world only.
+fn wait_out_pauses() { wait(30m) }
 
 // The tests above can't make up a date, so they copy these calls.
 fn start_own_supper(organizer: TestClient) -> Text {
