@@ -93,14 +93,16 @@ test "a guest can't tell who is essential, who was asked, or another's no from a
   })
 }
 
-test "a guest can't tell what turnout is needed, or how another replied" with scenarios {
+test "a guest can't tell the turnout needed, who has joined or how another replied" with scenarios {
   set_time_limit(5m)
   two_worlds.run(play, worlds => {
     Supper { id, ann, bo, cy, .. } = nearly_working_supper()
     _ = start_own_supper(cy)
     ann.send(Server.asks.send(id, friday, bo_id, ""))
+    (ed, code) = (joined("Ed"), board_of(ann, id).group_code)
     _ = worlds.secretly(owner: ann, outsiders: [cy], () => {
       bo.send(Server.asks.reply(id, friday, false, "I'm in hospital."))
+      _ = ed.send(Server.invitations.accept(code))
       wait_out_pauses()
       raising = Edit.of(supper_plan().details, supper_plan(3).details)
       ann.post_call(Server.gatherings.update(id, raising))
@@ -118,6 +120,7 @@ test "neither a link nor having once been a guest shows the dates or the answers
       _ = start_own_supper(stranger)
       _ = stranger.send(Server.invitations.preview(board_of(ann, id).group_code))
       di.send(Server.invitations.leave(id))
+      for outsider in [copy stranger, copy di] { try_to_organize(outsider, id) }
       _ = worlds.secretly(owner: ann, outsiders: [stranger, di], () => {
         ann.send(Server.dates.add(id, [march(9)]))
         bo.send(Server.answers.set(id, friday, :yes))
@@ -144,6 +147,15 @@ fn start_own_supper(organizer: TestClient) -> Text {
   id = organizer.send(Server.gatherings.create(supper_plan(1)))
   organizer.send(Server.dates.add(id, [march(5), march(6, 19)]))
   id
+}
+
+// Nor can they make up the arguments of these.
+fn try_to_organize(outsider: TestClient, id: Str) {
+  _ = outsider.post_call(Server.asks.send(id, friday, bo_id, ""))
+  _ = outsider.post_call(Server.fixing.reopen(id, friday))
+  _ = outsider.post_call(Server.gatherings.delete(id, Seen.of(none)))
+  raising = Edit.of(supper_plan().details, supper_plan(3).details)
+  _ = outsider.post_call(Server.gatherings.update(id, raising))
 }
 
 // Takes a gathering through each stage, and leaves it with a date that works and a waiting request.

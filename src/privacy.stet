@@ -7,7 +7,7 @@ import ./access
 import ./effects { is_waiting }
 import ./gathering { Candidate, Details, Gathering, Guest }
 import ./home
-import ./overview { Overview, request_for, said_yes }
+import ./overview { Overview, request_for }
 import ./state { State }
 import ./verdict
 
@@ -49,14 +49,16 @@ pub fn tells_a_stranger_nothing(
 }
 
 // Whether two gatherings differ only in what's hidden from this guest: the turnout that's needed,
-// the stars, the links, others' requests and replies, and others' answers apart from a yes.
+// the stars, the links, and all about other guests apart from the name on each yes.
 spec fn look_alike(a: Gathering, b: Gathering, own_id: Int) -> Bool {
   a.organizer_id == b.organizer_id
     and a.details == Details { ..b.details, min_turnout: a.details.min_turnout }
     and a.time_zone == b.time_zone
     and identical(a.dates, b.dates)
     and a.fixed_date_id == b.fixed_date_id
-    and have_same_yeses(a.guests.values(), b.guests.values())
+    and (every date_id: Int {
+      identical(names_coming(a, date_id), names_coming(b, date_id))
+    })
     and every date_id: Int {
       a.answer(own_id, date_id) == b.answer(own_id, date_id)
         and a.ask(own_id, date_id) == b.ask(own_id, date_id)
@@ -68,12 +70,11 @@ spec fn look_alike(a: Gathering, b: Gathering, own_id: Int) -> Bool {
     }
 }
 
-spec fn have_same_yeses(a: [Guest], b: [Guest]) -> Bool {
-  a.size == b.size and every i in 0..a.size {
-    a[i].name == b[i].name and every date_id: Int {
-      (a[i].answers.get(date_id) is some(:yes)) == (b[i].answers.get(date_id) is some(:yes))
-    }
-  }
+// This reads the answers for itself, so that a slip in overview.stet can't change it too.
+spec fn names_coming(gathering: Gathering, date_id: Int) -> [Text] {
+  gathering.guests.values()
+    .filter(guest => guest.answers.get(date_id) is some(:yes))
+    .map(guest => guest.name)
 }
 
 spec fn look_alike_to(user_id: Str, db: State, other_db: State, id: Str) -> Bool {
@@ -137,12 +138,6 @@ proof fn same_dates(a: Gathering, b: Gathering, own_id: Int, now: Moment) {
       and overview.list_dates(b, own_id, now) returns other {
     identical(one, other)
   }
-
-  prove every date_id: Int {
-    identical(said_yes(a.guests.values(), date_id), said_yes(b.guests.values(), date_id))
-  } by {
-    same_coming(a.guests.values(), b.guests.values(), date_id)
-  }
 }
 
 proof fn same_requests(a: Gathering, b: Gathering, own_id: Int, now: Moment) {
@@ -175,11 +170,4 @@ proof fn same_requests_among(
     )
     same_requests_among(dates[..dates.size - 1], a, b, own_id, now)
   }
-}
-
-proof fn same_coming(a: [Guest], b: [Guest], date_id: Int) {
-  require have_same_yeses(a, b)
-  claim identical(said_yes(a, date_id), said_yes(b, date_id))
-
-  if a.size > 0 { same_coming(a[..a.size - 1], b[..b.size - 1], date_id) }
 }
