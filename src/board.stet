@@ -44,13 +44,31 @@ pub data Board {
   guests: List<GuestReport>,
 }
 
-// Every date is reported, and reported truly.
+// Every date and every guest is reported, and reported truly.
 pub spec fn Board.is_true_of(self, gathering: Gathering, now: Moment) -> Bool {
   (every id, _ in gathering.dates {
     any report in @dates { report.id == id }
   })
-    and every report in @dates {
+    and (every report in @dates {
       gathering.dates.get(report.id) is some(date) and report.is_true_of(gathering, date, now)
+    })
+    and (every id, _ in gathering.guests {
+      any report in @guests { report.id == id }
+    })
+    and (every report in @guests {
+      gathering.guests.get(report.id) is some(guest) and report.is_true_of(guest)
+    })
+    and @details == gathering.details
+}
+
+spec fn GuestReport.is_true_of(self, guest: Guest) -> Bool {
+  @name == guest.name
+    and @is_essential == guest.is_essential
+    and identical(@answers, guest.answers)
+    and match @standing {
+      :invited(code) => guest.seat is :invited and guest.link?.code == code
+      :joined => guest.seat is :joined(_)
+      :left => guest.seat is :left(_)
     }
 }
 

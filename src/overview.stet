@@ -51,6 +51,9 @@ export query show(user: User, db: State, now: Now, id: Text) -> Overview {
   }
 
   claim if succeeds and db.saved(id) is some(saved) { is_fixed_date(result.fixed, saved) }
+  claim if succeeds and db.saved(id) is some(saved) {
+    are_dates_for(result.dates, saved, access.own_place(saved, user.id), now)
+  }
 
   gathering = access.as_anyone_included(db, user.id, id)
   own_id = access.own_place(gathering, user.id)
@@ -75,9 +78,7 @@ pub fn list_dates(gathering: Gathering, own_id: Int?, now: Moment) -> List<Liste
   }
 
   claim every listed in result { gathering.dates.get(listed.id)?.slot == listed.slot }
-  claim result.size == gathering.dates_in_order().size and every i in 0..result.size {
-    result[i].is_true_of(gathering, gathering.dates_in_order()[i], own_id, now)
-  }
+  claim are_dates_for(result, gathering, own_id, now)
 
   guests = gathering.guests.values()
   gathering.dates_in_order().map(((id, date)) => ListedDate {
@@ -88,6 +89,17 @@ pub fn list_dates(gathering: Gathering, own_id: Int?, now: Moment) -> List<Liste
     coming: guests.filter(guest => guest.says_yes(id)).map(guest => guest.name),
     my_answer: if own_id is some(guest_id) { gathering.answer(guest_id, id) } else { none },
   })
+}
+
+pub spec fn are_dates_for(
+  dates: [ListedDate],
+  gathering: Gathering,
+  own_id: Int?,
+  now: Moment,
+) -> Bool {
+  dates.size == gathering.dates_in_order().size and every i in 0..dates.size {
+    dates[i].is_true_of(gathering, gathering.dates_in_order()[i], own_id, now)
+  }
 }
 
 pub spec fn ListedDate.is_true_of(
