@@ -6,8 +6,12 @@ The brief leaves these open. Each has the answer that the app gives today.
 - **Who can rescue a date?** Only a guest who answered "could rearrange". A no is taken as a no, and silence as silence.
 - **Does the organizer count toward the turnout?** Only if they put themselves on the guest list. They then answer like any guest.
 - **May guests know who is essential?** No, since that also says who isn't. A guest who is asked to rearrange does learn that their yes would make that date work, and anyone can tell that a date which was fixed without someone didn't need them.
-- **Should a waiting request go on saying whether it's decisive?** It does, so that nobody rearranges for nothing. But a guest who leaves it waiting can watch that change as others say yes or back out, and so may work out that one of them is essential.
+- **Should a waiting request go on saying whether it's decisive?** It does, so that nobody rearranges for nothing. But a guest who leaves it waiting can watch that change as others say yes or back out, and so may work out that one of them is essential, or what turnout is needed. The alternative is to say only that it was decisive when it was sent.
 - **What if a date stops working after it's fixed?** It stays fixed, since people have planned around it. The organizer is warned, and can reopen the choice.
+- **Should the organizer see who a guest really is?** They see only the name that an account chose, so anyone with the group link can join as "Gran", or join again under a second account. The alternative is to show the organizer each guest's email address.
+- **Should a removal or a reply be refused if things changed while it was on screen?** It isn't. Removing a guest who "hasn't joined yet" removes them even if they've just joined and answered, and a reply goes to whichever request is waiting, even one that was just withdrawn and reworded. The alternative is to stop and ask again.
+- **Does a guest whose account is disabled still count?** Yes. Their yes stands, and they can be asked though they can't reply. The alternative is to treat them as having left.
+- **Should one account's mail be capped?** It's only paced for each gathering, so someone with many gatherings and guests can still use up a relay's quota.
 
 ## Rules that always hold
 1. A date works only when every essential guest says yes and the turnout is reached.
