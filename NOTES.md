@@ -1,17 +1,7 @@
 # Notes
 
 ## Open questions
-The brief leaves these open. Each has the answer that the app gives today.
-
-- **Who can rescue a date?** Only a guest who answered "could rearrange". A no is taken as a no, and silence as silence.
-- **Does the organizer count toward the turnout?** Only if they put themselves on the guest list. They then answer like any guest.
-- **May guests know who is essential?** No, since that also says who isn't. A guest who is asked to rearrange does learn that their yes would make that date work, and anyone can tell that a date which was fixed without someone didn't need them.
-- **Should a waiting request go on saying whether it's decisive?** It does, so that nobody rearranges for nothing. But a guest who leaves it waiting can watch that change as others say yes or back out, and so may work out that one of them is essential, or what turnout is needed. The alternative is to say only that it was decisive when it was sent.
-- **What if a date stops working after it's fixed?** It stays fixed, since people have planned around it. The organizer is warned, and can reopen the choice.
-- **Should the organizer see who a guest really is?** They see only the name that an account chose, so anyone with the group link can join as "Gran", or join again under a second account. The alternative is to show the organizer each guest's email address.
-- **Should a removal or a reply be refused if things changed while it was on screen?** It isn't. Removing a guest who "hasn't joined yet" removes them even if they've just joined and answered, and a reply goes to whichever request is waiting, even one that was just withdrawn and reworded. The alternative is to stop and ask again.
-- **Does a guest whose account is disabled still count?** Yes. Their yes stands, and they can be asked though they can't reply. The alternative is to treat them as having left.
-- **Should one account's mail be capped?** It's only paced for each gathering, so someone with many gatherings and guests can still use up a relay's quota.
+None. The owner has settled the nine that were here, and their answers are under "Settled by the owner".
 
 ## Rules that always hold
 1. A date works only when every essential guest says yes and the turnout is reached.
@@ -20,20 +10,23 @@ The brief leaves these open. Each has the answer that the app gives today.
 4. Only guests change their own answers, and only the guest who was asked replies to a request.
 5. Nobody takes over a place on the guest list that's someone else's, and nobody joins or leaves for someone else.
 6. A date is fixed only if it works at that moment and hasn't passed, whatever the organizer's screen showed.
-7. Only the organizer changes the details, the dates, the turnout or who is essential, removes a guest, fixes or reopens the date, or deletes the gathering.
+7. Only the organizer changes the details, the answer-by day, the dates, the turnout or who is essential, removes a guest, fixes or reopens the date, or deletes the gathering.
 8. Only the organizer asks someone to rearrange, and only someone whose yes would rescue that date.
 9. No account has two places on a guest list, and the organizer never takes one that's kept for a guest.
 10. Only a guest who has joined and not left has answers or requests, and only for listed dates. The fixed date is always listed.
 11. Nobody renames another guest, changes a personal link or moves a date, even by changing its time zone, and no id is used twice.
 12. An answer, a request or a reply that's accepted is saved as it was sent. It stays until it's replaced, or its guest or its date goes. Only a waiting request can be withdrawn, by the organizer.
+13. No reminder or answer-by day changes an answer, a request or whether a date works.
+14. Only a joined guest who owes an answer is reminded, only by the organizer or the day that the organizer set, and never twice within 24 hours for one gathering, even across a restart.
+15. What a reminder says gives away nothing about the stars, the turnout or other guests.
 
 | Who | Sees | Does |
 |-|-|-|
 | A visitor | The sign-in screen | Creates an account, or signs in |
 | Anyone signed in | Only the gatherings that they organize or have joined | Starts a gathering |
 | Someone signed in who has an invitation link | The title, the place, the note, the organizer's name, and whom the link is for | Joins |
-| A guest | The details, the dates, who said yes to each, the fixed date, and their own answers and requests | Answers, replies to a request, and leaves |
-| The organizer | All of their gathering | Everything in rules 7 and 8, and hands out the links |
+| A guest | The details, the answer-by day, the dates, who said yes to each, the fixed date, and their own answers, requests and reminder | Answers, replies to a request, and leaves |
+| The organizer | All of their gathering | Everything in rules 7, 8 and 14, and hands out the links |
 | Staff and admins | Accounts, and no more of a gathering than anyone else | Invite and disable accounts |
 
 ## Other rules
@@ -47,6 +40,28 @@ The brief leaves these open. Each has the answer that the app gives today.
 - A guest has one request at a time for each date. Once they've replied, the organizer can ask again, which replaces that reply.
 - While a date is fixed, guests can change their answer for that date alone, the dates can't be changed, and requests are put aside. Reopening brings them back.
 - A gathering has up to 30 dates and 100 guests, and a person organizes up to 200 gatherings.
-- A guest is mailed when dates are added, when they're asked to rearrange, and when the date is fixed or reopened. The organizer is mailed a reply, and when a guest stops the fixed date from working. A mail has only the gathering's name, the kind of news and a link. Deleting a gathering mails nobody.
-- A person is mailed each kind of news about a gathering at once, and then at most every ten minutes. Repeats in between come as one mail. A request, a fixing, a reopening or a warning that no longer holds when its mail is due isn't mailed.
+- A guest is mailed when dates are added, when they're asked to rearrange or reminded, and when the date is fixed or reopened. The organizer is mailed a reply, when a guest stops the fixed date from working, and when the answer-by day ends with answers owed. They're also mailed when no date is fixed, no upcoming one works, and another guest's answer makes one work, unless that's a reply. A mail has only the gathering's name, the kind of news and a link. Deleting a gathering mails nobody.
+- A person is mailed each kind of news about a gathering at once, and then at most every ten minutes. Repeats in between come as one mail. Apart from new dates and replies, news that no longer holds when its mail is due isn't mailed.
 - A plan or a choice of more dates that hasn't been sent stays on that device, for that account, until it's sent or discarded.
+
+### Chasing answers
+- A guest, even one who hasn't joined, *owes* an answer for each upcoming date that they haven't answered, unless they've left or a date is fixed. So does an organizer who is on the list.
+- A date that neither works nor is one ask away is "Waiting on answers" if it would be either once everyone who owes it an answer said yes. Its card names them. First, and marked, come those whose no would send it further off. Of more than five it shows four, until the organizer asks for the rest.
+- The organizer can remind any other guest who has joined and owes an answer, from that card or the guest list, or all of them at once, and is told who was reminded. Reminding someone who can't be is refused with the reason, and reminding all skips them. Someone who hasn't joined has their link to copy instead.
+- The 24 hours between reminders go by the account, so they hold for a guest who leaves, or is removed, and comes back. The guest list shows when each was last reminded.
+- A reminder shows on the guest's first screen and the gathering's whenever they owe an answer for a date that was listed when it was sent, unless they've left or been removed since. It counts all that they owe, including for dates added later, and reads the same however it was sent. If its mail is still waiting when the next is sent, only the later one is mailed.
+- The organizer may set an answer-by day when planning or later, and change or clear it. It goes by the gathering's time zone. A day that's over can't be chosen, but one that's already set blocks no other edit. Everyone sees it on both screens while no date is fixed.
+- At 09:00 that day, everyone who can be reminded is. If the server was down, that happens when it's back, unless the day is over. Choosing the day after that hour reminds nobody.
+- If answers are still owed when the day ends, the organizer is mailed once. Nothing closes, and late answers count.
+
+### Settled by the owner
+- Only a guest who answered "could rearrange" can rescue a date. A no is taken as a no, and silence as silence.
+- The organizer counts toward the turnout only if they put themselves on the guest list. They then answer like any guest.
+- Guests aren't told who is essential, since that also says who isn't. A guest who is asked to rearrange does learn that their yes would make that date work, and anyone can tell that a date which was fixed without someone didn't need them.
+- A waiting request goes on saying whether it's decisive, so that nobody rearranges for nothing. A guest who watches that change may work out that someone is essential, or what turnout is needed.
+- A date that stops working after it's fixed stays fixed, since people have planned around it. The organizer is warned, and can reopen the choice.
+- The organizer sees only the name that an account chose, and not its email address. So anyone with the group link can join as "Gran", or join again under a second account.
+- A removal or a reply isn't refused if things changed while it was on screen. Removing a guest who "hasn't joined yet" removes them even if they've just joined and answered, and a reply goes to whichever request is waiting.
+- A guest whose account is disabled still counts. Their yes stands, and they can be asked though they can't reply.
+- Mail is paced for each gathering, and isn't capped for each account.
+- Rows from a backup aren't examined when the server starts, which isn't worth more access to private data.
