@@ -39,6 +39,15 @@ test "each date is in the right group, with its figures and what it lacks" {
   })
 }
 
+test "the note that no date works is as wide as the cards" {
+  play(() => {
+    Supper { id, ann, .. } = nearly_working_supper()
+    tab = ann.open_tab("/gatherings/{id}")
+    tab.resize(each(390, 1280), 800)
+    expect tab.bounding_box(css(".nothing")).width == tab.bounding_boxes(css(".date"))[0].width
+  })
+}
+
 test "the organizer adds and removes dates" {
   play(() => {
     Supper { id, ann, .. } = working_supper()
