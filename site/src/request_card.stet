@@ -1,5 +1,6 @@
 // A request to rearrange, as the guest who was asked sees it.
 import icons { Icon }
+import locale
 import widgets/toasts
 import ../../src/asks
 import ../../src/overview { Request }
@@ -17,7 +18,9 @@ pub view RequestCard(id: Text, title: Text, organizer: Text, time_zone: Text, re
       <DateLeaf slot={request.slot}/>
       <div class="grow">
         <p class="muted">"{organizer} asks about {title}"</p>
-        <h2>"Could you rearrange for {zoned_slot_text(request.slot, time_zone)}?"</h2>
+        day = locale.date(request.slot.day, :month_and_day)
+        (before, after) = zoned_slot_text(request.slot, time_zone).cut_text(day)
+        <h2>"Could you rearrange for {before}" <span class="day">{day}</span> "{after else ""}?"</h2>
       </div>
     </div>
     <p class="stakes">

@@ -70,3 +70,16 @@ test "an organizer who is abroad is offered the days that are still to come at t
     expect tab.is_visible("1 date picked. Start times are optional, and in UTC time.")
   })
 }
+
+// A time and a zone make the heading long enough to break near its date.
+test "a request's heading keeps the month and the day on one line, however narrow the phone" {
+  play(() => {
+    _ = supper_with_bo_asked()
+    (tab, day) = (tab_in("Asia/Tokyo", "Bo"), css(".request .day", text: "Mar 6"))
+    one_line = tab.bounding_box(day).height
+    for width in 320..=500 by 10 {
+      tab.resize(width, 800)
+      expect tab.bounding_box(day).height < one_line * 1.5
+    }
+  })
+}
