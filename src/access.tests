@@ -79,13 +79,14 @@ test "only staff can tell what a member's email address is" with scenarios {
 
 test "a guest can't tell who is essential, who was asked, or another's no from an offer"
     with scenarios {
-  set_time_limit(5m)
-  two_worlds.run(play, worlds => {
+  set_time_limit(10m)
+  (delay, except) = when_to_look()
+  two_worlds.run(play, except: except, worlds => {
     Supper { id, ann, cy, di, .. } = nearly_working_supper()
     _ = start_own_supper(cy)
     _ = worlds.secretly(owner: ann, outsiders: [cy], () => {
       ann.send(Server.asks.send(id, friday, bo_id, "Please?"))
-      wait_out_pauses()
+      wait(delay)
       di.send(Server.answers.set(id, friday, :no))
       ann.send(Server.guests.set_essential(id, cy_id, true))
       ann.post_call(Server.guests.set_essential(id, di_id, true))
@@ -94,8 +95,9 @@ test "a guest can't tell who is essential, who was asked, or another's no from a
 }
 
 test "a guest can't tell the turnout needed, who has joined or how another replied" with scenarios {
-  set_time_limit(5m)
-  two_worlds.run(play, worlds => {
+  set_time_limit(10m)
+  (delay, except) = when_to_look()
+  two_worlds.run(play, except: except, worlds => {
     Supper { id, ann, bo, cy, .. } = nearly_working_supper()
     _ = start_own_supper(cy)
     ann.send(Server.asks.send(id, friday, bo_id, ""))
@@ -103,7 +105,7 @@ test "a guest can't tell the turnout needed, who has joined or how another repli
     _ = worlds.secretly(owner: ann, outsiders: [cy], () => {
       bo.send(Server.asks.reply(id, friday, false, "I'm in hospital."))
       _ = ed.send(Server.invitations.accept(code))
-      wait_out_pauses()
+      wait(delay)
       raising = Edit.of(supper_plan().details, supper_plan(3).details)
       ann.post_call(Server.gatherings.update(id, raising))
     })
@@ -111,7 +113,8 @@ test "a guest can't tell the turnout needed, who has joined or how another repli
 }
 
 test "neither a link nor having once been a guest shows the dates or the answers" with scenarios {
-  set_time_limit(5m)
+  set_time_limit(10m)
+  (delay, except) = when_to_look()
   two_worlds.run(
     play,
     worlds => {
@@ -125,11 +128,11 @@ test "neither a link nor having once been a guest shows the dates or the answers
         ann.send(Server.dates.add(id, [march(9)]))
         bo.send(Server.answers.set(id, friday, :yes))
         reply = ann.post_call(Server.fixing.fix(id, friday))
-        wait_out_pauses()
+        wait(delay)
         reply
       })
     },
-    except: ["POST /_calls/invitations/accept"],
+    except: except + ["POST /_calls/invitations/accept"],
   )  // Joining is meant to show them.
 }
 
@@ -138,9 +141,17 @@ test "no request breaks a rule or panics" (seed: request_search.Seed) with scena
   request_search.run(play, seed, set_up_users)
 }
 
-// A queue draws random numbers for as long as it holds a mail's pause. A simulation has just one
-// stream of them, so that would change the random part of an outsider's next id in one world only.
-fn wait_out_pauses() { wait(30m) }
+// How long after a secret the outsiders look, and which writes they leave out. They look at once,
+// and also when the mail's pauses have ended. Until then a queue draws from the simulation's one
+// stream of random numbers, so a new id or cookie would differ between the worlds with no leak.
+fn when_to_look() -> (Duration, List<Str>) {
+  if each(true, false) { (0s, reply_at_random) } else { (30m, []) }
+}
+
+const reply_at_random: List<Str> = [
+  "POST /_calls/gatherings/create",
+  "POST /_calls/account/sign_in",
+]
 
 // The tests above can't make up a date, so they copy these calls.
 fn start_own_supper(organizer: TestClient) -> Text {
