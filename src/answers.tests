@@ -12,7 +12,7 @@ test "an answer changes the caller's own, and a date's outlook follows" {
   play(() => {
     Supper { id, ann, bo, cy, .. } = start_supper()
     cy.send(Server.answers.set(id, friday, :yes))
-    expect board_of(ann, id).dates[0].outlook is :further_off
+    expect board_of(ann, id).dates[0].outlook is :waiting
     bo.send(Server.answers.set(id, friday, :could_rearrange))
     expect board_of(ann, id).dates[0].rescuers.map(it => it.name) == ["Bo"]
     bo.send(Server.answers.set(id, friday, :yes))

@@ -1,8 +1,9 @@
 // What only the organizer sees: how each date stands, and all that's known about each guest.
 import ./gathering { Answer, Ask, Candidate, Details, Gathering, Guest, Slot }
+import ./owing
 import ./verdict
 
-pub type Outlook = works | one_ask_away | further_off | passed
+pub type Outlook = works | one_ask_away | waiting | further_off | passed
 
 // A guest who matters to one date, with their answer for it.
 pub data KeyGuest {
@@ -14,6 +15,9 @@ pub data KeyGuest {
   ask: Ask?,
 }
 
+// A guest who owes a date an answer. They're needed if their no would send it further off.
+pub data Awaited { key id: Int, is_needed: Bool }
+
 pub data DateReport {
   key id: Int,
   slot: Slot,
@@ -24,6 +28,7 @@ pub data DateReport {
   missing_essentials: List<KeyGuest>,
   rescuers: List<KeyGuest>,
   asked: List<KeyGuest>,
+  awaited: List<Awaited>,  // only while it's waiting on answers
 }
 
 pub type Standing = invited(code: Text) | joined | left
@@ -130,10 +135,12 @@ fn report_date(gathering: Gathering, id: Int, date: Candidate, now: Moment) -> D
   claim result.id == id and result.is_true_of(gathering, date, now)
 
   everyone = key_guests(gathering, id)
+  so_far = if date.has_passed(now) { Outlook.passed } else { outlook(gathering, id) }
+  is_waiting = so_far is :further_off and verdict.is_within_reach(gathering, id, now, declining: 0)
   DateReport {
     id,
     slot: date.slot,
-    outlook: if date.has_passed(now) { :passed } else { outlook(gathering, id) },
+    outlook: if is_waiting { :waiting } else { so_far },
     turnout: verdict.turnout(gathering, id),
     offers: everyone.count(guest => guest.answer is some(:could_rearrange)),
     unanswered: everyone.count(guest => guest.answer is none and not guest.has_left),
@@ -142,7 +149,17 @@ fn report_date(gathering: Gathering, id: Int, date: Candidate, now: Moment) -> D
     ),
     rescuers: everyone.filter(guest => verdict.can_rescue(gathering, id, guest.id)),
     asked: everyone.filter(guest => guest.ask is not none),
+    awaited: if is_waiting { awaited_guests(gathering, id, now) } else { [] },
   }
+}
+
+// Those who are needed come first.
+fn awaited_guests(gathering: Gathering, date_id: Int, now: Moment) -> List<Awaited> {
+  needs_everyone = not verdict.is_within_reach(gathering, date_id, now, declining: 1)
+  gathering.guests
+    .map((id, guest) => Awaited { id, is_needed: needs_everyone or guest.is_essential })
+    .filter(awaited => owing.owes(gathering, gathering.guests[awaited.id], date_id, now))
+    .sorted_by(awaited => (not awaited.is_needed, awaited.id))
 }
 
 fn key_guests(gathering: Gathering, date_id: Int) -> List<KeyGuest> {
@@ -160,7 +177,7 @@ fn key_guests(gathering: Gathering, date_id: Int) -> List<KeyGuest> {
     .sorted_by(guest => guest.id)
 }
 
-// How a date stands, if it's still to come.
+// How a date stands on the answers that have been given, if it's still to come.
 pub fn outlook(gathering: Gathering, date_id: Int) -> Outlook {
   claim (result is :works) == verdict.works(gathering, date_id)
   claim (result is :one_ask_away)

@@ -62,6 +62,36 @@ pub fn working_supper() -> Supper {
   supper
 }
 
+pub data Reunion {
+  id: Text,
+  oz: TestClient,
+  eve: TestClient,
+  al: TestClient,
+  bea: TestClient,
+  cal: TestClient,
+}
+
+pub fn april(day: Int) -> Slot {
+  Slot { day: time.Date.of(2027, 4, day) else panic("no such day") }
+}
+
+// Oz organizes a reunion in Berlin that needs three guests. Eve, Al, Bea and Cal have joined, and
+// Eve is essential. Its dates are the first days of April, and each one's id is its day.
+pub fn start_reunion(date_count: Int = 3) -> Reunion {
+  (oz, eve, al) = (joined("Oz"), joined("Eve"), joined("Al"))
+  (bea, cal) = (joined("Bea"), joined("Cal"))
+  id = oz.send(Server.gatherings.create(Plan {
+    details: Details { title: "Reunion", min_turnout: 3 },
+    time_zone: "Europe/Berlin",
+    slots: List.filled_by(date_count, i => april(i + 1)),
+  }))
+
+  accepting = Server.invitations.accept(board_of(oz, id).group_code)
+  for guest in [eve, al, bea, cal] { _ = guest.send(accepting) }
+  oz.send(Server.guests.set_essential(id, guest_named(oz, id, "Eve").id, true))
+  Reunion { id, oz, eve, al, bea, cal }
+}
+
 // What the person is told when the call is refused, or "" if it isn't.
 pub fn refusal<T: Owned>(person: TestClient, call: ExportCall<T>) -> Text {
   _ = person.send(call) catch error { return error.message }

@@ -13,7 +13,7 @@ test "an essential guest holds every date back, even before they've joined" {
     expect board_of(ann, id).dates.all(date => date.outlook is :works and date.turnout == 1)
 
     ann.send(Server.guests.add(id, NewGuest { name: "Gran", is_essential: true }))
-    expect board_of(ann, id).dates.all(date => date.outlook is :further_off)
+    expect board_of(ann, id).dates.all(date => date.outlook is :waiting)
 
     gran = guest_named(ann, id, "Gran").id
     ann.send(Server.guests.set_essential(id, gran, false))

@@ -59,6 +59,22 @@ pub fn Model.rescuers(self, date_id: Int) -> List<Int> {
   @who_said(:could_rearrange, date_id).filter(id => @are_enough(@who_said(:yes, date_id) + [id]))
 }
 
+pub fn Model.owing(self, date_id: Int) -> List<Int> {
+  if @fixed_id is not none or not @is_upcoming(date_id) { return [] }
+  @who_said(none, date_id).filter(id => not @places[id].has_left)
+}
+
+// Whether the date would work or be one ask away if all who owe it an answer said yes, apart from
+// one who says no.
+pub fn Model.could_come_close(self, date_id: Int, decliner_id: Int? = none) -> Bool {
+  var imagined = copy self
+  for id in @owing(date_id) {
+    imagined.answers[(id, date_id)] = if id == decliner_id { :no } else { :yes }
+  }
+
+  imagined.works(date_id) or not imagined.rescuers(date_id).is_empty()
+}
+
 pub fn Model.allows(self, person: Person, step: Step) -> Bool {
   (organizes, is_open, own_id) = (person is :ann, @fixed_id is none, @place_of(person))
   match step {

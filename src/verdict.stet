@@ -1,5 +1,6 @@
-// Whether a date works, and who could rescue one that doesn't.
-import ./gathering { Gathering }
+// Whether a date works, who could rescue one that doesn't, and what answers could yet do for it.
+import ./gathering { Gathering, Guest }
+import ./owing { owes }
 
 pub fn turnout(gathering: Gathering, date_id: Int) -> Int {
   gathering.guests.count((_, guest) => guest.says_yes(date_id))
@@ -50,4 +51,29 @@ pub fn rescuing_is_exact(edit gathering: Gathering, date_id: Int, guest_id: Int)
   had_offered = guest.answers.get(date_id) is some(:could_rearrange)
   guest.answers[date_id] = :yes
   is_named == (had_offered and not worked and works(gathering, date_id))
+}
+
+// Whether the date would work, or be one ask away, if everyone who owes it an answer said yes,
+// apart from this many who aren't essential.
+pub fn is_within_reach(gathering: Gathering, date_id: Int, now: Moment, declining: Int) -> Bool {
+  hoped_for =
+    gathering.guests.count((_, guest) => may_say_yes(gathering, guest, date_id, now)) - declining
+  if hoped_for >= gathering.details.min_turnout and lacks_no_star(gathering, date_id, now, none) {
+    return true
+  }
+
+  hoped_for + 1 >= gathering.details.min_turnout and gathering.guests.any((id, guest) => {
+    guest.answers.get(date_id) is some(:could_rearrange)
+      and lacks_no_star(gathering, date_id, now, id)
+  })
+}
+
+fn may_say_yes(gathering: Gathering, guest: Guest, date_id: Int, now: Moment) -> Bool {
+  guest.says_yes(date_id) or owes(gathering, guest, date_id, now)
+}
+
+fn lacks_no_star(gathering: Gathering, date_id: Int, now: Moment, rescuer_id: Int?) -> Bool {
+  gathering.guests.all((id, guest) => {
+    not guest.is_essential or id == rescuer_id or may_say_yes(gathering, guest, date_id, now)
+  })
 }

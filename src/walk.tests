@@ -271,12 +271,18 @@ fn compare_date(date: DateReport, expected: Model) {
     == guest_ids.filter(id => expected.places[id].is_essential and not coming.has(id))
   expect date.asked.map(guest => (guest.id, standing_of(guest.ask)))
     == guest_ids.filter_map(id => (id, try expected.requests.get((id, date.id))))
+
+  owing: List<Int> = if date.outlook is :waiting { expected.owing(date.id) } else { [] }
+  needed = owing.filter(id => not expected.could_come_close(date.id, decliner_id: id))
+  expect date.awaited.map(guest => (guest.id, guest.is_needed))
+    == needed.map(id => (id, true)) + owing.filter(id => not needed.has(id)).map(id => (id, false))
 }
 
 fn outlook_of(date_id: Int, expected: Model) -> Outlook {
   if not expected.is_upcoming(date_id) { return :passed }
   if expected.works(date_id) { return :works }
-  if expected.rescuers(date_id).is_empty() { :further_off } else { :one_ask_away }
+  if not expected.rescuers(date_id).is_empty() { return :one_ask_away }
+  if expected.could_come_close(date_id) { :waiting } else { :further_off }
 }
 
 fn standing_of(ask: Ask?) -> Request {

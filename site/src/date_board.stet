@@ -15,6 +15,7 @@ import ./rescuers { AskDialog }
 table heading(outlook: Outlook) -> Str {
   :works        => "Works now"
   :one_ask_away => "One ask away"
+  :waiting      => "Waiting on answers"
   :further_off  => "Further off"
   :passed       => "Passed"
 }
@@ -50,6 +51,7 @@ pub view DateBoard(id: Text, board: Board, time_zone: Text, is_open: Bool) {
             <DateCard
               id={id}
               date={date}
+              guests={board.guests}
               min_turnout={board.details.min_turnout}
               is_open={is_open}
               on.fix={@confirming = date}

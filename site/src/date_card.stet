@@ -2,20 +2,22 @@
 import icons { Icon }
 import locale
 import widgets/dialog
-import ../../src/board { DateReport, KeyGuest, Outlook }
+import ../../src/board { DateReport, GuestReport, KeyGuest, Outlook }
 import ../../src/dates
+import ./awaited_guests { AwaitedGuests }
 import ./date_parts { DateLeaf, slot_text }
 import ./rescuers { Rescuers }
 
 table tone(outlook: Outlook) -> Literal {
   :works                  => "tone-yes"
   :one_ask_away           => "tone-could_rearrange"
-  :further_off or :passed => "tone-quiet"
+  :waiting or :further_off or :passed => "tone-quiet"
 }
 
 pub view DateCard(
   id: Text,
   date: DateReport,
+  guests: List<GuestReport>,
   min_turnout: Int,
   is_open: Bool,
   on.fix,
@@ -41,7 +43,7 @@ pub view DateCard(
           <TurnoutDots turnout={date.turnout} needed={min_turnout}/>
           {tally_text(date, min_turnout)}
         </p>
-        if date.outlook is :further_off {
+        if date.outlook is :waiting | :further_off {
           <p class="obstacles">{obstacles_text(date, min_turnout)}</p>
         }
       </div>
@@ -56,6 +58,7 @@ pub view DateCard(
         </button>
       }
     </div>
+    if date.outlook is :waiting { <AwaitedGuests date={date} guests={guests}/> }
     if is_open and date.outlook is not :passed {
       <Rescuers id={id} date={date} on.ask={on.ask(value)}/>
     }
