@@ -19,6 +19,7 @@ import ./invitations
 import ./main { play }
 import ./people { invited }
 import ./overview
+import ./reminders
 
 // This fails if a user can see or change what's another's, or use what's only for staff. It finds
 // each export by itself.
@@ -46,6 +47,7 @@ test "a guest, a stranger and an admin are each refused all that's the organizer
       Server.invitations.replace_group_link(id),
       Server.asks.send(id, friday, bo_id, ""),
       Server.asks.withdraw(id, friday, bo_id),
+      Server.reminders.send(id, cy_id),
       Server.fixing.fix(id, friday),
       Server.fixing.reopen(id, friday),
       Server.gatherings.delete(id, Seen.of(none)),
@@ -56,6 +58,8 @@ test "a guest, a stranger and an admin are each refused all that's the organizer
       expect admin.send(attempt) fails e and e.kind is :not_found
     }
 
+    expect bo.send(Server.reminders.send_to_all(id)) fails e and e.kind is :forbidden
+    expect stranger.send(Server.reminders.send_to_all(id)) fails e and e.kind is :not_found
     expect admin.send(Server.overview.show(id)) fails e and e.kind is :not_found
     expect board_of(ann, id) == before
   })

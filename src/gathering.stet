@@ -35,6 +35,13 @@ pub fn Seat.belongs_to(self, user_id: Str) -> Bool {
   }
 }
 
+pub fn Seat.holder(self) -> Text? {
+  match self {
+    :invited => none
+    :joined(user_id) | :left(user_id) => user_id
+  }
+}
+
 // The organizer's request that one guest rearrange for one date.
 pub data Ask { note: Note, sent_at: Moment, reply: Reply? = none }
 pub data Reply { is_yes: Bool, note: Note, sent_at: Moment }
@@ -83,6 +90,10 @@ pub fn Guest.give_answer(
   is_reply
 }
 
+// The last reminder that a person was sent. It's about the dates that were listed then, or about
+// none once they've left or been removed.
+pub data Reminder { sent_at: Moment, date_ids: List<Int> }
+
 pub data Gathering {
   organizer_id: Text,
   details: Details,
@@ -92,6 +103,9 @@ pub data Gathering {
   guests: Map<Int, Guest> = Map(),     // by id
   fixed_date_id: Int? = none,
   last_id: Int = 0,
+
+  // By user id, so that someone who is removed and joins again isn't reminded any sooner.
+  reminders: Map<Text, Reminder> = Map(),
 }
 
 pub fn Gathering.includes(self, user_id: Str) -> Bool {
@@ -121,8 +135,16 @@ pub fn Gathering.ask(self, guest_id: Int, date_id: Int) -> Ask? {
   (try @guests.get(guest_id)).asks.get(date_id)
 }
 
+pub fn Gathering.reminder_for(self, guest: Guest) -> Reminder? {
+  @reminders.get(try guest.seat.holder())
+}
+
+pub fn Gathering.dismiss_reminder(edit self, user_id: Str) {
+  if edit @reminders.get(user_id) is some(reminder) { reminder.date_ids.clear() }
+}
+
 pub fn Gathering.emptied(self) -> Gathering {
-  Gathering { ..self, dates: Map(), guests: Map(), fixed_date_id: none, last_id: 0 }
+  Gathering { ..self, dates: Map(), guests: Map(), fixed_date_id: none, last_id: 0, reminders: Map() }
 }
 
 // An id for a date or a guest. None is used twice, so a stale screen can't act on the wrong one.

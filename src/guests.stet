@@ -44,7 +44,8 @@ export mutation set_essential(
 
 export mutation remove(edit db: State, edit tx: Tx, id: Text, guest_id: Int) {
   var gathering = access.as_organizer(db, tx.user_id, id)
-  gathering.guests.swap_remove(guest_id)
+  removed = gathering.guests.swap_remove(guest_id)
+  if removed?.seat is some(:joined(user_id)) { gathering.dismiss_reminder(user_id) }
   db.save(id, gathering)
 }
 

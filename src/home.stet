@@ -5,6 +5,7 @@ import ./account
 import ./board
 import ./gathering { Gathering }
 import ./overview { ListedDate, Request }
+import ./owing
 import ./state { State }
 import ./verdict
 
@@ -27,6 +28,7 @@ pub data Summary {
   is_over: Bool,
   unanswered: Int,  // how many dates are waiting for this person's answer
   requests: List<Request>,
+  reminded_to_answer: Int?,  // how many answers they owe, while a reminder shows
   progress: Progress?,  // Only the organizer gets this.
 }
 
@@ -64,6 +66,7 @@ pub fn summarize(db: State, user_id: Str, id: Str, gathering: Gathering, now: Mo
     is_over: fixed?.has_passed else upcoming.is_empty(),
     unanswered: if is_answering { upcoming.count(date => date.my_answer is none) } else { 0 },
     requests: overview.list_requests(gathering, own_id, now),
+    reminded_to_answer: owing.reminded_to_answer(gathering, own_id, now),
     progress: if access.organizes(gathering, user_id) {
       progress(gathering, upcoming, now)
     } else {

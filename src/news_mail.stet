@@ -11,10 +11,11 @@ import ./account_mail
 import ./gathering { Gathering, Guest }
 import ./mail_settings { Mailer }
 import ./overview
+import ./owing
 import ./state { database, State }
 import ./verdict
 
-pub type News = new_dates | request | reply | fixed | reopened | stopped_working
+pub type News = new_dates | request | reply | fixed | reopened | stopped_working | reminder
 pub News is Json
 
 table headline(news: News) -> Str {
@@ -24,6 +25,7 @@ table headline(news: News) -> Str {
   :fixed           => "A date has been fixed"
   :reopened        => "The date is open again"
   :stopped_working => "The fixed date has stopped working"
+  :reminder => "The organizer is waiting for your answers"
 }
 
 data Letter { gathering_id: Text, user_id: Text, news: News }
@@ -93,14 +95,14 @@ fn post_repeat(edit _db: State, edit tx: Tx, pause: Pause, _: ()) {
 // Sends the mail until the server stops. account_mail.stet logs what's wrong with the settings.
 pub fn send_all() {
   (mailer, site_url) = account_mail.read_settings() catch _ { return }
-  Letters {}.run_calls(database, :one_peer, job => send(mailer, site_url, job.value))
+  Letters {}.run_calls(database, :one_peer, job => send(mailer, site_url, job.value, job.added_at))
 }
 
-fn send(mailer: Mailer, site_url: Href, letter: Letter) {
+fn send(mailer: Mailer, site_url: Href, letter: Letter, posted_at: Moment) {
   // They may have left by now, or the gathering may have been deleted.
   stored = database.state().gatherings.get(letter.gathering_id) else return
   gathering = access.open(stored, letter.user_id) else return
-  if not letter.is_still_true(gathering, Clock.now()) { return }
+  if not letter.is_still_true(gathering, posted_at, Clock.now()) { return }
   member = database.members().get(letter.user_id) else return
   if member.disabled { return }
 
@@ -118,7 +120,7 @@ fn send(mailer: Mailer, site_url: Href, letter: Letter) {
 }
 
 // A letter can wait for a pause or an outage, and be overtaken by the opposite news.
-fn Letter.is_still_true(self, gathering: Gathering, now: Moment) -> Bool {
+fn Letter.is_still_true(self, gathering: Gathering, posted_at: Moment, now: Moment) -> Bool {
   match @news {
     :new_dates | :reply => true
     :request =>
@@ -126,5 +128,10 @@ fn Letter.is_still_true(self, gathering: Gathering, now: Moment) -> Bool {
     :fixed => gathering.fixed_date_id is not none
     :reopened => gathering.fixed_date_id is none
     :stopped_working => verdict.fixed_date_fails(gathering, now)
+
+    // If they've been reminded again since, that has a letter of its own.
+    :reminder => gathering.reminders.get(@user_id) is some(last)
+      and last.sent_at <= posted_at
+      and owing.reminded_to_answer(gathering, access.own_place(gathering, @user_id), now) is not none
   }
 }

@@ -5,6 +5,7 @@ import ./account
 import ./board { Board }
 import ./effects { is_waiting }
 import ./gathering { Answer, Candidate, Gathering, Guest, Slot }
+import ./owing
 import ./state { State }
 import ./verdict
 
@@ -33,6 +34,7 @@ pub data Overview {
   dates: List<ListedDate>,
   fixed: ListedDate?,
   requests: List<Request>,
+  reminded_to_answer: Int?,  // how many answers they owe, while a reminder shows
   board: Board?,  // Only the organizer gets this.
 }
 
@@ -69,6 +71,7 @@ export query show(user: User, db: State, now: Now, id: Text) -> Overview {
     fixed: dates.first_where(date => date.id == gathering.fixed_date_id),
     dates,
     requests: list_requests(gathering, own_id, now),
+    reminded_to_answer: owing.reminded_to_answer(gathering, own_id, now),
   }
 }
 

@@ -1,4 +1,4 @@
-// Which answers a gathering is still waiting for.
+// Which answers a gathering is still waiting for, and who can be reminded of them.
 import ./gathering { Gathering, Guest }
 
 // Even a guest who hasn't joined owes an answer.
@@ -12,4 +12,40 @@ pub fn owes(gathering: Gathering, guest: Guest, date_id: Int, now: Moment) -> Bo
 
   if gathering.fixed_date_id is not none or guest.seat is :left(_) { return false }
   not guest.answers.has(date_id) and gathering.dates.get(date_id)?.has_passed(now) == false
+}
+
+pub fn owes_any(gathering: Gathering, guest: Guest, now: Moment) -> Bool {
+  gathering.dates.any((date_id, _) => owes(gathering, guest, date_id, now))
+}
+
+// Why a guest can't be reminded.
+pub type Excuse =
+  | date_is_fixed
+  | has_not_joined
+  | has_left
+  | is_organizer
+  | owes_nothing
+  | was_just_reminded
+
+pub const reminder_gap = 24h
+
+pub fn excuse(gathering: Gathering, guest: Guest, now: Moment) -> Excuse? {
+  if gathering.fixed_date_id is not none { return :date_is_fixed }
+  match guest.seat {
+    :invited => :has_not_joined
+    :left(_) => :has_left
+    :joined(user_id) if user_id == gathering.organizer_id => :is_organizer
+    :joined(_) if not owes_any(gathering, guest, now) => :owes_nothing
+    :joined(user_id) if gathering.reminders.get(user_id) is some(last)
+      and now - last.sent_at < reminder_gap => :was_just_reminded
+    :joined(_) => none
+  }
+}
+
+// How many answers this guest's screens say that they owe, or none if no reminder shows.
+pub fn reminded_to_answer(gathering: Gathering, own_id: Int?, now: Moment) -> Int? {
+  guest = try gathering.guests.get(try own_id)
+  reminder = try gathering.reminder_for(guest)
+  if not reminder.date_ids.any(date_id => owes(gathering, guest, date_id, now)) { return none }
+  gathering.dates.count((date_id, _) => owes(gathering, guest, date_id, now))
 }

@@ -14,6 +14,7 @@ import ./invitations
 import ./overview
 import ./news_mail
 import ./people
+import ./reminders
 import ./reset
 import ./state { database }
 
@@ -37,6 +38,7 @@ pub fn add(edit router: backend.Router) {
   invitations.add_routes(edit router)
   overview.add_routes(edit router)
   people.add_routes(edit router)
+  reminders.add_routes(edit router)
   reset.add_routes(edit router)
   backend.add_sign_out(edit router, database)
   router.background(() => account_mail.send_codes(database))

@@ -82,6 +82,7 @@ pub fn keeps_plan(before: Gathering, after: Gathering, user_id: Str) -> Bool {
     fixed_date_id,
     guests,
     last_id,
+    reminders: _,
   } = after
 
   organizer_id == before.organizer_id
