@@ -72,7 +72,7 @@ pub fn takes_no_second_place(before: Gathering, after: Gathering, user_id: Str) 
 
 // Whether a change leaves alone all that's the organizer's to decide.
 pub fn keeps_plan(before: Gathering, after: Gathering, user_id: Str) -> Bool {
-  // A new field won't compile until it's listed here.
+  // A new field won't compile until it's listed here. Reminders have rules of their own.
   Gathering {
     organizer_id,
     details,
@@ -144,6 +144,49 @@ pub fn fixes_only_what_works(before: Gathering, after: Gathering, now: Moment) -
   date_id = after.fixed_date_id else return true
   if before.fixed_date_id == date_id { return true }
   after.dates.get(date_id) is some(date) and now < date.passes_at and verdict.works(after, date_id)
+}
+
+// Only the organizer reminds, and only another guest who has joined and owes an answer. This reads
+// the gathering for itself, so that a slip in owing.stet can't change it too.
+pub fn reminds_only_who_owes(before: Gathering, after: Gathering, user_id: Str, now: Moment) -> Bool {
+  after.reminders.all((person_id, _) => {
+    if not is_reminded(before, after, person_id) { return true }
+    before.organizer_id == user_id
+      and before.organizer_id != person_id
+      and before.fixed_date_id is none
+      and before.guests.any((_, guest) => {
+        guest.seat == :joined(person_id)
+          and before.dates.any((id, date) => now < date.passes_at and not guest.answers.has(id))
+      })
+  })
+}
+
+// No reminder is forgotten or backdated, so each comes a full day after the one before.
+pub fn spaces_reminders(before: Gathering, after: Gathering, now: Moment) -> Bool {
+  before.reminders.all((person_id, _) => after.reminders.has(person_id))
+    and after.reminders.all((person_id, reminder) => {
+      if not is_reminded(before, after, person_id) { return true }
+      if before.reminders.get(person_id) is some(last) and now - last.sent_at < 24h { return false }
+      reminder.sent_at == now
+    })
+}
+
+// A change that reminds someone does nothing else. Any other can only take a reminder off the
+// screen, for the organizer or for a guest who leaves.
+pub fn keeps_reminders_apart(before: Gathering, after: Gathering, user_id: Str) -> Bool {
+  after.reminders.all((person_id, reminder) => {
+    before.reminders.get(person_id) == reminder
+      or is_reminded(before, after, person_id)
+      or (reminder.date_ids.is_empty()
+        and (before.organizer_id == user_id
+          or (person_id == user_id and after.guests.any((_, guest) => guest.seat == :left(user_id)))))
+  })
+    and (after.reminders.all((person_id, _) => not is_reminded(before, after, person_id))
+      or after == Gathering { ..before, reminders: after.reminders })
+}
+
+pub fn is_reminded(before: Gathering, after: Gathering, person_id: Str) -> Bool {
+  after.reminders.get(person_id)?.sent_at != before.reminders.get(person_id)?.sent_at
 }
 
 // The rules that go through the guest list. If the proofs of `State.rules` get lost in a mutation,

@@ -165,6 +165,24 @@ pub State is saved_state.Stored {
     kept_fixes = tx.keeps_rule("a date is fixed only while it works", sound_fixes)
     proved require kept_fixes
 
+    owed_reminders = all_edits(
+      before,
+      after,
+      (was, saved) => rules.reminds_only_who_owes(was, saved, user_id, now),
+    )
+    kept_owed = tx.keeps_rule("the organizer reminds a guest who owes an answer", owed_reminders)
+    proved require kept_owed
+
+    spaced_reminders =
+      all_edits(before, after, (was, saved) => rules.spaces_reminders(was, saved, now))
+    kept_spaced = tx.keeps_rule("nobody is reminded twice within 24 hours", spaced_reminders)
+    proved require kept_spaced
+
+    bare_reminders =
+      all_edits(before, after, (was, saved) => rules.keeps_reminders_apart(was, saved, user_id))
+    kept_bare = tx.keeps_rule("a reminder changes nothing else, and isn't reworded", bare_reminders)
+    proved require kept_bare
+
     own_rows = gatherings.all_changes(
       before.gatherings,
       (_, old_row, new_row) => match (contents(old_row), contents(new_row)) {

@@ -1,7 +1,7 @@
 // These tests break each rule in `State.rules` on purpose. The mutations never do, so nothing else
 // would notice if a rule were weakened or removed.
 import time
-import ./gathering { Ask, Candidate, Details, Guest, PersonalLink, Reply, Seat, Slot }
+import ./gathering { Ask, Candidate, Details, Guest, PersonalLink, Reminder, Reply, Seat, Slot }
 
 const friday = 1
 const bo = 2
@@ -265,4 +265,61 @@ test "only the organizer starts or deletes a gathering" {
   expect passes_rules(State {}, blank, user_id) == (user_id == "ann")
   expect passes_rules(blank, State {}, user_id) == (user_id == "ann")
   expect not is_allowed(user_id, it => { it.organizer_id = "bo" })
+}
+
+// Bo has yet to answer.
+fn unanswered_supper() -> Gathering {
+  var sample = supper()
+  sample.guests[bo].answers.clear()
+  sample
+}
+
+fn remind(edit sample: Gathering, user_id: Str, sent_at: Moment = Moment.epoch()) {
+  sample.reminders[user_id] = Reminder { sent_at, date_ids: [friday] }
+}
+
+test "the organizer reminds a guest who owes an answer" {
+  user_id = each("ann", "bo", "mal", "")
+  expect is_allowed_from(unanswered_supper(), user_id, it => remind(edit it, "bo"))
+    == (user_id == "ann")
+
+  var sample = unanswered_supper()
+  add_guest(edit sample, :joined("ann"))
+  expect not is_allowed_from(sample, "ann", it => remind(edit it, each("ann", "cy")))
+
+  match each("answered", "left", "fixed", "passed") {
+    "answered" => sample.guests[bo].answers[friday] = :could_rearrange
+    "left" => bo_leaves(edit sample)
+    "fixed" => sample.fixed_date_id = friday
+    else => sample.dates[friday].passes_at = Moment.epoch()
+  }
+
+  expect not is_allowed_from(sample, "ann", it => remind(edit it, "bo"))
+}
+
+test "nobody is reminded twice within 24 hours, and no reminder is forgotten or backdated" {
+  var sample = unanswered_supper()
+  expect not is_allowed_from(sample, "ann", it => remind(edit it, "bo", Moment.epoch() - 24h))
+
+  gap = each(24h - 1ms, 24h)
+  remind(edit sample, "bo", Moment.epoch() - gap)
+  expect is_allowed_from(sample, "ann", it => remind(edit it, "bo")) == (gap == 24h)
+  expect not is_allowed_from(sample, each("ann", "bo"), it => it.reminders.clear())
+}
+
+test "a reminder changes nothing else, and isn't reworded" {
+  var sample = unanswered_supper()
+  expect not is_allowed_from(sample, "ann", it => {
+    remind(edit it, "bo")
+    it.guests[bo].is_essential = false
+  })
+
+  remind(edit sample, "bo")
+  user_id = each("ann", "bo", "mal")
+  expect not is_allowed_from(sample, user_id, it => it.reminders["bo"].date_ids.push(9))
+  expect is_allowed_from(sample, user_id, it => it.dismiss_reminder("bo")) == (user_id == "ann")
+  expect is_allowed_from(sample, "bo", it => {
+    bo_leaves(edit it)
+    it.dismiss_reminder("bo")
+  })
 }
