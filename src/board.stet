@@ -40,6 +40,8 @@ pub data GuestReport {
   standing: Standing,
   invited_as: Text?,
   answers: Map<Int, Answer>,  // by date id
+  reminded_at: Moment?,
+  offers_reminder: Bool,  // whether they can be reminded, now or when their 24 hours are up
 }
 
 pub data Board {
@@ -127,7 +129,7 @@ pub fn Board.new(gathering: Gathering, now: Moment) -> Board {
     details: gathering.details,
     group_code: gathering.group_code,
     dates: gathering.dates_in_order().map(((id, date)) => report_date(gathering, id, date, now)),
-    guests: gathering.guests.map(report_guest).sorted_by(guest => guest.id),
+    guests: gathering.guests.map((id, guest) => report_guest(gathering, id, guest, now)).sorted_by(guest => guest.id),
   }
 }
 
@@ -188,7 +190,7 @@ pub fn outlook(gathering: Gathering, date_id: Int) -> Outlook {
   if has_rescuer { :one_ask_away } else { :further_off }
 }
 
-fn report_guest(id: Int, guest: Guest) -> GuestReport {
+fn report_guest(gathering: Gathering, id: Int, guest: Guest, now: Moment) -> GuestReport {
   GuestReport {
     id,
     name: guest.name,
@@ -200,5 +202,7 @@ fn report_guest(id: Int, guest: Guest) -> GuestReport {
     },
     invited_as: guest.link?.name,
     answers: guest.answers,
+    reminded_at: gathering.reminder_for(guest)?.sent_at,
+    offers_reminder: owing.excuse(gathering, guest, now) is none | some(:was_just_reminded),
   }
 }

@@ -1,9 +1,10 @@
 // The foot of a date's card while it's waiting on answers: who owes it one.
 import ../../src/board { DateReport, GuestReport }
+import ./reminding { ChaseGuest }
 
 const most_listed = 5
 
-pub view AwaitedGuests(date: DateReport, guests: List<GuestReport>) {
+pub view AwaitedGuests(id: Text, date: DateReport, guests: List<GuestReport>) {
   var shows_all = false
   live is_shortened = date.awaited.size > most_listed and not @shows_all
   live listed = if @is_shortened { most_listed - 1 } else { date.awaited.size }
@@ -16,6 +17,7 @@ pub view AwaitedGuests(date: DateReport, guests: List<GuestReport>) {
           <strong>{guest.name}</strong>
           if awaited.is_needed { " " <span class="badge primary">"Can't do without"</span> }
         </p>
+        <ChaseGuest id={id} guest={guest}/>
       </li>
     }
     if @is_shortened {

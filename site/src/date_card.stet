@@ -58,7 +58,7 @@ pub view DateCard(
         </button>
       }
     </div>
-    if date.outlook is :waiting { <AwaitedGuests date={date} guests={guests}/> }
+    if date.outlook is :waiting { <AwaitedGuests id={id} date={date} guests={guests}/> }
     if is_open and date.outlook is not :passed {
       <Rescuers id={id} date={date} on.ask={on.ask(value)}/>
     }

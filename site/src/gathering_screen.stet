@@ -10,6 +10,7 @@ import ./fixed_banner { FixedBanner }
 import ./layout { Shell }
 import ./organizer_menu { OrganizerMenu }
 import ./organizer_tabs { OrganizerTabs, Section }
+import ./reminder_card { ReminderCard }
 import ./request_card { RequestCard }
 
 view GatheringScreen(id: Text, edit section: Section = :dates) at "/gatherings/{id}" in Shell {
@@ -30,6 +31,9 @@ view GatheringScreen(id: Text, edit section: Section = :dates) at "/gatherings/{
       time_zone={@shown.time_zone}
       request={request}
     />
+  }
+  if @shown.reminded_to_answer is some(owed) {
+    <ReminderCard title={@shown.title} organizer={@shown.organizer} owed={owed}></ReminderCard>
   }
   if @shown.fixed is some(date) { <FixedBanner id={id} shown={@shown} date={date}/> }
   if @shown.board is some(board) {

@@ -7,6 +7,7 @@ import ../../src/guests
 import ../../src/invitations
 import ./essential_toggle { EssentialToggle }
 import ./invitation_links { GroupLink }
+import ./reminding { ChaseGuest, RemindAll }
 
 pub view GuestList(id: Text, board: Board, is_on_list: Bool) {
   live upcoming = board.dates.filter(date => date.outlook is not :passed).map(date => date.id)
@@ -25,6 +26,7 @@ pub view GuestList(id: Text, board: Board, is_on_list: Bool) {
       "No date works without a yes from every essential guest. Only you see the stars."
     </p>
     if board.guests.is_empty() { <p class="empty">"Nobody is on the list yet."</p> }
+    if board.guests.any(guest => guest.offers_reminder) { <RemindAll id={id}/> }
     <ul class="list guests">
       for guest in board.guests { <GuestRow id={id} guest={guest} date_ids={@upcoming}/> }
     </ul>
@@ -62,15 +64,7 @@ view GuestRow(id: Text, guest: GuestReport, date_ids: List<Int>) {
       }
       <div class="row standing">
         <small class="muted">{standing_text(guest, date_ids)}</small>
-        if guest.standing is :invited(code) {
-          <button
-            class="link"
-            aria-label="Copy {guest.name}'s link"
-            on.click={invitation_links.copy_link(code, "{guest.name}'s link")}
-          >
-            "Copy their link"
-          </button>
-        }
+        <ChaseGuest id={id} guest={guest}/>
       </div>
     </div>
     <EssentialToggle

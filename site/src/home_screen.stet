@@ -1,8 +1,9 @@
-// The first screen has any requests that are waiting for a person, and then their gatherings.
+// The first screen has any requests and reminders that are waiting for a person, and then their gatherings.
 import icons { Icon }
 import ../../src/home { Summary }
 import ./date_parts { DateLeaf, zoned_slot_text }
 import ./layout { Shell }
+import ./reminder_card { ReminderCard }
 import ./request_card { RequestCard }
 
 view HomeScreen() at "/" in Shell {
@@ -18,6 +19,13 @@ view HomeScreen() at "/" in Shell {
         time_zone={summary.time_zone}
         request={request}
       />
+    }
+    if summary.reminded_to_answer is some(owed) {
+      <ReminderCard title={summary.title} organizer={summary.organizer} owed={owed}>
+        <a class="button" href="/gatherings/{summary.id}" aria-label="Answer now: {summary.title}">
+          "Answer now"
+        </a>
+      </ReminderCard>
     }
   }
   <header>

@@ -9,7 +9,7 @@ import ../main { play }
 
 with scenarios, test_tabs
 
-fn copied_code(tab: BrowserTab) -> Text {
+pub fn copied_code(tab: BrowserTab) -> Text {
   link = tab.copied() else panic("nothing was copied")
   link.cut_text("/join/").1 else panic("that isn't an invitation")
 }

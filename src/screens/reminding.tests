@@ -1,0 +1,83 @@
+// A reminder's way from the organizer's screen to a guest's.
+import test_tabs { css }
+import server/scenarios { becomes_true, wait }
+import ../answers
+import ../cast { Reunion, board_of, personal_code, start_reunion }
+import ../guests { NewGuest }
+import ../invitations
+import ../main { play }
+import ../reminders { reminding }
+import ./guest_list { copied_code }
+
+with scenarios, test_tabs
+
+test "the organizer reminds a guest from a date's card, and is told why not a second time" {
+  play(() => {
+    Reunion { id, oz, .. } = start_reunion(date_count: 1)
+    oz.send(Server.guests.add(id, NewGuest { name: "Dot", is_essential: false }))
+    tab = oz.open_tab("/gatherings/{id}")
+    tab.click("Remind Eve")
+    expect tab.is_visible("Reminded Eve.")
+    expect tab.count(css(".awaited time")) == 1
+      and tab.has_text(css(".awaited li:first-child"), "Reminded")
+    wait(2s)
+    tab.click("Remind Eve")
+    expect tab.has_text(css("body"), "Eve was reminded less than 24 hours ago.")
+
+    expect not tab.is_visible("Remind Dot")
+    tab.click("Copy Dot's link")
+    expect copied_code(tab) == personal_code(oz, id, "Dot")
+  })
+}
+
+test "the guest list says whom reminding all has reached, and when each guest last was" {
+  play(() => {
+    Reunion { id, oz, eve, bea, cal, .. } = start_reunion(date_count: 1)
+    accepting = Server.invitations.accept(board_of(oz, id).group_code)
+    _ = oz.send(accepting)
+    bea.send(Server.answers.set(id, 1, :yes))
+    oz.send(Server.guests.add(id, NewGuest { name: "Dot", is_essential: false }))
+    expect reminding(oz, id, "Eve") == ""
+    wait(61m)
+    for leaver in [copy eve, cal] { leaver.send(Server.invitations.leave(id)) }
+    _ = eve.send(accepting)
+
+    tab = oz.open_tab("/gatherings/{id}?section=guests")
+    tab.click("Remind all who owe answers")
+    expect tab.texts(css(".outcome")) == ["Reminded Al."]
+    expect tab.texts(css(".who")) == [
+      "Eve Answered 0 of 1 Reminded 1 hour ago Remind",
+      "Al Answered 0 of 1 Reminded now Remind",
+      "Bea Answered 1 of 1",
+      "Cal Has left",
+      "Oz Answered 0 of 1",
+      "Dot Hasn't joined yet Copy their link",
+    ]
+
+    wait(2s)
+    tab.click("Remind all who owe answers")
+    expect tab.has_text(css(".outcome"), "Nobody was reminded.")
+  })
+}
+
+test "a guest's two screens say who is waiting, until they've answered" {
+  play(() => {
+    Reunion { id, oz, eve, al, .. } = start_reunion(date_count: 2)
+    (tab, lines) = (eve.open_tab("/"), css(".reminder :is(h2, p)"))
+    expect reminding(oz, id, "Eve") == ""
+    expected: List<Text> = [
+      "Oz is waiting for your answers",
+      "You have 2 dates to answer for Reunion.",
+    ]
+    expect becomes_true(3s, () => tab.texts(lines) == expected)
+    expect al.open_tab(if each(true, false) { "/" } else { "/gatherings/{id}" }).count(lines) == 0
+
+    wait(1s)
+    tab.click("Answer now: Reunion")
+    expect tab.address() == "/gatherings/{id}" and tab.texts(lines) == expected
+    tab.click("Could rearrange: Thursday, Apr 1")
+    expect tab.texts(lines)[1] == "You have 1 date to answer for Reunion."
+    tab.click("No: Friday, Apr 2")
+    expect tab.count(lines) == 0
+  })
+}
