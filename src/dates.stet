@@ -115,7 +115,7 @@ spec fn only_adds_dates(was: Gathering, changed: Gathering) -> Bool {
 }
 
 // A slot passes when it starts, or at the end of its day if it has no time.
-fn passing_moment(slot: Slot, zone_name: Str) -> Moment {
+pub fn passing_moment(slot: Slot, zone_name: Str) -> Moment {
   local_zone =
     tzdata.load(zone_name) else fail calls.invalid("We don't know your device's time zone.")
   next_day = slot.day.plus_days(1) else fail calls.invalid("That date is too far away.")

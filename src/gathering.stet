@@ -10,7 +10,7 @@ pub type Place = Text where it.char_count() <= 120, "Keep the place to 120 chara
 pub type Note = Text where it.char_count() <= 500, "Keep the note to 500 characters."
 pub type Turnout = Int where 1 <= it <= 100, "Choose a number from 1 to 100."
 
-pub data Details { title: Title, place: Place = "", note: Note = "", min_turnout: Turnout }
+pub data Details { title: Title, place: Place = "", note: Note = "", min_turnout: Turnout, answer_by: time.Date? = none }
 
 // A day, and perhaps a time, as they're shown where the gathering takes place.
 pub data Slot { day: time.Date, starts: time.TimeOfDay? = none }
@@ -133,6 +133,10 @@ pub fn Gathering.answer(self, guest_id: Int, date_id: Int) -> Answer? {
 
 pub fn Gathering.ask(self, guest_id: Int, date_id: Int) -> Ask? {
   (try @guests.get(guest_id)).asks.get(date_id)
+}
+
+pub fn Gathering.shown_answer_by(self) -> time.Date? {
+  if @fixed_date_id is none { @details.answer_by } else { none }
 }
 
 pub fn Gathering.reminder_for(self, guest: Guest) -> Reminder? {

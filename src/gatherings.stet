@@ -3,6 +3,7 @@ import calls { Edit, Seen }
 import server/backend { Tx }
 import ./access
 import ./account
+import ./answer_by
 import ./dates
 import ./gathering { Answer, Details, Gathering, Guest, Slot }
 import ./guests { NewGuest }
@@ -34,6 +35,7 @@ export mutation create(edit db: State, edit tx: Tx, plan: Plan) -> Text {
   }
 
   dates.propose(edit gathering, plan.slots, tx.now)
+  answer_by.check_not_over(gathering, plan.details.answer_by, tx.now)
   if plan.organizer_comes {
     seat_organizer(edit gathering, account.name_of(db, tx.user_id))
   }
@@ -70,6 +72,10 @@ export mutation update(edit db: State, edit tx: Tx, id: Text, change: Edit<Detai
 
   var gathering = access.as_organizer(db, tx.user_id, id)
   details = change.over(gathering.details)
+  if details.answer_by != gathering.details.answer_by {
+    answer_by.check_not_over(gathering, details.answer_by, tx.now)
+  }
+
   gathering.details = details
   db.save(id, gathering)
   details

@@ -1,4 +1,5 @@
 // A line or two about each of a person's gatherings.
+import time
 import server/backend { Now, User }
 import ./access
 import ./account
@@ -24,6 +25,7 @@ pub data Summary {
   place: Text,
   organizer: Text,
   time_zone: Text,
+  answer_by: time.Date?,  // none while a date is fixed
   fixed: ListedDate?,
   is_over: Bool,
   unanswered: Int,  // how many dates are waiting for this person's answer
@@ -62,6 +64,7 @@ pub fn summarize(db: State, user_id: Str, id: Str, gathering: Gathering, now: Mo
     place: gathering.details.place,
     organizer: account.name_of(db, gathering.organizer_id),
     time_zone: gathering.time_zone,
+    answer_by: gathering.shown_answer_by(),
     fixed,
     is_over: fixed?.has_passed else upcoming.is_empty(),
     unanswered: if is_answering { upcoming.count(date => date.my_answer is none) } else { 0 },

@@ -1,4 +1,5 @@
 // A gathering's screen, as one person may see it.
+import time
 import server/backend { Now, User }
 import ./access
 import ./account
@@ -30,6 +31,7 @@ pub data Overview {
   note: Text,
   organizer: Text,
   time_zone: Text,
+  answer_by: time.Date?,  // none while a date is fixed
   is_guest: Bool,
   dates: List<ListedDate>,
   fixed: ListedDate?,
@@ -66,6 +68,7 @@ export query show(user: User, db: State, now: Now, id: Text) -> Overview {
     note: gathering.details.note,
     organizer: account.name_of(db, gathering.organizer_id),
     time_zone: gathering.time_zone,
+    answer_by: gathering.shown_answer_by(),
     board: access.board_for(gathering, user.id, now),
     is_guest: own_id is not none,
     fixed: dates.first_where(date => date.id == gathering.fixed_date_id),

@@ -1,5 +1,6 @@
 // How dates are written and drawn.
 import locale
+import time
 import ../../src/gathering { Slot }
 
 // As in "Saturday, Mar 6 at 7:00 PM".
@@ -20,6 +21,12 @@ pub fn zoned_slot_text(slot: Slot, time_zone: Str) -> Text {
   }
 
   slot_text(slot)
+}
+
+// The day ends at midnight in the gathering's zone, so this names that for a reader elsewhere.
+pub fn answer_by_text(day: time.Date, time_zone: Str) -> Text {
+  text: Text = "Answer by {slot_text(Slot { day })}"
+  if foreign_zone_text(time_zone) is some(zone) { "{text}, {zone}" } else { text }
 }
 
 // A page from a tear-off calendar, in the tone of whatever it's in.

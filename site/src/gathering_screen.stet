@@ -5,7 +5,7 @@ import widgets/dialog
 import ../../src/invitations
 import ../../src/overview { Overview }
 import ./answer_sheet { AnswerSheet }
-import ./date_parts { foreign_zone_text }
+import ./date_parts { answer_by_text, foreign_zone_text }
 import ./fixed_banner { FixedBanner }
 import ./layout { Shell }
 import ./organizer_menu { OrganizerMenu }
@@ -20,7 +20,7 @@ view GatheringScreen(id: Text, edit section: Section = :dates) at "/gatherings/{
   <header>
     <Heading shown={@shown}/>
     if @shown.board is some(board) {
-      <OrganizerMenu id={id} details={board.details} fixed_date_id={@shown.fixed?.id}/>
+      <OrganizerMenu id={id} details={board.details} time_zone={@shown.time_zone} fixed_date_id={@shown.fixed?.id}/>
     }
   </header>
   for request in @shown.requests {
@@ -53,6 +53,11 @@ view Heading(shown: Overview) {
     <p class="facts muted">
       <span><Icon name={icons.user}/>"Organized by {shown.organizer}"</span>
       if not shown.place.is_blank() { <span><Icon name={icons.map_pin}/>{shown.place}</span> }
+      if shown.answer_by is some(day) {
+        <span class="answer-by">
+          <Icon name={icons.alarm_clock}/>{answer_by_text(day, shown.time_zone)}
+        </span>
+      }
       if @has_times and foreign_zone_text(shown.time_zone) is some(zone) {
         <span><Icon name={icons.globe}/>{zone}</span>
       }

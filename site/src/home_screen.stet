@@ -1,7 +1,7 @@
 // The first screen has any requests and reminders that are waiting for a person, and then their gatherings.
 import icons { Icon }
 import ../../src/home { Summary }
-import ./date_parts { DateLeaf, zoned_slot_text }
+import ./date_parts { DateLeaf, answer_by_text, zoned_slot_text }
 import ./layout { Shell }
 import ./reminder_card { ReminderCard }
 import ./request_card { RequestCard }
@@ -62,6 +62,9 @@ view Gatherings(summaries: List<Summary>) {
           <div class="grow">
             <h3>{summary.title}</h3>
             <p class="muted">{byline(summary)}</p>
+            if summary.answer_by is some(day) {
+              <p class="muted answer-by">{answer_by_text(day, summary.time_zone)}</p>
+            }
           </div>
           <div class="row badges"><Badges summary={summary}/></div>
         </a>

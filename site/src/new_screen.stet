@@ -8,6 +8,7 @@ import ../../share/limits { max_guests }
 import ../../src/gathering { Details, Slot }
 import ../../src/gatherings { Plan }
 import ../../src/guests { GuestName, NewGuest }
+import ./answer_by_field { AnswerByField }
 import ./date_picker { DatePicker }
 import ./essential_toggle { EssentialToggle }
 import ./layout { Field, Shell }
@@ -70,6 +71,7 @@ view NewScreen() at "/new" in Shell {
     <div class="card stack">
       <h2>"Which dates are possible?"</h2>
       <DatePicker slots={edit @draft.slots} time_zone={own_zone()}/>
+      <AnswerByField day={edit @draft.details.answer_by} time_zone={own_zone()}/>
     </div>
     <div class="card stack">
       <h2>"Who has to be there?"</h2>

@@ -7,9 +7,10 @@ import widgets/dialog
 import widgets/menus
 import ../../src/gathering { Details }
 import ../../src/gatherings
+import ./answer_by_field { AnswerByField }
 import ./layout { Field }
 
-pub view OrganizerMenu(id: Text, details: Details, fixed_date_id: Int?) {
+pub view OrganizerMenu(id: Text, details: Details, time_zone: Text, fixed_date_id: Int?) {
   live decision = calls.deciding_on(fixed_date_id)
   var is_editing = false
 
@@ -34,11 +35,11 @@ pub view OrganizerMenu(id: Text, details: Details, fixed_date_id: Int?) {
     <menus.MenuItem on.click={delete()}>"Delete this gathering"</menus.MenuItem>
   </menus.Menu>
   if @is_editing {
-    <DetailsDialog id={id} details={details} on.close={@is_editing = false}/>
+    <DetailsDialog id={id} details={details} time_zone={time_zone} on.close={@is_editing = false}/>
   }
 }
 
-view DetailsDialog(id: Text, details: Details, on.close) {
+view DetailsDialog(id: Text, details: Details, time_zone: Text, on.close) {
   var draft = Draft.of(details)
 
   <dialog.Dialog aria-label="Details" on.close={on.close()}>
@@ -62,6 +63,7 @@ view DetailsDialog(id: Text, details: Details, on.close) {
         value={edit @draft.min_turnout}
         required
       />
+      <AnswerByField day={edit @draft.answer_by} time_zone={time_zone}/>
       <footer>
         <button type="button" on.click={on.close()}>"Cancel"</button>
         <button class="primary">"Save"</button>

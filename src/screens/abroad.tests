@@ -1,11 +1,14 @@
 // The screens of someone whose device isn't in the gathering's time zone.
+import calls { Edit }
 import test_tabs { BrowserTab, css, open_blank_tab }
 import server/scenarios { wait }
 import ../account { sign_in_by_form }
 import ../answers
 import ../asks
-import ../cast { Supper, bo_id, saturday, start_supper }
+import ../cast { Supper, bo_id, march, saturday, start_supper, supper_plan }
 import ../fixing
+import ../gathering { Details }
+import ../gatherings
 import ../main { play }
 
 with scenarios, test_tabs
@@ -31,6 +34,16 @@ test "a request on the first screen says whose time it's in" {
     _ = supper_with_bo_asked()
     expect tab_in("Asia/Tokyo", "Bo").texts(css(".request h2"))
       == ["Could you rearrange for Saturday, Mar 6 at 7:00 PM, UTC time?"]
+  })
+}
+
+test "an answer-by day says whose time it's in" {
+  play(() => {
+    (Supper { id, ann, .. }, details) = (start_supper(), supper_plan().details)
+    choosing = Edit.of(details, Details { ..details, answer_by: march(3).day })
+    _ = ann.send(Server.gatherings.update(id, choosing))
+    expect tab_in("Asia/Tokyo", "Bo").texts(css(".answer-by"))
+      == ["Answer by Wednesday, Mar 3, UTC time"]
   })
 }
 
