@@ -94,6 +94,19 @@ pub fn Guest.give_answer(
 // none once they've left or been removed.
 pub data Reminder { sent_at: Moment, date_ids: List<Int> }
 
+// What an answer-by day has still to do: remind the guests, or report its end to the organizer.
+pub type Duty = remind | report | nothing
+
+pub data Deadline { reminds_at: Moment, ends_at: Moment, next: Duty }
+
+pub fn Deadline.due_at(self) -> Moment? {
+  match @next {
+    :remind => @reminds_at
+    :report => @ends_at
+    :nothing => none
+  }
+}
+
 pub data Gathering {
   organizer_id: Text,
   details: Details,
@@ -103,6 +116,7 @@ pub data Gathering {
   guests: Map<Int, Guest> = Map(),     // by id
   fixed_date_id: Int? = none,
   last_id: Int = 0,
+  deadline: Deadline? = none,  // for `details.answer_by`
 
   // By user id, so that someone who is removed and joins again isn't reminded any sooner.
   reminders: Map<Text, Reminder> = Map(),

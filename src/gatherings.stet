@@ -35,7 +35,7 @@ export mutation create(edit db: State, edit tx: Tx, plan: Plan) -> Text {
   }
 
   dates.propose(edit gathering, plan.slots, tx.now)
-  answer_by.check_not_over(gathering, plan.details.answer_by, tx.now)
+  gathering.deadline = answer_by.deadline_for(gathering, plan.details.answer_by, tx.now)
   if plan.organizer_comes {
     seat_organizer(edit gathering, account.name_of(db, tx.user_id))
   }
@@ -67,13 +67,16 @@ export mutation create(edit db: State, edit tx: Tx, plan: Plan) -> Text {
 
 export mutation update(edit db: State, edit tx: Tx, id: Text, change: Edit<Details>) -> Details {
   claim if succeeds {
-    db.has_edit(old db, id, (was, saved) => identical(saved, Gathering { ..was, details: result }))
+    db.has_edit(old db, id, (was, saved) => {
+      identical(saved, Gathering { ..was, details: result, deadline: saved.deadline })
+        and (saved.deadline == was.deadline or result.answer_by != was.details.answer_by)
+    })
   }
 
   var gathering = access.as_organizer(db, tx.user_id, id)
   details = change.over(gathering.details)
   if details.answer_by != gathering.details.answer_by {
-    answer_by.check_not_over(gathering, details.answer_by, tx.now)
+    gathering.deadline = answer_by.deadline_for(gathering, details.answer_by, tx.now)
   }
 
   gathering.details = details

@@ -15,7 +15,7 @@ import ./owing
 import ./state { database, State }
 import ./verdict
 
-pub type News = new_dates | request | reply | fixed | reopened | stopped_working | reminder
+pub type News = new_dates | request | reply | fixed | reopened | stopped_working | reminder | answers_overdue
 pub News is Json
 
 table headline(news: News) -> Str {
@@ -26,6 +26,7 @@ table headline(news: News) -> Str {
   :reopened        => "The date is open again"
   :stopped_working => "The fixed date has stopped working"
   :reminder => "The organizer is waiting for your answers"
+  :answers_overdue => "The answer-by day has ended with answers missing"
 }
 
 data Letter { gathering_id: Text, user_id: Text, news: News }
@@ -128,6 +129,7 @@ fn Letter.is_still_true(self, gathering: Gathering, posted_at: Moment, now: Mome
     :fixed => gathering.fixed_date_id is not none
     :reopened => gathering.fixed_date_id is none
     :stopped_working => verdict.fixed_date_fails(gathering, now)
+    :answers_overdue => gathering.deadline?.next is some(:nothing) and owing.is_anything_owed(gathering, now)
 
     // If they've been reminded again since, that has a letter of its own.
     :reminder => gathering.reminders.get(@user_id) is some(last)

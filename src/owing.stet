@@ -18,6 +18,10 @@ pub fn owes_any(gathering: Gathering, guest: Guest, now: Moment) -> Bool {
   gathering.dates.any((date_id, _) => owes(gathering, guest, date_id, now))
 }
 
+pub fn is_anything_owed(gathering: Gathering, now: Moment) -> Bool {
+  gathering.guests.any((_, guest) => owes_any(gathering, guest, now))
+}
+
 // Why a guest can't be reminded.
 pub type Excuse =
   | date_is_fixed

@@ -3,6 +3,7 @@ import server/backend
 import server/http
 import ./account
 import ./account_mail
+import ./answer_by
 import ./answers
 import ./asks
 import ./dates
@@ -45,6 +46,7 @@ pub fn add(edit router: backend.Router) {
   router.background(() => account_mail.send_links(database))
   router.background(() => news_mail.send_all())
   router.background(() => news_mail.end_pauses())
+  router.background(() => answer_by.keep_days())
 }
 
 // Says who sent each request.

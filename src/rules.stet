@@ -1,7 +1,7 @@
 // How a gathering may change. `State.rules` applies each of these to every change that's saved,
 // with the gathering as it was `before` and `after`, and the user who made the change.
 import ./facts
-import ./gathering { Ask, Gathering, Guest }
+import ./gathering { Ask, Deadline, Gathering, Guest }
 import ./verdict
 
 // Removing a guest or a date takes its answers along, and doesn't count as changing them.
@@ -72,7 +72,7 @@ pub fn takes_no_second_place(before: Gathering, after: Gathering, user_id: Str) 
 
 // Whether a change leaves alone all that's the organizer's to decide.
 pub fn keeps_plan(before: Gathering, after: Gathering, user_id: Str) -> Bool {
-  // A new field won't compile until it's listed here. Reminders have rules of their own.
+  // A new field won't compile until it's listed here. The last two have rules of their own.
   Gathering {
     organizer_id,
     details,
@@ -82,6 +82,7 @@ pub fn keeps_plan(before: Gathering, after: Gathering, user_id: Str) -> Bool {
     fixed_date_id,
     guests,
     last_id,
+    deadline: _,
     reminders: _,
   } = after
 
@@ -146,12 +147,12 @@ pub fn fixes_only_what_works(before: Gathering, after: Gathering, now: Moment) -
   after.dates.get(date_id) is some(date) and now < date.passes_at and verdict.works(after, date_id)
 }
 
-// Only the organizer reminds, and only another guest who has joined and owes an answer. This reads
-// the gathering for itself, so that a slip in owing.stet can't change it too.
+// Only the organizer or their answer-by day reminds, and only another guest who has joined and owes
+// an answer. This reads the gathering for itself, so that a slip in owing.stet can't change it too.
 pub fn reminds_only_who_owes(before: Gathering, after: Gathering, user_id: Str, now: Moment) -> Bool {
   after.reminders.all((person_id, _) => {
     if not is_reminded(before, after, person_id) { return true }
-    before.organizer_id == user_id
+    (before.organizer_id == user_id or is_the_days_reminder(before, after, user_id, now))
       and before.organizer_id != person_id
       and before.fixed_date_id is none
       and before.guests.any((_, guest) => {
@@ -159,6 +160,35 @@ pub fn reminds_only_who_owes(before: Gathering, after: Gathering, user_id: Str, 
           and before.dates.any((id, date) => now < date.passes_at and not guest.answers.has(id))
       })
   })
+}
+
+// The day's changes are made by no user, and it has only one turn to remind.
+fn is_the_days_reminder(before: Gathering, after: Gathering, user_id: Str, now: Moment) -> Bool {
+  user_id == ""
+    and before.deadline is some(deadline)
+    and deadline.next is :remind
+    and deadline.reminds_at <= now < deadline.ends_at
+    and after.deadline?.next is some(:report)
+}
+
+// A deadline comes and goes with the day, which is the organizer's to choose (`keeps_plan`).
+// Otherwise it only moves on from a duty that's due.
+pub fn keeps_deadline(before: Gathering, after: Gathering, user_id: Str, now: Moment) -> Bool {
+  if after.details.answer_by != before.details.answer_by {
+    return (after.deadline is none) == (after.details.answer_by is none)
+  }
+
+  if after.deadline == before.deadline { return true }
+  was = before.deadline else return false
+  user_id == ""
+    and was.due_at() is some(due_at)
+    and due_at <= now
+    and after.deadline == Deadline { ..was, next: if now < was.ends_at { :report } else { :nothing } }
+    and changes_only_chasing(before, after)
+}
+
+fn changes_only_chasing(before: Gathering, after: Gathering) -> Bool {
+  after == Gathering { ..before, deadline: after.deadline, reminders: after.reminders }
 }
 
 // No reminder is forgotten or backdated, so each comes a full day after the one before.
@@ -182,7 +212,7 @@ pub fn keeps_reminders_apart(before: Gathering, after: Gathering, user_id: Str) 
           or (person_id == user_id and after.guests.any((_, guest) => guest.seat == :left(user_id)))))
   })
     and (after.reminders.all((person_id, _) => not is_reminded(before, after, person_id))
-      or after == Gathering { ..before, reminders: after.reminders })
+      or changes_only_chasing(before, after))
 }
 
 pub fn is_reminded(before: Gathering, after: Gathering, person_id: Str) -> Bool {

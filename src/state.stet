@@ -19,6 +19,7 @@ pub data GatheringIndexes {
   organizer: store.Index<Text>,
   person: store.Index<Text>,  // the organizer, and each guest who has joined
   link: store.Index<Text>,    // by `link_key`
+  deadline: store.Due,
 }
 
 pub GatheringIndexes is store.Indexes<Text, Private<Gathering>> {
@@ -27,6 +28,7 @@ pub GatheringIndexes is store.Indexes<Text, Private<Gathering>> {
     @organizer.add(saved.organizer_id)
     @person.add(saved.organizer_id)
     @link.add(link_key(saved.group_code))
+    @deadline.add(saved.deadline?.due_at())
     for _, guest in saved.guests {
       if guest.seat is :joined(user_id) and user_id != saved.organizer_id { @person.add(user_id) }
       if guest.link is some(link) { @link.add(link_key(link.code)) }
@@ -170,7 +172,8 @@ pub State is saved_state.Stored {
       after,
       (was, saved) => rules.reminds_only_who_owes(was, saved, user_id, now),
     )
-    kept_owed = tx.keeps_rule("the organizer reminds a guest who owes an answer", owed_reminders)
+    kept_owed =
+      tx.keeps_rule("the organizer or their day reminds a guest who owes an answer", owed_reminders)
     proved require kept_owed
 
     spaced_reminders =
@@ -182,6 +185,11 @@ pub State is saved_state.Stored {
       all_edits(before, after, (was, saved) => rules.keeps_reminders_apart(was, saved, user_id))
     kept_bare = tx.keeps_rule("a reminder changes nothing else, and isn't reworded", bare_reminders)
     proved require kept_bare
+
+    timely_days =
+      all_edits(before, after, (was, saved) => rules.keeps_deadline(was, saved, user_id, now))
+    kept_days = tx.keeps_rule("an answer-by day does each duty once, and nothing else", timely_days)
+    proved require kept_days
 
     own_rows = gatherings.all_changes(
       before.gatherings,

@@ -1,7 +1,9 @@
 // These tests break each rule in `State.rules` on purpose. The mutations never do, so nothing else
 // would notice if a rule were weakened or removed.
 import time
-import ./gathering { Ask, Candidate, Details, Guest, PersonalLink, Reminder, Reply, Seat, Slot }
+import ./gathering {
+  Ask, Candidate, Deadline, Details, Duty, Guest, PersonalLink, Reminder, Reply, Seat, Slot,
+}
 
 const friday = 1
 const bo = 2
@@ -322,4 +324,40 @@ test "a reminder changes nothing else, and isn't reworded" {
     bo_leaves(edit it)
     it.dismiss_reminder("bo")
   })
+}
+
+// Its answer-by day reminds after an hour, and ends after two.
+fn supper_with_day(next: Duty) -> Gathering {
+  var sample = unanswered_supper()
+  sample.details.answer_by = time.date(Moment.epoch())
+  sample.deadline = Deadline { reminds_at: Moment.epoch() + 1h, ends_at: Moment.epoch() + 2h, next }
+  sample
+}
+
+test "the answer-by day reminds once, between its hour and its end" {
+  (user_id, elapsed) = (each("", "bo"), each(1h - 1ms, 1h, 2h - 1ms, 2h))
+  (from, to) = (each(Duty.remind, :report), each(Duty.remind, :report, :nothing))
+  var reminded = supper_with_day(to)
+  now = Moment.epoch() + elapsed
+  remind(edit reminded, "bo", now)
+  expect passes_rules(holding(supper_with_day(from)), holding(reminded), user_id, now: now)
+    == (user_id == "" and 1h <= elapsed < 2h and from is :remind and to is :report)
+}
+
+test "an answer-by day does each duty once, and nothing else" {
+  (waiting, ended) = (holding(supper_with_day(:report)), holding(supper_with_day(:nothing)))
+  (user_id, now) = (each("", "ann", "bo"), Moment.epoch() + 2h)
+  expect passes_rules(waiting, ended, user_id, now: now) == (user_id == "")
+  expect not passes_rules(waiting, ended, user_id, now: now - 1ms)
+  expect not passes_rules(ended, waiting, user_id, now: now)
+
+  // Clearing the day is for the organizer, and has to clear its deadline too.
+  expect passes_rules(waiting, holding(unanswered_supper()), user_id) == (user_id == "ann")
+  expect not is_allowed_from(supper_with_day(:remind), user_id, it => {
+    it.details.answer_by = none
+  })
+
+  var closed = supper_with_day(:nothing)
+  closed.guests[bo].answers[friday] = :no
+  expect not rules.keeps_deadline(supper_with_day(:report), closed, "", now)
 }
