@@ -31,8 +31,14 @@ export mutation set(edit db: State, edit tx: Tx, id: Text, date_id: Int, answer:
   if gathering.fixed_date_id != date_id { dates.check_none_fixed(gathering) }
   dates.check_upcoming(gathering, date_id, tx.now)
   was_failing = verdict.fixed_date_fails(gathering, tx.now)
+  had_date = verdict.has_date_to_fix(gathering, tx.now)
   is_reply = gathering.guests[guest_id].give_answer(date_id, answer, "", tx.now)
-  if is_reply { news_mail.tell(edit tx, id, gathering.organizer_id, :reply) }
+  if is_reply {
+    news_mail.tell(edit tx, id, gathering.organizer_id, :reply)
+  } else if not had_date and verdict.has_date_to_fix(gathering, tx.now) {
+    news_mail.tell(edit tx, id, gathering.organizer_id, :date_works)
+  }
+
   if verdict.fixed_date_fails(gathering, tx.now) and not was_failing {
     news_mail.tell(edit tx, id, gathering.organizer_id, :stopped_working)
   }

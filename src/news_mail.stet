@@ -15,7 +15,17 @@ import ./owing
 import ./state { database, State }
 import ./verdict
 
-pub type News = new_dates | request | reply | fixed | reopened | stopped_working | reminder | answers_overdue
+pub type News =
+  | new_dates
+  | request
+  | reply
+  | fixed
+  | reopened
+  | stopped_working
+  | reminder
+  | answers_overdue
+  | date_works
+
 pub News is Json
 
 table headline(news: News) -> Str {
@@ -25,8 +35,9 @@ table headline(news: News) -> Str {
   :fixed           => "A date has been fixed"
   :reopened        => "The date is open again"
   :stopped_working => "The fixed date has stopped working"
-  :reminder => "The organizer is waiting for your answers"
+  :reminder        => "The organizer is waiting for your answers"
   :answers_overdue => "The answer-by day has ended with answers missing"
+  :date_works      => "A date works now"
 }
 
 data Letter { gathering_id: Text, user_id: Text, news: News }
@@ -129,11 +140,14 @@ fn Letter.is_still_true(self, gathering: Gathering, posted_at: Moment, now: Mome
     :fixed => gathering.fixed_date_id is not none
     :reopened => gathering.fixed_date_id is none
     :stopped_working => verdict.fixed_date_fails(gathering, now)
-    :answers_overdue => gathering.deadline?.next is some(:nothing) and owing.is_anything_owed(gathering, now)
+    :date_works => verdict.has_date_to_fix(gathering, now)
+    :answers_overdue =>
+      gathering.deadline?.next is some(:nothing) and owing.is_anything_owed(gathering, now)
 
     // If they've been reminded again since, that has a letter of its own.
     :reminder => gathering.reminders.get(@user_id) is some(last)
       and last.sent_at <= posted_at
-      and owing.reminded_to_answer(gathering, access.own_place(gathering, @user_id), now) is not none
+      and owing.reminded_to_answer(gathering, access.own_place(gathering, @user_id), now)
+        is not none
   }
 }

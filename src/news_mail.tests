@@ -3,10 +3,12 @@ import server/scenarios { Checkpoint, checkpoint, kill, last_as_reply, start, wa
 import ./answers
 import ./asks
 import ./cast {
-  Supper, bo_id, board_of, friday, march, nearly_working_supper, supper_plan, working_supper,
+  Supper, bo_id, board_of, friday, march, nearly_working_supper, saturday, supper_plan,
+  working_supper,
 }
 import ./dates
 import ./fixing
+import ./gathering { Answer }
 import ./gatherings
 import ./invitations
 import ./main { play }
@@ -144,5 +146,51 @@ test "one gathering's news doesn't hold back another's" {
     for gathering_id in [id, other_id] { ann.send(Server.dates.add(gathering_id, [march(9)])) }
     wait(30s)
     expect since.outgoing_calls("MAIL Bo@example.com").size == 2
+  })
+}
+
+fn subjects_for_ann(since: Checkpoint) -> List<Text> {
+  wait(30s)
+  since.outgoing_calls("MAIL Ann@example.com").map(it => it.header("subject"))
+}
+
+test "the organizer is mailed when the first date works, unless a reply has told them" {
+  play(() => {
+    Supper { id, ann, bo, cy, .. } = nearly_working_supper()
+    (since, was_asked) = (checkpoint(), each(false, true))
+    cy.send(Server.answers.set(id, saturday, :yes))
+    if was_asked { ann.send(Server.asks.send(id, friday, bo_id, "")) }
+    bo.send(Server.answers.set(id, friday, :yes))
+    expected = if was_asked { "Your request has a reply" } else { "A date works now" }
+    expect subjects_for_ann(since) == [expected]
+    wait(1h)
+    bo.send(Server.answers.set(id, saturday, :yes))
+    expect subjects_for_ann(since) == [expected]
+  })
+}
+
+test "a date that worked but has passed doesn't hold back that mail" {
+  play(() => {
+    Supper { id, bo, cy, .. } = working_supper()
+    wait(24h * 5)
+    since = checkpoint()
+    for guest in [bo, cy] { guest.send(Server.answers.set(id, saturday, :yes)) }
+    expect subjects_for_ann(since) == ["A date works now"]
+  })
+}
+
+test "that a date works again is mailed after a pause, if it still does and isn't fixed" {
+  play(() => {
+    Supper { id, ann, bo, .. } = working_supper()
+    wait(30s)
+    since = checkpoint()
+    for answer in [Answer.no, :yes, :no, :yes] { bo.send(Server.answers.set(id, friday, answer)) }
+    change = each("nothing", "backed out", "fixed")
+    if change == "backed out" { bo.send(Server.answers.set(id, friday, :no)) }
+    if change == "fixed" { ann.send(Server.fixing.fix(id, friday)) }
+    wait(8m)
+    expect subjects_for_ann(since).is_empty()
+    wait(30m)
+    expect subjects_for_ann(since) == if change == "nothing" { ["A date works now"] } else { [] }
   })
 }

@@ -24,6 +24,12 @@ pub fn works(gathering: Gathering, date_id: Int) -> Bool {
     and turnout(gathering, date_id) >= gathering.details.min_turnout
 }
 
+// Whether the organizer could fix a date now.
+pub fn has_date_to_fix(gathering: Gathering, now: Moment) -> Bool {
+  gathering.fixed_date_id is none
+    and gathering.dates.any((id, date) => not date.has_passed(now) and works(gathering, id))
+}
+
 // Once the date has passed, it no longer matters who backs out.
 pub fn fixed_date_fails(gathering: Gathering, now: Moment) -> Bool {
   date_id = gathering.fixed_date_id else return false
