@@ -23,8 +23,11 @@ pub type Step =
   | remove_guest(guest_id: Int)
   | add_date(day: Int)
   | remove_date(date_id: Int)
+  | remind(guest_id: Int)
+  | remind_all
+  | choose_day(day: Int?)
 
-// Ann is the organizer, and each day is in March.
+// Ann is the organizer, each day is in March, and people take their steps at noon.
 pub data Model {
   today: Int = 1,
   needed: Int,
@@ -34,6 +37,10 @@ pub data Model {
   answers: Map<(Int, Int), Answer> = Map(),    // by guest id and date id
   requests: Map<(Int, Int), Request> = Map(),  // likewise
   fixed_id: Int? = none,
+  answer_by: Int? = none,
+  reminded_at: Map<Person, Int> = Map(),        // as 24 times the day, plus the hour
+  reminded_of: Map<Person, List<Int>> = Map(),  // the date ids
+  overdue_mails: Int = 0,
 }
 
 pub fn Model.place_of(self, person: Person) -> Int? {
@@ -75,6 +82,30 @@ pub fn Model.could_come_close(self, date_id: Int, decliner_id: Int? = none) -> B
   imagined.works(date_id) or not imagined.rescuers(date_id).is_empty()
 }
 
+pub fn Model.owed_by(self, guest_id: Int) -> List<Int> {
+  @days.keys().filter(date_id => @owing(date_id).has(guest_id))
+}
+
+pub fn Model.can_remind(self, guest_id: Int, hour: Int) -> Bool {
+  person = @places.get(guest_id)?.holder else return false
+  is_too_soon = @reminded_at.get(person) is some(last) and 24 * @today + hour < last + 24
+  person is not :ann and not @owed_by(guest_id).is_empty() and not is_too_soon
+}
+
+// How many answers this person's reminder says that they owe, if it shows.
+pub fn Model.reminder_of(self, person: Person) -> Int? {
+  (owed, listed) = (@owed_by(try @place_of(person)), try @reminded_of.get(person))
+  if owed.any(date_id => listed.has(date_id)) { owed.size } else { none }
+}
+
+// From one noon to the next.
+pub fn Model.pass_a_day(edit self) {
+  @today += 1
+  is_owed = @places.any((id, _) => not @owed_by(id).is_empty())
+  if @answer_by == @today - 1 and is_owed { @overdue_mails += 1 }
+  if @answer_by == @today { @remind(@places.keys(), hour: 9) }
+}
+
 pub fn Model.allows(self, person: Person, step: Step) -> Bool {
   (organizes, is_open, own_id) = (person is :ann, @fixed_id is none, @place_of(person))
   match step {
@@ -100,6 +131,9 @@ pub fn Model.allows(self, person: Person, step: Step) -> Bool {
     :set_turnout(_) | :invite(_) | :remove_guest(_) => organizes
     :add_date(day) => organizes and is_open and (day >= @today or @days.values().has(day))
     :remove_date(_) => organizes and is_open
+    :remind(id) => organizes and @can_remind(id, hour: 12)
+    :remind_all => organizes
+    :choose_day(day) => organizes and (day == @answer_by or (day else @today) >= @today)
   }
 }
 
@@ -113,6 +147,7 @@ pub fn Model.apply(edit self, person: Person, step: Step) {
     :leave => {
       id = @place_of(person) else panic("only a guest may")
       @places[id].has_left = true
+      @reminded_of.swap_remove(person)
       @forget(key => key.0 == id)
     }
     :ask(date_id, id) => @requests[(id, date_id)] = :waiting
@@ -123,7 +158,7 @@ pub fn Model.apply(edit self, person: Person, step: Step) {
     :set_turnout(needed) => @needed = needed
     :invite(is_essential) => @add_place(Place { name: "Gran", holder: none, is_essential })
     :remove_guest(id) => {
-      @places.swap_remove(id)
+      if @places.swap_remove(id)?.holder is some(removed) { @reminded_of.swap_remove(removed) }
       @forget(key => key.0 == id)
     }
     :add_date(day) => if not @days.values().has(day) {
@@ -134,6 +169,9 @@ pub fn Model.apply(edit self, person: Person, step: Step) {
       @days.swap_remove(date_id)
       @forget(key => key.1 == date_id)
     }
+    :remind(id) => @remind([id], hour: 12)
+    :remind_all => @remind(@places.keys(), hour: 12)
+    :choose_day(day) => @answer_by = day
   }
 }
 
@@ -162,6 +200,14 @@ fn Model.join(edit self, person: Person, kept_id: Int?) {
     @places[id] = Place { name, holder: person, is_essential: @places[id].is_essential }
   } else {
     @add_place(Place { name, holder: person })
+  }
+}
+
+fn Model.remind(edit self, guest_ids: [Int], hour: Int) {
+  for id in guest_ids.filter(it => @can_remind(it, hour)) {
+    person = @places[id].holder else panic("they've joined")
+    @reminded_at[person] = 24 * @today + hour
+    @reminded_of[person] = @days.keys()
   }
 }
 

@@ -2,6 +2,7 @@
 // whether it was accepted and what everyone then sees.
 import calls { Edit }
 import random { Rng }
+import time
 import server/scenarios { Checkpoint, TestClient, checkpoint, kill, start, wait }
 import ./answers
 import ./asks
@@ -11,7 +12,7 @@ import ./cast {
 }
 import ./dates
 import ./fixing
-import ./gathering { Answer, Ask }
+import ./gathering { Answer, Ask, Details }
 import ./gatherings
 import ./guests { NewGuest }
 import ./home { Progress }
@@ -19,18 +20,21 @@ import ./invitations
 import ./main { play }
 import ./model { Model, Person, Place, Request, Step }
 import ./overview
+import ./reminders
 
 test "the server agrees with a plain model" (seed: u64) with scenarios {
   set_time_limit(5m)
   play(() => {
     Supper { id, ann, bo, cy, di } = start_supper()
-    clients = [copy ann, bo, cy, di]
+    (clients, since) = ([copy ann, bo, cy, di], checkpoint())
     var rng = random.new(seed), expected = model_of_supper(), codes = Map<Int, Text>()
-    for _ in 0..60 {
+    wait(3h)
+    for _ in 0..70 {
       take_step(edit rng, edit expected, edit codes, clients, id)
-      if rng.chance(0.04) {
-        wait(48h)
-        expected.today += 2
+      if rng.chance(0.08) {
+        // The clock jumps through a long wait, so the minutes around 09:00 are a short one.
+        for stretch in [20h + 58m, 4m, 2h + 58m] { wait(stretch) }
+        expected.pass_a_day()
       } else if rng.chance(0.02) {
         kill()
         start([])
@@ -38,6 +42,9 @@ test "the server agrees with a plain model" (seed: u64) with scenarios {
 
       for reader in Person.all { compare_screens(clients[Int(reader)], reader, id, expected) }
     }
+
+    expect subjects_for(:ann, since).count(it => it.starts_with("The answer-by day has ended"))
+      == expected.overdue_mails
   })
 }
 
@@ -49,10 +56,10 @@ test "nobody is mailed the same news twice in ten minutes, and the last word is 
     (clients, since) = ([ann, bo, cy, di], checkpoint())
     var rng = random.new(seed), expected = model_of_supper(), codes = Map<Int, Text>()
     var stayers: List<Person> = [:bo, :cy, :di]
-    for _ in 0..60 {
+    for _ in 0..70 {
       take_step(edit rng, edit expected, edit codes, clients, id)
       stayers.retain(person => expected.place_of(person) is not none)
-      wait(9s)
+      wait(8s)
     }
 
     for person in Person.all { expect most_repeats(subjects_for(person, since)) <= 1 }
@@ -95,7 +102,7 @@ fn take_step(
     board_of(ann, id).group_code
   }
 
-  status = send(clients[Int(person)], step, id, code, expected.needed)
+  status = send(clients[Int(person)], step, id, code, details_of(expected))
   if expected.allows(person, step) {
     expect status == 200
     expected.apply(person, step)
@@ -103,6 +110,12 @@ fn take_step(
     expect status is 400 | 403 | 404
   }
 }
+
+fn details_of(expected: Model) -> Details {
+  Details { ..supper_plan(expected.needed).details, answer_by: in_march(expected.answer_by) }
+}
+
+fn in_march(day: Int?) -> time.Date? { day.map(it => march(it).day) }
 
 fn model_of_supper() -> Model {
   Model {
@@ -121,7 +134,7 @@ fn model_of_supper() -> Model {
 
 // Most random moves are refused, so this usually looks for one of the same kind that isn't.
 fn draw_move(edit rng: Rng, expected: Model, kept_ids: [Int]) -> (Person, Step) {
-  (roll, tries) = (rng.below(100), if rng.chance(0.75) { 200 } else { 0 })
+  (roll, tries) = (rng.below(116), if rng.chance(0.75) { 200 } else { 0 })
   var move = (pick(edit rng, Person.all), draw_step(edit rng, roll, expected, kept_ids))
   for _ in 0..tries {
     if expected.allows(move.0, move.1) { break }
@@ -151,14 +164,18 @@ fn draw_step(edit rng: Rng, roll: Int, expected: Model, kept_ids: [Int]) -> Step
     91 => :add_date(pick(edit rng, [2, 5, 7, 9]))
     92 => :remove_date(date_id)
     93..=96 if not kept_ids.is_empty() => :take_place(pick(edit rng, kept_ids))
+    100..=105 => :remind(guest_id)
+    106..=107 => :remind_all
+    108 => :choose_day(none)
+    109..=115 => :choose_day(max(1, expected.today + pick(edit rng, [-1, 0, 1, 1, 2])))
     else => :join
   }
 }
 
 fn pick<T: Copy>(edit rng: Rng, choices: [T]) -> T { rng.choice(choices) else panic("no choices") }
 
-// Returns the reply's status. `code` is the link to join by, and `needed` is the turnout on screen.
-fn send(client: TestClient, step: Step, id: Str, code: Str, needed: Int) -> Int {
+// Returns the reply's status. `code` is the link to join by, and `shown` is what's on screen.
+fn send(client: TestClient, step: Step, id: Str, code: Str, shown: Details) -> Int {
   reply = match step {
     :answer(date_id, answer) => client.post_call(Server.answers.set(id, date_id, answer))
     :reply(date_id, is_yes) => client.post_call(Server.asks.reply(id, date_id, is_yes, ""))
@@ -171,9 +188,15 @@ fn send(client: TestClient, step: Step, id: Str, code: Str, needed: Int) -> Int 
     :star(guest_id, is_essential) =>
       client.post_call(Server.guests.set_essential(id, guest_id, is_essential))
     :set_turnout(wanted) => {
-      change = Edit.of(supper_plan(needed).details, supper_plan(wanted).details)
+      change = Edit.of(shown, Details { ..shown, min_turnout: wanted })
       client.post_call(Server.gatherings.update(id, change))
     }
+    :choose_day(day) => {
+      change = Edit.of(shown, Details { ..shown, answer_by: in_march(day) })
+      client.post_call(Server.gatherings.update(id, change))
+    }
+    :remind(guest_id) => client.post_call(Server.reminders.send(id, guest_id))
+    :remind_all => client.post_call(Server.reminders.send_to_all(id))
     :invite(is_essential) =>
       client.post_call(Server.guests.add(id, NewGuest { name: "Gran", is_essential }))
     :remove_guest(guest_id) => client.post_call(Server.guests.remove(id, guest_id))
@@ -216,7 +239,13 @@ fn compare_screens(client: TestClient, reader: Person, id: Str, expected: Model)
   expect shown.requests.map(it => (it.date_id, it.is_decisive))
     == waiting.map(((own, date_id)) => (date_id, expected.rescuers(date_id).has(own)))
 
+  expect shown.reminded_to_answer == expected.reminder_of(reader)
+  expect shown.answer_by
+    == in_march(if expected.fixed_id is none { expected.answer_by } else { none })
+
   [summary] = summaries else panic("it should be listed once")
+  expect summary.reminded_to_answer == shown.reminded_to_answer
+  expect summary.answer_by == shown.answer_by
   expect summary.requests == shown.requests and summary.fixed == shown.fixed
   expect summary.unanswered == to_answer.count(key => not expected.answers.has(key))
   expect summary.is_over == not date_ids.any(
@@ -253,11 +282,16 @@ fn compare_board(shown: Board, date_ids: [Int], expected: Model) {
     expect guest.name == place.name and guest.is_essential == place.is_essential
     expect (guest.standing is :left) == place.has_left
     expect (guest.standing is :invited(_)) == (place.holder is none)
+    expect guest.offers_reminder == expected.can_remind(guest.id, hour: 12 + 24)
+    expect guest.reminded_at.map(hours_of)
+      == (if place.holder is some(person) { expected.reminded_at.get(person) } else { none })
     expect guest.answers.all(
       (date_id, answer) => expected.answers.get((guest.id, date_id)) == answer
     )
   }
 }
+
+fn hours_of(moment: Moment) -> Int { 24 * time.date(moment).day + moment.ms() / 1h.ms() % 24 }
 
 fn compare_date(date: DateReport, expected: Model) {
   (guest_ids, coming) = (expected.places.keys().sorted(), expected.who_said(:yes, date.id))
