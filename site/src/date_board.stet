@@ -23,7 +23,7 @@ table heading(outlook: Outlook) -> Str {
 // A group with none of these is left out while it's empty.
 table empty_text(outlook: Outlook) -> Str? {
   :works        => "No date works yet."
-  :one_ask_away => "No date is waiting on just one person."
+  :one_ask_away => "No date needs just one person to rearrange."
   else          => none
 }
 

@@ -43,7 +43,7 @@ pub view DateCard(
           <TurnoutDots turnout={date.turnout} needed={min_turnout}/>
           {tally_text(date, min_turnout)}
         </p>
-        if date.outlook is :waiting | :further_off {
+        if date.outlook is :further_off {
           <p class="obstacles">{obstacles_text(date, min_turnout)}</p>
         }
       </div>
