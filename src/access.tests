@@ -81,7 +81,7 @@ test "only staff can tell what a member's email address is" with scenarios {
   })
 }
 
-test "a guest can't tell who is essential, who was asked, or another's no from an offer"
+test "a guest can't tell who is essential, who was asked or reminded, or another's no from an offer"
     with scenarios {
   set_time_limit(10m)
   (delay, except) = when_to_look()
@@ -90,6 +90,7 @@ test "a guest can't tell who is essential, who was asked, or another's no from a
     _ = start_own_supper(cy)
     _ = worlds.secretly(owner: ann, outsiders: [cy], () => {
       ann.send(Server.asks.send(id, friday, bo_id, "Please?"))
+      ann.send(Server.reminders.send(id, di_id))
       wait(delay)
       di.send(Server.answers.set(id, friday, :no))
       ann.send(Server.guests.set_essential(id, cy_id, true))
@@ -113,6 +114,28 @@ test "a guest can't tell the turnout needed, who has joined or how another repli
       raising = Edit.of(supper_plan().details, supper_plan(3).details)
       ann.post_call(Server.gatherings.update(id, raising))
     })
+  })
+}
+
+test "a reminder reads the same whoever else got one, and whatever the stars and the turnout"
+    with scenarios {
+  set_time_limit(10m)
+  two_worlds.run(play, except: reply_at_random, worlds => {
+    Supper { id, ann, cy, .. } = nearly_working_supper()
+    _ = start_own_supper(cy)
+    try_to_organize(cy, id)
+    _ = worlds.secretly_either(
+      owner: ann,
+      outsiders: [cy],
+      () => ann.post_call(Server.reminders.send_to_all(id)),
+      () => {
+        ann.send(Server.guests.set_essential(id, cy_id, true))
+        _ = ann.send(
+          Server.gatherings.update(id, Edit.of(supper_plan().details, supper_plan(3).details))
+        )
+        ann.post_call(Server.reminders.send(id, cy_id))
+      },
+    )
   })
 }
 
@@ -167,6 +190,7 @@ fn start_own_supper(organizer: TestClient) -> Text {
 // Nor can they make up the arguments of these.
 fn try_to_organize(outsider: TestClient, id: Str) {
   _ = outsider.post_call(Server.asks.send(id, friday, bo_id, ""))
+  _ = outsider.post_call(Server.reminders.send(id, bo_id))
   _ = outsider.post_call(Server.fixing.reopen(id, friday))
   _ = outsider.post_call(Server.gatherings.delete(id, Seen.of(none)))
   raising = Edit.of(supper_plan().details, supper_plan(3).details)
@@ -181,6 +205,7 @@ fn plan_together(organizer: TestClient, guest: TestClient, onlooker: TestClient)
   _ = organizer.send(Server.gatherings.update(id, Edit.of(details, Details {
     ..details,
     note: "Come hungry.",
+    answer_by: march(3).day,
   })))
 
   accepting = Server.invitations.accept(board_of(organizer, id).group_code)
@@ -189,6 +214,8 @@ fn plan_together(organizer: TestClient, guest: TestClient, onlooker: TestClient)
   organizer.send(Server.guests.remove(id, guest_named(organizer, id, "Gran").id))
   guest_id = board_of(organizer, id).guests[0].id
   organizer.send(Server.guests.set_essential(id, guest_id, true))
+  organizer.send(Server.reminders.send(id, guest_id))
+  _ = organizer.send(Server.reminders.send_to_all(id))
   for date_id in [friday, saturday, sunday] {
     guest.send(Server.answers.set(id, date_id, :could_rearrange))
     organizer.send(Server.asks.send(id, date_id, guest_id, ""))
