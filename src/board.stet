@@ -129,7 +129,9 @@ pub fn Board.new(gathering: Gathering, now: Moment) -> Board {
     details: gathering.details,
     group_code: gathering.group_code,
     dates: gathering.dates_in_order().map(((id, date)) => report_date(gathering, id, date, now)),
-    guests: gathering.guests.map((id, guest) => report_guest(gathering, id, guest, now)).sorted_by(guest => guest.id),
+    guests: gathering.guests
+      .map((id, guest) => report_guest(gathering, id, guest, now))
+      .sorted_by(guest => guest.id),
   }
 }
 

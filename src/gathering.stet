@@ -10,7 +10,13 @@ pub type Place = Text where it.char_count() <= 120, "Keep the place to 120 chara
 pub type Note = Text where it.char_count() <= 500, "Keep the note to 500 characters."
 pub type Turnout = Int where 1 <= it <= 100, "Choose a number from 1 to 100."
 
-pub data Details { title: Title, place: Place = "", note: Note = "", min_turnout: Turnout, answer_by: time.Date? = none }
+pub data Details {
+  title: Title,
+  place: Place = "",
+  note: Note = "",
+  min_turnout: Turnout,
+  answer_by: time.Date? = none,
+}
 
 // A day, and perhaps a time, as they're shown where the gathering takes place.
 pub data Slot { day: time.Date, starts: time.TimeOfDay? = none }
@@ -162,7 +168,14 @@ pub fn Gathering.dismiss_reminder(edit self, user_id: Str) {
 }
 
 pub fn Gathering.emptied(self) -> Gathering {
-  Gathering { ..self, dates: Map(), guests: Map(), fixed_date_id: none, last_id: 0, reminders: Map() }
+  Gathering {
+    ..self,
+    dates: Map(),
+    guests: Map(),
+    fixed_date_id: none,
+    last_id: 0,
+    reminders: Map(),
+  }
 }
 
 // An id for a date or a guest. None is used twice, so a stale screen can't act on the wrong one.

@@ -31,7 +31,7 @@ pub data Summary {
   unanswered: Int,  // how many dates are waiting for this person's answer
   requests: List<Request>,
   reminded_to_answer: Int?,  // how many answers they owe, while a reminder shows
-  progress: Progress?,  // Only the organizer gets this.
+  progress: Progress?,       // Only the organizer gets this.
 }
 
 spec fn Summary.is_true_of(self, gathering: Gathering, user_id: Str, now: Moment) -> Bool {

@@ -37,7 +37,7 @@ pub data Overview {
   fixed: ListedDate?,
   requests: List<Request>,
   reminded_to_answer: Int?,  // how many answers they owe, while a reminder shows
-  board: Board?,  // Only the organizer gets this.
+  board: Board?,             // Only the organizer gets this.
 }
 
 export query show(user: User, db: State, now: Now, id: Text) -> Overview {

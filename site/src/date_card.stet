@@ -9,8 +9,8 @@ import ./date_parts { DateLeaf, slot_text }
 import ./rescuers { Rescuers }
 
 table tone(outlook: Outlook) -> Literal {
-  :works                  => "tone-yes"
-  :one_ask_away           => "tone-could_rearrange"
+  :works                              => "tone-yes"
+  :one_ask_away                       => "tone-could_rearrange"
   :waiting or :further_off or :passed => "tone-quiet"
 }
 

@@ -20,7 +20,12 @@ view GatheringScreen(id: Text, edit section: Section = :dates) at "/gatherings/{
   <header>
     <Heading shown={@shown}/>
     if @shown.board is some(board) {
-      <OrganizerMenu id={id} details={board.details} time_zone={@shown.time_zone} fixed_date_id={@shown.fixed?.id}/>
+      <OrganizerMenu
+        id={id}
+        details={board.details}
+        time_zone={@shown.time_zone}
+        fixed_date_id={@shown.fixed?.id}
+      />
     }
   </header>
   for request in @shown.requests {

@@ -1,4 +1,5 @@
-// The first screen has any requests and reminders that are waiting for a person, and then their gatherings.
+// The first screen has any requests and reminders that are waiting for a person, and then their
+// gatherings.
 import icons { Icon }
 import ../../src/home { Summary }
 import ./date_parts { DateLeaf, answer_by_text, zoned_slot_text }

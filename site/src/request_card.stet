@@ -20,7 +20,9 @@ pub view RequestCard(id: Text, title: Text, organizer: Text, time_zone: Text, re
         <p class="muted">"{organizer} asks about {title}"</p>
         day = locale.date(request.slot.day, :month_and_day)
         (before, after) = zoned_slot_text(request.slot, time_zone).cut_text(day)
-        <h2>"Could you rearrange for {before}" <span class="day">{day}</span> "{after else ""}?"</h2>
+        <h2>
+          "Could you rearrange for {before}" <span class="day">{day}</span> "{after else ""}?"
+        </h2>
       </div>
     </div>
     <p class="stakes">
