@@ -15,6 +15,8 @@ const reminder_time = time.TimeOfDay.of(9, 0, 0)
 
 // Call this only when the day changes. One that's already set may be over, and that's no fault.
 pub fn deadline_for(gathering: Gathering, chosen: time.Date?, now: Moment) -> Deadline? {
+  claim if succeeds { (result is none) == (chosen is none) }
+
   day = try chosen
   ends_at = dates.passing_moment(Slot { day }, gathering.time_zone)
   if ends_at <= now { fail calls.invalid("That answer-by day is already over.") }
@@ -36,6 +38,8 @@ fn do_what_is_due(edit db: State, edit tx: Tx, id: Str) {
   stored = db.gatherings.get(id) else panic("a row that's due is there")
   var gathering = access.open(stored, stored.owner) else panic("its organizer can open it")
   deadline = copy (gathering.deadline else panic("only a deadline is ever due"))
+  is_due = tx.user_id == "" and deadline.due_at() is some(due_at) and due_at <= tx.now
+  if not is_due { panic("a step runs for no user, once its time has come") }
   if tx.now >= deadline.ends_at {
     gathering.deadline = Deadline { ..deadline, next: :nothing }
     if owing.is_anything_owed(gathering, tx.now) {

@@ -85,6 +85,11 @@ spec fn DateReport.is_true_of(self, gathering: Gathering, date: Candidate, now: 
     and (@outlook is :passed) == (not is_upcoming)
     and (@outlook is :works) == (is_upcoming and verdict.works(gathering, @id))
     and (@outlook is :one_ask_away) == (is_upcoming and @rescuers.size > 0)
+    and (@outlook is :waiting)
+      == (is_upcoming
+        and @outlook is not :works | :one_ask_away
+        and verdict.would_come_close(gathering, @id, now, none))
+    and (if @outlook is :waiting { are_awaited(@awaited, gathering, @id, now) })
     and @turnout == gathering.guests.count((_, guest) => guest.answers.get(@id) is some(:yes))
     and names_just(
       @rescuers,
@@ -96,6 +101,21 @@ spec fn DateReport.is_true_of(self, gathering: Gathering, date: Candidate, now: 
     and names_just(@missing_essentials, gathering, @id, (_, guest) => {
       guest.is_essential and guest.answers.get(@id) is not some(:yes)
     })
+}
+
+// Whether a list has just those who owe the date an answer, and marks just those whose no would
+// send it further off.
+spec fn are_awaited(listed: [Awaited], gathering: Gathering, date_id: Int, now: Moment) -> Bool {
+  (every id, guest in gathering.guests {
+    if owing.owes(gathering, guest, date_id, now) {
+      any named in listed { named.id == id }
+    }
+  })
+    and every named in listed {
+      gathering.guests.get(named.id) is some(guest)
+        and owing.owes(gathering, guest, date_id, now)
+        and named.is_needed == not verdict.would_come_close(gathering, date_id, now, named.id)
+    }
 }
 
 // Whether a list has each guest who `belongs` and no other, with their own name, answer and
@@ -139,8 +159,13 @@ fn report_date(gathering: Gathering, id: Int, date: Candidate, now: Moment) -> D
   claim result.id == id and result.is_true_of(gathering, date, now)
 
   everyone = key_guests(gathering, id)
+  proof verdict.reach_is_exact(gathering, id, now, none)
   so_far = if date.has_passed(now) { Outlook.passed } else { outlook(gathering, id) }
   is_waiting = so_far is :further_off and verdict.is_within_reach(gathering, id, now, declining: 0)
+  rescuers = everyone.filter(guest => verdict.can_rescue(gathering, id, guest.id))
+  prove (so_far is :one_ask_away) == (now < date.passes_at and rescuers.size > 0)
+  prove is_waiting
+    == (so_far is :further_off and verdict.would_come_close(gathering, id, now, none))
   DateReport {
     id,
     slot: date.slot,
@@ -151,7 +176,7 @@ fn report_date(gathering: Gathering, id: Int, date: Candidate, now: Moment) -> D
     missing_essentials: everyone.filter(
       guest => guest.is_essential and guest.answer is not some(:yes)
     ),
-    rescuers: everyone.filter(guest => verdict.can_rescue(gathering, id, guest.id)),
+    rescuers,
     asked: everyone.filter(guest => guest.ask is not none),
     awaited: if is_waiting { awaited_guests(gathering, id, now) } else { [] },
   }
@@ -159,6 +184,19 @@ fn report_date(gathering: Gathering, id: Int, date: Candidate, now: Moment) -> D
 
 // Those who are needed come first.
 fn awaited_guests(gathering: Gathering, date_id: Int, now: Moment) -> List<Awaited> {
+  claim are_awaited(result, gathering, date_id, now)
+
+  prove every id, guest in gathering.guests {
+    if owing.owes(gathering, guest, date_id, now) {
+      verdict.would_come_close(gathering, date_id, now, id)
+        == (not guest.is_essential and verdict.is_within_reach(gathering, date_id, now, 1))
+    }
+  } by {
+    if owing.owes(gathering, guest, date_id, now) {
+      verdict.reach_is_exact(gathering, date_id, now, id)
+    }
+  }
+
   needs_everyone = not verdict.is_within_reach(gathering, date_id, now, declining: 1)
   gathering.guests
     .map((id, guest) => Awaited { id, is_needed: needs_everyone or guest.is_essential })

@@ -49,13 +49,23 @@ pub proof fn nobody_counts_twice(
   claim has_at_most_one_place(after, person_id)
 }
 
-// Someone who isn't the organizer, and doesn't get onto the list, changes nothing at all.
-pub proof fn a_stranger_changes_nothing(before: Gathering, after: Gathering, user_id: Str) {
+// Someone who isn't the organizer, and doesn't get onto the list, changes nothing at all. A change
+// that's made by no user can only be the answer-by day's.
+pub proof fn a_stranger_changes_nothing(
+  before: Gathering,
+  after: Gathering,
+  user_id: Str,
+  now: Moment,
+) {
   require facts.names_only_listed_dates(before), rules.hold_for_guests(before, after, user_id)
+  require rules.hold_for_chasing(before, after, user_id, now)
   require before.organizer_id != user_id
   require every _, guest in after.guests { not guest.seat.belongs_to(user_id) }
 
-  claim after == before
+  claim after == Gathering { ..before, deadline: after.deadline, reminders: after.reminders }
+  claim if not (user_id == "" and before.deadline?.due_at() is some(due_at) and due_at <= now) {
+    after == before
+  }
 
   prove every id, guest in after.guests {
     before.guests.get(id) is some(was) and every date_id: Int {
@@ -73,6 +83,33 @@ pub proof fn a_stranger_changes_nothing(before: Gathering, after: Gathering, use
   }
 
   prove every id, guest in after.guests { before.guests.get(id) is some(was) and guest == was }
+}
+
+// Whoever makes a change, and whatever else it does, it doesn't pester someone or cost them an
+// answer.
+pub proof fn no_reminder_does_harm(
+  before: Gathering,
+  after: Gathering,
+  user_id: Str,
+  person_id: Str,
+  now: Moment,
+) {
+  require rules.hold_for_chasing(before, after, user_id, now)
+
+  claim if before.reminders.get(person_id) is some(last) {
+    after.reminders.get(person_id) is some(next)
+      and (next.sent_at == last.sent_at or next.sent_at - last.sent_at >= 24h)
+  }
+
+  claim if after.reminders.get(person_id)?.sent_at != before.reminders.get(person_id)?.sent_at {
+    after.guests == before.guests
+      and after.dates == before.dates
+      and after.details == before.details
+      and any _, guest in before.guests {
+        guest.seat == :joined(person_id)
+          and any date_id, _ in before.dates { not guest.answers.has(date_id) }
+      }
+  }
 }
 
 // The rules compare a new gathering with an empty one, so this is where each fact begins.

@@ -36,6 +36,12 @@ pub data Summary {
 
 spec fn Summary.is_true_of(self, gathering: Gathering, user_id: Str, now: Moment) -> Bool {
   overview.are_requests_for(@requests, gathering, access.own_place(gathering, user_id), now)
+    and owing.is_reminder_for(
+      @reminded_to_answer,
+      gathering,
+      access.own_place(gathering, user_id),
+      now,
+    )
     and overview.is_fixed_date(@fixed, gathering)
     and (@progress is not none) == (gathering.organizer_id == user_id)
 }

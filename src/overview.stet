@@ -59,6 +59,10 @@ export query show(user: User, db: State, now: Now, id: Text) -> Overview {
     are_dates_for(result.dates, saved, access.own_place(saved, user.id), now)
   }
 
+  claim if succeeds and db.saved(id) is some(saved) {
+    owing.is_reminder_for(result.reminded_to_answer, saved, access.own_place(saved, user.id), now)
+  }
+
   gathering = access.as_anyone_included(db, user.id, id)
   own_id = access.own_place(gathering, user.id)
   dates = list_dates(gathering, own_id, now)

@@ -33,23 +33,48 @@ pub type Excuse =
 
 pub const reminder_gap = 24h
 
+pub spec fn can_be_reminded(gathering: Gathering, guest: Guest, now: Moment) -> Bool {
+  guest.seat is :joined(user_id)
+    and user_id != gathering.organizer_id
+    and (any date_id, _ in gathering.dates { owes(gathering, guest, date_id, now) })
+    and if gathering.reminders.get(user_id) is some(last) { now - last.sent_at >= 24h }
+}
+
 pub fn excuse(gathering: Gathering, guest: Guest, now: Moment) -> Excuse? {
+  claim (result is none) == can_be_reminded(gathering, guest, now)
+
   if gathering.fixed_date_id is not none { return :date_is_fixed }
   match guest.seat {
     :invited => :has_not_joined
     :left(_) => :has_left
     :joined(user_id) if user_id == gathering.organizer_id => :is_organizer
     :joined(_) if not owes_any(gathering, guest, now) => :owes_nothing
-    :joined(user_id) if gathering.reminders.get(user_id) is some(last)
-      and now - last.sent_at < reminder_gap => :was_just_reminded
+    :joined(user_id)
+      if gathering.reminders.get(user_id) is some(last) and now - last.sent_at < reminder_gap =>
+        :was_just_reminded
     :joined(_) => none
   }
 }
 
 // How many answers this guest's screens say that they owe, or none if no reminder shows.
 pub fn reminded_to_answer(gathering: Gathering, own_id: Int?, now: Moment) -> Int? {
+  claim is_reminder_for(result, gathering, own_id, now)
+
   guest = try gathering.guests.get(try own_id)
   reminder = try gathering.reminder_for(guest)
   if not reminder.date_ids.any(date_id => owes(gathering, guest, date_id, now)) { return none }
   gathering.dates.count((date_id, _) => owes(gathering, guest, date_id, now))
+}
+
+// A reminder shows while a date that it's about is still owed, and counts all that's owed.
+pub spec fn is_reminder_for(shown: Int?, gathering: Gathering, own_id: Int?, now: Moment) -> Bool {
+  guest_id = own_id else return shown is none
+  guest = gathering.guests.get(guest_id) else return shown is none
+  if guest.seat is :joined(user_id)
+      and gathering.reminders.get(user_id) is some(sent)
+      and any date_id in sent.date_ids { owes(gathering, guest, date_id, now) } {
+    shown == gathering.dates.count((date_id, _) => owes(gathering, guest, date_id, now))
+  } else {
+    shown is none
+  }
 }

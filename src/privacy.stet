@@ -8,6 +8,7 @@ import ./effects { is_waiting }
 import ./gathering { Candidate, Details, Gathering, Guest }
 import ./home
 import ./overview { Overview, request_for }
+import ./owing
 import ./state { State }
 import ./verdict
 
@@ -49,13 +50,18 @@ pub fn tells_a_stranger_nothing(
 }
 
 // Whether two gatherings differ only in what's hidden from this guest: the turnout that's needed,
-// the stars, the links, and all about other guests apart from the name on each yes.
+// the stars, the links, when and how they were reminded, and all about other guests apart from the
+// name on each yes.
 spec fn look_alike(a: Gathering, b: Gathering, own_id: Int) -> Bool {
   a.organizer_id == b.organizer_id
     and a.details == Details { ..b.details, min_turnout: a.details.min_turnout }
     and a.time_zone == b.time_zone
     and identical(a.dates, b.dates)
     and a.fixed_date_id == b.fixed_date_id
+    and a.guests.get(own_id) is some(in_a)
+    and b.guests.get(own_id) is some(in_b)
+    and in_a.seat == in_b.seat
+    and a.reminder_for(in_a)?.date_ids == b.reminder_for(in_b)?.date_ids
     and (every date_id: Int {
       identical(names_coming(a, date_id), names_coming(b, date_id))
     })
@@ -103,6 +109,7 @@ pub fn tells_a_guest_no_secret(
       and look_alike(a, b, own_id) {
     same_dates(a, b, own_id, now)
     same_requests(a, b, own_id, now)
+    same_reminder(a, b, own_id, now)
   }
 
   proof_only(if look_alike_to(user.id, db, other_db, id) { identical(one, other) })
@@ -125,6 +132,7 @@ pub fn summary_tells_a_guest_no_secret(
   proof if look_alike(a, b, own_id) {
     same_dates(a, b, own_id, now)
     same_requests(a, b, own_id, now)
+    same_reminder(a, b, own_id, now)
   }
 
   proof_only(if look_alike(a, b, own_id) { identical(one, other) })
@@ -137,6 +145,17 @@ proof fn same_dates(a: Gathering, b: Gathering, own_id: Int, now: Moment) {
   claim if overview.list_dates(a, own_id, now) returns one
       and overview.list_dates(b, own_id, now) returns other {
     identical(one, other)
+  }
+}
+
+proof fn same_reminder(a: Gathering, b: Gathering, own_id: Int, now: Moment) {
+  require look_alike(a, b, own_id)
+  claim owing.reminded_to_answer(a, own_id, now) == owing.reminded_to_answer(b, own_id, now)
+
+  if a.guests.get(own_id) is some(in_a) and b.guests.get(own_id) is some(in_b) {
+    prove every date_id: Int {
+      owing.owes(a, in_a, date_id, now) == owing.owes(b, in_b, date_id, now)
+    }
   }
 }
 

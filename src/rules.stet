@@ -149,7 +149,12 @@ pub fn fixes_only_what_works(before: Gathering, after: Gathering, now: Moment) -
 
 // Only the organizer or their answer-by day reminds, and only another guest who has joined and owes
 // an answer. This reads the gathering for itself, so that a slip in owing.stet can't change it too.
-pub fn reminds_only_who_owes(before: Gathering, after: Gathering, user_id: Str, now: Moment) -> Bool {
+pub fn reminds_only_who_owes(
+  before: Gathering,
+  after: Gathering,
+  user_id: Str,
+  now: Moment,
+) -> Bool {
   after.reminders.all((person_id, _) => {
     if not is_reminded(before, after, person_id) { return true }
     (before.organizer_id == user_id or is_the_days_reminder(before, after, user_id, now))
@@ -183,7 +188,8 @@ pub fn keeps_deadline(before: Gathering, after: Gathering, user_id: Str, now: Mo
   user_id == ""
     and was.due_at() is some(due_at)
     and due_at <= now
-    and after.deadline == Deadline { ..was, next: if now < was.ends_at { :report } else { :nothing } }
+    and after.deadline
+      == Deadline { ..was, next: if now < was.ends_at { :report } else { :nothing } }
     and changes_only_chasing(before, after)
 }
 
@@ -209,14 +215,27 @@ pub fn keeps_reminders_apart(before: Gathering, after: Gathering, user_id: Str) 
       or is_reminded(before, after, person_id)
       or (reminder.date_ids.is_empty()
         and (before.organizer_id == user_id
-          or (person_id == user_id and after.guests.any((_, guest) => guest.seat == :left(user_id)))))
+          or (person_id == user_id
+            and after.guests.any((_, guest) => guest.seat == :left(user_id)))))
   })
     and (after.reminders.all((person_id, _) => not is_reminded(before, after, person_id))
       or changes_only_chasing(before, after))
 }
 
-pub fn is_reminded(before: Gathering, after: Gathering, person_id: Str) -> Bool {
+fn is_reminded(before: Gathering, after: Gathering, person_id: Str) -> Bool {
   after.reminders.get(person_id)?.sent_at != before.reminders.get(person_id)?.sent_at
+}
+
+pub spec fn hold_for_chasing(
+  before: Gathering,
+  after: Gathering,
+  user_id: Str,
+  now: Moment,
+) -> Bool {
+  reminds_only_who_owes(before, after, user_id, now)
+    and spaces_reminders(before, after, now)
+    and keeps_reminders_apart(before, after, user_id)
+    and keeps_deadline(before, after, user_id, now)
 }
 
 // The rules that go through the guest list. If the proofs of `State.rules` get lost in a mutation,

@@ -83,3 +83,81 @@ fn lacks_no_star(gathering: Gathering, date_id: Int, now: Moment, rescuer_id: In
     not guest.is_essential or id == rescuer_id or may_say_yes(gathering, guest, date_id, now)
   })
 }
+
+// Whether the date would work, or be one ask away, once all who owe it an answer had said yes,
+// apart from one who says no.
+pub spec fn would_come_close(
+  gathering: Gathering,
+  date_id: Int,
+  now: Moment,
+  decliner_id: Int?,
+) -> Bool {
+  would_work(gathering, date_id, now, decliner_id, none) or any id, guest in gathering.guests {
+    guest.answers.get(date_id) is some(:could_rearrange)
+      and would_work(gathering, date_id, now, decliner_id, id)
+  }
+}
+
+spec fn would_work(
+  gathering: Gathering,
+  date_id: Int,
+  now: Moment,
+  decliner_id: Int?,
+  rescuer_id: Int?,
+) -> Bool {
+  (every id, guest in gathering.guests {
+    if guest.is_essential {
+      would_come(gathering, id, guest, date_id, now, decliner_id, rescuer_id)
+    }
+  })
+    and would_be_coming(gathering, date_id, now, decliner_id, rescuer_id)
+      >= gathering.details.min_turnout
+}
+
+spec fn would_be_coming(
+  gathering: Gathering,
+  date_id: Int,
+  now: Moment,
+  decliner_id: Int?,
+  rescuer_id: Int?,
+) -> Int {
+  gathering.guests.count(
+    (id, guest) => would_come(gathering, id, guest, date_id, now, decliner_id, rescuer_id)
+  )
+}
+
+spec fn would_come(
+  gathering: Gathering,
+  id: Int,
+  guest: Guest,
+  date_id: Int,
+  now: Moment,
+  decliner_id: Int?,
+  rescuer_id: Int?,
+) -> Bool {
+  guest.answers.get(date_id) is some(:yes)
+    or id == rescuer_id
+    or (id != decliner_id and owes(gathering, guest, date_id, now))
+}
+
+// `is_within_reach` takes a shortcut. This shows that it agrees, with or without a guest's no.
+pub proof fn reach_is_exact(gathering: Gathering, date_id: Int, now: Moment, decliner_id: Int?) {
+  require if decliner_id is some(id) {
+    gathering.guests.get(id) is some(guest) and owes(gathering, guest, date_id, now)
+  }
+
+  claim would_come_close(gathering, date_id, now, decliner_id) == match decliner_id {
+    none => is_within_reach(gathering, date_id, now, 0)
+    some(id) => gathering.guests.get(id)?.is_essential == false
+      and is_within_reach(gathering, date_id, now, 1)
+  }
+
+  spec hoped_for = gathering.guests.count((_, guest) => may_say_yes(gathering, guest, date_id, now))
+    - Int(decliner_id is not none)
+  prove would_be_coming(gathering, date_id, now, decliner_id, none) == hoped_for
+  prove every id, guest in gathering.guests {
+    if guest.answers.get(date_id) is some(:could_rearrange) {
+      would_be_coming(gathering, date_id, now, decliner_id, id) == hoped_for + 1
+    }
+  }
+}
