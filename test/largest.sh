@@ -1,6 +1,6 @@
 #!/bin/sh
-# Gives the built server a gathering with the most dates and guests allowed, fixes a date, and checks
-# that it's all still there after the server is killed.
+# Gives the built server a gathering with the most dates and guests allowed, has every date wait on
+# their answers, fixes one, and checks that it's all still there after the server is killed.
 exec python3 - <<'END'
 import contextlib, json, os, socket, subprocess, tempfile, time, urllib.request, uuid
 
@@ -48,6 +48,13 @@ with tempfile.TemporaryDirectory() as folder:
     with serving(f"{folder}/data"):
         call("account/sign_in", email=email, password=password)
         gathering = call("gatherings/create", plan=plan)
+        chasing = plan["details"] | {"min_turnout": 100, "answer_by": "2998-12-31"}
+        call("gatherings/update", id=gathering, change={"was": plan["details"], "now": chasing})
+        for date in call("overview/show", id=gathering)["board"]["dates"]:
+            assert [guest["is_needed"] for guest in date["awaited"]] == [True] * 99
+
+        assert call("reminders/send_to_all", id=gathering) == []  # None of them has joined.
+        call("gatherings/update", id=gathering, change={"was": chasing, "now": chasing | {"min_turnout": 1}})
         last_date = call("overview/show", id=gathering)["dates"][-1]
         call("fixing/fix", id=gathering, date_id=last_date["id"])
 
@@ -55,5 +62,6 @@ with tempfile.TemporaryDirectory() as folder:
         shown = call("overview/show", id=gathering)
         assert shown["fixed"]["slot"]["day"] == "2999-01-30"
         assert [date["outlook"] for date in shown["board"]["dates"]] == ["works"] * 30
+        assert shown["board"]["details"]["answer_by"] == "2998-12-31"
         assert len(shown["board"]["guests"]) == 100
 END
