@@ -51,7 +51,7 @@ None. The owner has settled the nine that were here, and their answers are under
 - The 24 hours between reminders go by the account, so they hold for a guest who leaves, or is removed, and comes back. The guest list shows when each was last reminded.
 - A reminder shows on the guest's first screen and the gathering's whenever they owe an answer for a date that was listed when it was sent, unless they've left or been removed since. It counts all that they owe, including for dates added later, and reads the same however it was sent. If its mail is still waiting when the next is sent, only the later one is mailed.
 - The organizer may set an answer-by day when planning or later, and change or clear it. It goes by the gathering's time zone. A day that's over can't be chosen, but one that's already set blocks no other edit. Everyone sees it on both screens while no date is fixed.
-- At 09:00 that day, everyone who can be reminded is. If the server was down, that happens when it's back, unless the day is over. Choosing the day after that hour reminds nobody.
+- At 09:00 that day, everyone who can be reminded is. If the server was down, that happens when it's back, unless the day is over. Choosing the day after that hour reminds nobody. If the day is put off by one after it has reminded, the next reminders wait up to a minute for those 24 hours to end.
 - If answers are still owed when the day ends, the organizer is mailed once. Nothing closes, and late answers count.
 
 ### Settled by the owner
