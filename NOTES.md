@@ -1,7 +1,8 @@
 # Notes
 
 ## Open questions
-None. The owner has settled the nine that were here, and their answers are under "Settled by the owner".
+- May the organizer say that a named guest is the organizer? The ticket offers "everyone on the list who has joined and not left", but rule 9 keeps the organizer out of a place that's kept for a guest, and their own yes would then stand in for Gran's. So their own row isn't offered, and is refused. An organizer who has named themselves can star their own row and remove the other.
+- If the picked guest was already invited under another name, should the list show both? It shows only the latest, as in "M (invited as Gran)".
 
 ## Rules that always hold
 1. A date works only when every essential guest says yes and the turnout is reached.
@@ -19,6 +20,8 @@ None. The owner has settled the nine that were here, and their answers are under
 13. No reminder or answer-by day changes an answer, a request or whether a date works.
 14. Only a joined guest who owes an answer is reminded, only by the organizer or the day that the organizer set, and never twice within 24 hours for one gathering, even across a restart.
 15. What a reminder says gives away nothing about the stars, the turnout or other guests.
+16. Only the organizer says who a named guest is.
+17. The guest who is picked keeps every answer, request, reply and reminder, and no star is lost on the way.
 
 | Who | Sees | Does |
 |-|-|-|
@@ -26,13 +29,13 @@ None. The owner has settled the nine that were here, and their answers are under
 | Anyone signed in | Only the gatherings that they organize or have joined | Starts a gathering |
 | Someone signed in who has an invitation link | The title, the place, the note, the organizer's name, and whom the link is for | Joins |
 | A guest | The details, the answer-by day, the dates, who said yes to each, the fixed date, and their own answers, requests and reminder | Answers, replies to a request, and leaves |
-| The organizer | All of their gathering | Everything in rules 7, 8 and 14, and hands out the links |
+| The organizer | All of their gathering | Everything in rules 7, 8, 14 and 16, and hands out the links |
 | Staff and admins | Accounts, and no more of a gathering than anyone else | Invite and disable accounts |
 
 ## Other rules
 - A guest whom the organizer names gets a personal link, which works for one account. They can be essential before they've joined, and no date works until they have.
 - The group link lets anyone join, as a guest who isn't essential. That includes someone who was removed, until the organizer replaces the link.
-- If a named guest joins by the group link, the place that was kept for them stays until the organizer removes it. A personal link isn't used up by the organizer, or by someone who is already on the list.
+- If a named guest joins by the group link, the place that was kept for them stays until the organizer says who they are, or removes it. A personal link isn't used up by the organizer, or by someone who is already on the list.
 - A guest who leaves loses their answers but stays on the organizer's list, so that an essential guest's leaving never makes a date work. They aren't counted as yet to answer. Any link that works for them brings them back to their old place, including their own personal link after the group link is replaced.
 - Removing a guest or a date removes its answers and requests too.
 - Dates and times are in the time zone where the gathering was created. A date has passed once its start time has, or its whole day if it has no time. It then can't be added, answered, asked about or fixed.
@@ -53,6 +56,13 @@ None. The owner has settled the nine that were here, and their answers are under
 - The organizer may set an answer-by day when planning or later, and change or clear it. It goes by the gathering's time zone. A day that's over can't be chosen, but one that's already set blocks no other edit. Everyone sees it on both screens while no date is fixed.
 - At 09:00 that day, everyone who can be reminded is. If the server was down, that happens when it's back, unless the day is over. Choosing the day after that hour reminds nobody. If the day is put off by one after it has reminded, the next reminders wait up to a minute for those 24 hours to end.
 - If answers are still owed when the day ends, the organizer is mailed once. Nothing closes, and late answers count.
+
+### Saying who a named guest is
+- "Already here?" is beside the link of a named guest who hasn't joined, on the guest list and on a waiting date's card, unless there's nobody to pick. The organizer picks from the other guests who have joined and not left, sees what will happen, and confirms. The app never guesses from names.
+- The picked guest's row stays where it is, under their own name, with "(invited as Gran)" unless the two names are the same. It's essential if either row is at that moment. It keeps both through leaving and coming back, and any personal link of its own still works.
+- The named guest's row goes, so it owes nothing and frees its place, and its link stops working. There's no undo.
+- It works while a date is fixed. Nobody is mailed, and no guest's screen changes, except that a waiting request goes on saying truly whether it's decisive.
+- It's refused with the reason, and nothing changes, if either row has gone, the picked guest has left, or someone has used the named guest's link.
 
 ### Settled by the owner
 - Only a guest who answered "could rearrange" can rescue a date. A no is taken as a no, and silence as silence.
