@@ -17,6 +17,7 @@ import ./gatherings
 import ./guests { NewGuest }
 import ./invitations
 import ./main { play }
+import ./matching
 import ./people { invited }
 import ./overview
 import ./reminders
@@ -44,6 +45,7 @@ test "a guest, a stranger and an admin are each refused all that's the organizer
       Server.guests.add(id, NewGuest { name: "Mal", is_essential: true }),
       Server.guests.set_essential(id, bo_id, false),
       Server.guests.remove(id, cy_id),
+      Server.matching.merge(id, di_id, cy_id),
       Server.invitations.replace_group_link(id),
       Server.asks.send(id, friday, bo_id, ""),
       Server.asks.withdraw(id, friday, bo_id),
@@ -191,6 +193,7 @@ fn start_own_supper(organizer: TestClient) -> Text {
 fn try_to_organize(outsider: TestClient, id: Str) {
   _ = outsider.post_call(Server.asks.send(id, friday, bo_id, ""))
   _ = outsider.post_call(Server.reminders.send(id, bo_id))
+  _ = outsider.post_call(Server.matching.merge(id, di_id, bo_id))
   _ = outsider.post_call(Server.fixing.reopen(id, friday))
   _ = outsider.post_call(Server.gatherings.delete(id, Seen.of(none)))
   raising = Edit.of(supper_plan().details, supper_plan(3).details)
@@ -213,6 +216,8 @@ fn plan_together(organizer: TestClient, guest: TestClient, onlooker: TestClient)
   organizer.send(Server.guests.add(id, NewGuest { name: "Gran", is_essential: false }))
   organizer.send(Server.guests.remove(id, guest_named(organizer, id, "Gran").id))
   guest_id = board_of(organizer, id).guests[0].id
+  organizer.send(Server.guests.add(id, NewGuest { name: "Gran", is_essential: false }))
+  organizer.send(Server.matching.merge(id, guest_named(organizer, id, "Gran").id, guest_id))
   organizer.send(Server.guests.set_essential(id, guest_id, true))
   organizer.send(Server.reminders.send(id, guest_id))
   _ = organizer.send(Server.reminders.send_to_all(id))

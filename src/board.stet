@@ -240,7 +240,7 @@ fn report_guest(gathering: Gathering, id: Int, guest: Guest, now: Moment) -> Gue
       :joined(_) => :joined
       :left(_) => :left
     },
-    invited_as: guest.link?.name,
+    invited_as: guest.invited_as(),
     answers: guest.answers,
     reminded_at: gathering.reminder_for(guest)?.sent_at,
     offers_reminder: owing.excuse(gathering, guest, now) is none | some(:was_just_reminded),

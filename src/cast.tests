@@ -5,9 +5,9 @@ import server/scenarios { TestClient }
 import ./account { joined }
 import ./answers
 import ./board { Board, GuestReport }
-import ./gathering { Details, Slot, Turnout }
+import ./gathering { Answer, Details, Slot, Turnout }
 import ./gatherings { Plan }
-import ./guests
+import ./guests { NewGuest }
 import ./invitations
 import ./overview
 
@@ -90,6 +90,42 @@ pub fn start_reunion(date_count: Int = 3) -> Reunion {
   for guest in [eve, al, bea, cal] { _ = guest.send(accepting) }
   oz.send(Server.guests.set_essential(id, guest_named(oz, id, "Eve").id, true))
   Reunion { id, oz, eve, al, bea, cal }
+}
+
+pub data Party { id: Text, oz: TestClient, meg: TestClient, al: TestClient, bea: TestClient }
+
+// The ids of the places on a party's guest list.
+pub const gran_id = 4
+pub const uncle_id = 5
+pub const meg_id = 6
+pub const al_id = 7
+pub const bea_id = 8
+
+// Oz's party needs three guests, and has a supper's dates. He has named Gran, who is essential, and
+// Uncle Bo, and neither link has been used. Meg, Al and Bea have joined by the group link. Al and
+// Bea say yes to every date, and Meg says yes, could rearrange and no.
+pub fn start_party() -> Party {
+  (oz, meg, al, bea) = (joined("Oz"), joined("Meg"), joined("Al"), joined("Bea"))
+  id = oz.send(Server.gatherings.create(party_plan()))
+  accepting = Server.invitations.accept(board_of(oz, id).group_code)
+  for guest in [meg, al, bea] { _ = guest.send(accepting) }
+  for (date_id, answer) in [(friday, Answer.yes), (saturday, :could_rearrange), (sunday, :no)] {
+    meg.send(Server.answers.set(id, date_id, answer))
+    for guest in [copy al, copy bea] { guest.send(Server.answers.set(id, date_id, :yes)) }
+  }
+
+  Party { id, oz, meg, al, bea }
+}
+
+pub fn party_plan() -> Plan {
+  Plan {
+    ..supper_plan(),
+    details: Details { title: "Party", min_turnout: 3 },
+    guests: [
+      NewGuest { name: "Gran", is_essential: true },
+      NewGuest { name: "Uncle Bo", is_essential: false },
+    ],
+  }
 }
 
 // What the person is told when the call is refused, or "" if it isn't.

@@ -62,6 +62,11 @@ pub data Guest {
   is_essential: Bool = false,
   answers: Map<Int, Answer> = Map(),  // by date id
   asks: Map<Int, Ask> = Map(),        // by date id
+  matched_to: Text? = none,  // the named guest who the organizer last said this is
+}
+
+pub fn Guest.invited_as(self) -> Text? {
+  if @matched_to is none { @link?.name } else { @matched_to }
 }
 
 pub fn Guest.says_yes(self, date_id: Int) -> Bool { @answers.get(date_id) is some(:yes) }

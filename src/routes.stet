@@ -12,6 +12,7 @@ import ./gatherings
 import ./guests
 import ./home
 import ./invitations
+import ./matching
 import ./overview
 import ./news_mail
 import ./people
@@ -37,6 +38,7 @@ pub fn add(edit router: backend.Router) {
   guests.add_routes(edit router)
   home.add_routes(edit router)
   invitations.add_routes(edit router)
+  matching.add_routes(edit router)
   overview.add_routes(edit router)
   people.add_routes(edit router)
   reminders.add_routes(edit router)

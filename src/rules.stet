@@ -38,7 +38,7 @@ pub fn keeps_names_and_links(before: Gathering, after: Gathering, user_id: Str) 
     was = before.guests.get(id) else return true
 
     // A new field won't compile until it's listed here. The rest have rules of their own.
-    Guest { name, link, seat, is_essential: _, answers: _, asks: _ } = guest
+    Guest { name, link, seat, is_essential: _, answers: _, asks: _, matched_to: _ } = guest
     link == was.link and (name == was.name or seat == :joined(user_id))
   })
 }
