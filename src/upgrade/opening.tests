@@ -1,9 +1,10 @@
 // What an earlier release saved still opens.
 import server/scenarios { checkpoint, wait }
 import ../account { signed_in }
-import ../cast { board_of, bo_id, di_id, friday, saturday }
+import ../cast { board_of, bo_id, di_id, friday, gran_id, guest_named, meg_id, saturday }
 import ../home
 import ../main { play_from }
+import ../matching
 import ../overview
 import ../reminders
 
@@ -34,5 +35,30 @@ test "an old gathering has its answers and requests, no answer-by day and nobody
     expect since.outgoing_calls("MAIL").is_empty()
     ann.send(Server.reminders.send(summary.id, bo_id))
     expect bo.send(Server.overview.show(summary.id)).reminded_to_answer == 1
+  })
+}
+
+// The last release without matching wrote this, in a scene that was just `start_party`.
+const party_journal: [u8] = embed "before_matching.journal"
+
+test "an old gathering opens as it was, and its named guests can be matched" with scenarios {
+  play_from([("data/state.0", party_journal)], () => {
+    oz = signed_in("Oz")
+    [summary] = oz.send(Server.home.list()) else panic("there should be just one")
+    board = board_of(oz, summary.id)
+    expect board.guests.map(it => (it.name, it.invited_as, it.is_essential, it.answers.size)) == [
+      ("Gran", some("Gran"), true, 0),
+      ("Uncle Bo", some("Uncle Bo"), false, 0),
+      ("Meg", none, false, 3),
+      ("Al", none, false, 3),
+      ("Bea", none, false, 3),
+    ]
+    expect board.dates.map(it => it.outlook) == [:waiting, :waiting, :waiting]
+
+    wait(48h)  // as above
+    oz.send(Server.matching.merge(summary.id, gran_id, meg_id))
+    expect guest_named(oz, summary.id, "Meg").invited_as == "Gran"
+    expect board_of(oz, summary.id).dates.map(it => it.outlook)
+      == [:works, :one_ask_away, :further_off]
   })
 }
