@@ -7,8 +7,8 @@ import ./account { joined, signed_in }
 import ./answers
 import ./asks
 import ./cast {
-  Supper, board_of, bo_id, cy_id, di_id, friday, guest_named, march, nearly_working_supper,
-  saturday, sunday, supper_plan,
+  Party, Supper, al_id, board_of, bo_id, cy_id, di_id, friday, gran_id, guest_named, march, meg_id,
+  nearly_working_supper, saturday, start_party, sunday, supper_plan,
 }
 import ./dates
 import ./fixing
@@ -137,6 +137,26 @@ test "a reminder reads the same whoever else got one, and whatever the stars and
         )
         ann.post_call(Server.reminders.send(id, cy_id))
       },
+    )
+  })
+}
+
+// Whoever has Gran's link is meant to find that it no longer works, so it goes in both worlds.
+test "no guest can tell who a named guest turned out to be, not even the one who was picked"
+    with scenarios {
+  set_time_limit(10m)
+  two_worlds.run(play, worlds => {
+    Party { id, oz, meg, al, .. } = start_party()
+    for outsider in [copy meg, copy al] {
+      _ = start_own_supper(outsider)
+      try_to_organize(outsider, id)
+    }
+
+    _ = worlds.secretly_either(
+      owner: oz,
+      outsiders: [meg, al],
+      () => oz.post_call(Server.matching.merge(id, gran_id, meg_id)),
+      () => oz.post_call(Server.matching.merge(id, gran_id, al_id)),
     )
   })
 }

@@ -5,7 +5,7 @@ import ./gathering { Answer }
 pub type Person = ann | bo | cy | di
 pub type Request = waiting | agreed | declined
 
-pub data Place { name: Text, holder: Person?, has_left: Bool = false, is_essential: Bool = false }
+pub data Place { name: Text, holder: Person?, has_left: Bool = false, is_essential: Bool = false, invited_as: Text? = none }
 
 pub type Step =
   | answer(date_id: Int, answer: Answer)
@@ -19,7 +19,8 @@ pub type Step =
   | reopen(date_id: Int)
   | star(guest_id: Int, is_essential: Bool)
   | set_turnout(needed: Int)
-  | invite(is_essential: Bool)
+  | invite(name: Text, is_essential: Bool)
+  | merge(named_id: Int, picked_id: Int)
   | remove_guest(guest_id: Int)
   | add_date(day: Int)
   | remove_date(date_id: Int)
@@ -92,6 +93,10 @@ pub fn Model.can_remind(self, guest_id: Int, hour: Int) -> Bool {
   person is not :ann and not @owed_by(guest_id).is_empty() and not is_too_soon
 }
 
+pub fn Model.can_pick(self, guest_id: Int) -> Bool {
+  [Person.bo, :cy, :di].any(person => @place_of(person) == guest_id)
+}
+
 // How many answers this person's reminder says that they owe, if it shows.
 pub fn Model.reminder_of(self, person: Person) -> Int? {
   (owed, listed) = (@owed_by(try @place_of(person)), try @reminded_of.get(person))
@@ -128,7 +133,11 @@ pub fn Model.allows(self, person: Person, step: Step) -> Bool {
     :fix(date_id) => organizes and is_open and @is_upcoming(date_id) and @works(date_id)
     :reopen(date_id) => organizes and @fixed_id == date_id
     :star(id, _) => organizes and @places.has(id)
-    :set_turnout(_) | :invite(_) | :remove_guest(_) => organizes
+    :set_turnout(_) | :invite(_, _) | :remove_guest(_) => organizes
+    :merge(named_id, picked_id) => organizes
+      and @places.get(named_id) is some(named)
+      and named.holder is none
+      and @can_pick(picked_id)
     :add_date(day) => organizes and is_open and (day >= @today or @days.values().has(day))
     :remove_date(_) => organizes and is_open
     :remind(id) => organizes and @can_remind(id, hour: 12)
@@ -156,7 +165,13 @@ pub fn Model.apply(edit self, person: Person, step: Step) {
     :reopen(_) => @fixed_id = none
     :star(id, is_essential) => @places[id].is_essential = is_essential
     :set_turnout(needed) => @needed = needed
-    :invite(is_essential) => @add_place(Place { name: "Gran", holder: none, is_essential })
+    :invite(name, is_essential) =>
+      @add_place(Place { name, holder: none, is_essential, invited_as: name })
+    :merge(named_id, picked_id) => {
+      named = @places.swap_remove(named_id) else panic("it's on the list")
+      @places[picked_id].invited_as = named.name
+      if named.is_essential { @places[picked_id].is_essential = true }
+    }
     :remove_guest(id) => {
       if @places.swap_remove(id)?.holder is some(removed) { @reminded_of.swap_remove(removed) }
       @forget(key => key.0 == id)
@@ -197,7 +212,7 @@ fn Model.join(edit self, person: Person, kept_id: Int?) {
   if @places.keys().first_where(id => @places[id].holder == person) is some(own_id) {
     @places[own_id].has_left = false
   } else if kept_id is some(id) {
-    @places[id] = Place { name, holder: person, is_essential: @places[id].is_essential }
+    @places[id] = Place { ..@places[id], name, holder: person }
   } else {
     @add_place(Place { name, holder: person })
   }

@@ -18,6 +18,7 @@ import ./guests { NewGuest }
 import ./home { Progress }
 import ./invitations
 import ./main { play }
+import ./matching
 import ./model { Model, Person, Place, Request, Step }
 import ./overview
 import ./reminders
@@ -134,7 +135,7 @@ fn model_of_supper() -> Model {
 
 // Most random moves are refused, so this usually looks for one of the same kind that isn't.
 fn draw_move(edit rng: Rng, expected: Model, kept_ids: [Int]) -> (Person, Step) {
-  (roll, tries) = (rng.below(116), if rng.chance(0.75) { 200 } else { 0 })
+  (roll, tries) = (rng.below(123), if rng.chance(0.75) { 200 } else { 0 })
   var move = (pick(edit rng, Person.all), draw_step(edit rng, roll, expected, kept_ids))
   for _ in 0..tries {
     if expected.allows(move.0, move.1) { break }
@@ -159,7 +160,7 @@ fn draw_step(edit rng: Rng, roll: Int, expected: Model, kept_ids: [Int]) -> Step
     79..=82 => :star(guest_id, rng.chance(0.3))
     83..=85 => :set_turnout(pick(edit rng, [1, 1, 2, 3]))
     86..=87 => :leave
-    88..=89 => :invite(rng.chance(0.3))
+    88..=89 | 116..=118 => :invite(pick(edit rng, ["Gran", "Uncle"]), rng.chance(0.3))
     90 => :remove_guest(guest_id)
     91 => :add_date(pick(edit rng, [2, 5, 7, 9]))
     92 => :remove_date(date_id)
@@ -168,6 +169,7 @@ fn draw_step(edit rng: Rng, roll: Int, expected: Model, kept_ids: [Int]) -> Step
     106..=107 => :remind_all
     108 => :choose_day(none)
     109..=115 => :choose_day(max(1, expected.today + pick(edit rng, [-1, 0, 1, 1, 2])))
+    119..=122 => :merge(pick(edit rng, kept_ids + [any_id]), guest_id)
     else => :join
   }
 }
@@ -197,8 +199,9 @@ fn send(client: TestClient, step: Step, id: Str, code: Str, shown: Details) -> I
     }
     :remind(guest_id) => client.post_call(Server.reminders.send(id, guest_id))
     :remind_all => client.post_call(Server.reminders.send_to_all(id))
-    :invite(is_essential) =>
-      client.post_call(Server.guests.add(id, NewGuest { name: "Gran", is_essential }))
+    :invite(name, is_essential) =>
+      client.post_call(Server.guests.add(id, NewGuest { name, is_essential }))
+    :merge(named_id, picked_id) => client.post_call(Server.matching.merge(id, named_id, picked_id))
     :remove_guest(guest_id) => client.post_call(Server.guests.remove(id, guest_id))
     :add_date(day) => client.post_call(Server.dates.add(id, [march(day)]))
     :remove_date(date_id) => client.post_call(Server.dates.remove(id, date_id))
@@ -280,6 +283,7 @@ fn compare_board(shown: Board, date_ids: [Int], expected: Model) {
   for guest in shown.guests {
     place = expected.places[guest.id]
     expect guest.name == place.name and guest.is_essential == place.is_essential
+    expect guest.invited_as == place.invited_as
     expect (guest.standing is :left) == place.has_left
     expect (guest.standing is :invited(_)) == (place.holder is none)
     expect guest.offers_reminder == expected.can_remind(guest.id, hour: 12 + 24)
