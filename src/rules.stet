@@ -60,6 +60,26 @@ pub fn keeps_organizer_out_of_kept_places(before: Gathering, after: Gathering) -
   })
 }
 
+// Only the organizer says who a named guest is, and it's another guest who has joined. The unused
+// place goes, and that guest gains its name and any star, and keeps all that was theirs.
+pub fn keeps_matches_genuine(before: Gathering, after: Gathering, user_id: Str) -> Bool {
+  after.guests.all((id, guest) => {
+    if guest.matched_to == before.guests.get(id)?.matched_to { return true }
+    was = before.guests.get(id) else return false
+    before.organizer_id == user_id
+      and was.seat is :joined(holder)
+      and holder != before.organizer_id
+      and guest == Guest { ..was, matched_to: guest.matched_to, is_essential: guest.is_essential }
+      and after.reminders == before.reminders
+      and before.guests.any((named_id, named) => {
+        named.seat is :invited
+          and not after.guests.has(named_id)
+          and guest.matched_to == named.name
+          and guest.is_essential == (was.is_essential or named.is_essential)
+      })
+  })
+}
+
 // Whoever takes a place has no other. Nobody can take one for someone else (`keeps_others_seats`),
 // so this only has to look at the user's.
 pub fn takes_no_second_place(before: Gathering, after: Gathering, user_id: Str) -> Bool {
@@ -246,6 +266,7 @@ pub spec fn hold_for_guests(before: Gathering, after: Gathering, user_id: Str) -
     and keeps_names_and_links(before, after, user_id)
     and keeps_others_seats(before, after, user_id)
     and keeps_organizer_out_of_kept_places(before, after)
+    and keeps_matches_genuine(before, after, user_id)
     and takes_no_second_place(before, after, user_id)
     and (before.organizer_id == user_id or keeps_plan(before, after, user_id))
     and keeps_requests_genuine(before, after, user_id)

@@ -143,6 +143,12 @@ pub State is saved_state.Stored {
     )
     proved require kept_reserved
 
+    genuine_matches =
+      all_edits(before, after, (was, saved) => rules.keeps_matches_genuine(was, saved, user_id))
+    kept_matches =
+      tx.keeps_rule("the organizer says who a named guest is, and nothing is lost", genuine_matches)
+    proved require kept_matches
+
     own_plans = all_edits(
       before,
       after,

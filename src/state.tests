@@ -175,6 +175,64 @@ test "the organizer takes no place that's kept for a guest" {
   expect not is_allowed("ann", it => add_guest(edit it, :joined("ann"), link))
 }
 
+fn say_cy_is_bo(edit sample: Gathering) {
+  sample.guests.swap_remove(cy)
+  sample.guests[bo].matched_to = "Cy"
+}
+
+test "only the organizer says who a named guest is, and that place then goes" {
+  user_id = each("ann", "bo", "mal", "")
+  expect is_allowed(user_id, say_cy_is_bo) == (user_id == "ann")
+  expect not is_allowed(user_id, it => { it.guests[bo].matched_to = "Cy" })
+  expect not is_allowed(user_id, it => {
+    say_cy_is_bo(edit it)
+    it.guests[bo].matched_to = "Gran"
+  })
+
+  expect not is_allowed("di", it => {
+    add_guest(edit it, :joined("di"))
+    it.guests[cy + 1].matched_to = "Cy"
+  })
+
+  var sample = supper()
+  say_cy_is_bo(edit sample)
+  expect not is_allowed_from(sample, user_id, it => { it.guests[bo].matched_to = none })
+}
+
+test "a match is of an unused place with another guest who has joined" {
+  var sample = unanswered_supper()
+  if each(true, false) {
+    sample.guests[bo].seat = each(:joined("ann"), :left("bo"), :invited)
+  } else {
+    sample.guests[cy].seat = each(:joined("cy"), :left("cy"))
+  }
+
+  expect not is_allowed_from(sample, "ann", say_cy_is_bo)
+}
+
+test "a match loses no star, and makes up none" {
+  var sample = supper()
+  (bos_star, cys_star, merged_star) = (each(true, false), each(true, false), each(true, false))
+  sample.guests[bo].is_essential = bos_star
+  sample.guests[cy].is_essential = cys_star
+  expect is_allowed_from(sample, "ann", it => {
+    say_cy_is_bo(edit it)
+    it.guests[bo].is_essential = merged_star
+  }) == (merged_star == (bos_star or cys_star))
+}
+
+// The organizer could withdraw this request or end this reminder, but not as part of a match.
+test "a match costs the picked guest no request and no reminder" {
+  var sample = supper()
+  sample.guests[bo].asks[friday] = Ask { note: "", sent_at: Moment.epoch() }
+  remind(edit sample, "bo")
+  expect is_allowed_from(sample, "ann", say_cy_is_bo)
+  expect not is_allowed_from(sample, "ann", it => {
+    say_cy_is_bo(edit it)
+    if each(true, false) { it.guests[bo].asks.clear() } else { it.dismiss_reminder("bo") }
+  })
+}
+
 test "a guest who has left keeps no answer and no request" {
   expect not is_allowed("bo", it => { it.guests[bo].seat = :left("bo") })
 
