@@ -42,6 +42,7 @@ pub data GuestReport {
   answers: Map<Int, Answer>,  // by date id
   reminded_at: Moment?,
   offers_reminder: Bool,  // whether they can be reminded, now or when their 24 hours are up
+  can_be_picked: Bool,    // as who a named guest turned out to be
 }
 
 pub data Board {
@@ -244,5 +245,6 @@ fn report_guest(gathering: Gathering, id: Int, guest: Guest, now: Moment) -> Gue
     answers: guest.answers,
     reminded_at: gathering.reminder_for(guest)?.sent_at,
     offers_reminder: owing.excuse(gathering, guest, now) is none | some(:was_just_reminded),
+    can_be_picked: guest.seat is :joined(user_id) and user_id != gathering.organizer_id,
   }
 }

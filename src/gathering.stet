@@ -62,7 +62,7 @@ pub data Guest {
   is_essential: Bool = false,
   answers: Map<Int, Answer> = Map(),  // by date id
   asks: Map<Int, Ask> = Map(),        // by date id
-  matched_to: Text? = none,  // the named guest who the organizer last said this is
+  matched_to: Text? = none,           // the named guest who the organizer last said this is
 }
 
 pub fn Guest.invited_as(self) -> Text? {

@@ -1,7 +1,6 @@
 import tasks
 import server/scenarios { TestClient, checkpoint, kill, start, wait }
 import ./account { joined }
-import ./answers
 import ./asks
 import ./cast {
   Party, al_id, bea_id, board_of, friday, gran_id, guest_named, march, meg_id, personal_code,

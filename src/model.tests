@@ -5,7 +5,13 @@ import ./gathering { Answer }
 pub type Person = ann | bo | cy | di
 pub type Request = waiting | agreed | declined
 
-pub data Place { name: Text, holder: Person?, has_left: Bool = false, is_essential: Bool = false, invited_as: Text? = none }
+pub data Place {
+  name: Text,
+  holder: Person?,
+  has_left: Bool = false,
+  is_essential: Bool = false,
+  invited_as: Text? = none,
+}
 
 pub type Step =
   | answer(date_id: Int, answer: Answer)

@@ -284,6 +284,7 @@ fn compare_board(shown: Board, date_ids: [Int], expected: Model) {
     place = expected.places[guest.id]
     expect guest.name == place.name and guest.is_essential == place.is_essential
     expect guest.invited_as == place.invited_as
+    expect guest.can_be_picked == expected.can_pick(guest.id)
     expect (guest.standing is :left) == place.has_left
     expect (guest.standing is :invited(_)) == (place.holder is none)
     expect guest.offers_reminder == expected.can_remind(guest.id, hour: 12 + 24)

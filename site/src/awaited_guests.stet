@@ -4,10 +4,16 @@ import ./reminding { ChaseGuest }
 
 const most_listed = 5
 
-pub view AwaitedGuests(id: Text, date: DateReport, guests: List<GuestReport>) {
+pub view AwaitedGuests(
+  id: Text,
+  date: DateReport,
+  guests: List<GuestReport>,
+  on.merge: GuestReport,
+) {
   var shows_all = false
   live is_shortened = date.awaited.size > most_listed and not @shows_all
   live listed = if @is_shortened { most_listed - 1 } else { date.awaited.size }
+  live can_pick_anyone = guests.any(guest => guest.can_be_picked)
 
   <ul class="awaited" aria-label="Yet to answer">
     for awaited in date.awaited[..@listed] {
@@ -17,7 +23,12 @@ pub view AwaitedGuests(id: Text, date: DateReport, guests: List<GuestReport>) {
           <strong>{guest.name}</strong>
           if awaited.is_needed { " " <span class="badge primary">"Can't do without"</span> }
         </p>
-        <ChaseGuest id={id} guest={guest}/>
+        <ChaseGuest
+          id={id}
+          guest={guest}
+          can_pick_anyone={@can_pick_anyone}
+          on.merge={on.merge(guest)}
+        />
       </li>
     }
     if @is_shortened {

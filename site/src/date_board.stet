@@ -3,7 +3,7 @@ import drafts
 import editing { Draft }
 import icons { Icon }
 import widgets/dialog
-import ../../src/board { Board, DateReport, KeyGuest, Outlook }
+import ../../src/board { Board, DateReport, GuestReport, KeyGuest, Outlook }
 import ../../src/dates
 import ../../src/fixing
 import ../../src/gathering { Slot }
@@ -27,7 +27,7 @@ table empty_text(outlook: Outlook) -> Str? {
   else          => none
 }
 
-pub view DateBoard(id: Text, board: Board, time_zone: Text, is_open: Bool) {
+pub view DateBoard(id: Text, board: Board, time_zone: Text, is_open: Bool, on.merge: GuestReport) {
   var is_adding = false
 
   // These dialogs aren't in the card, which moves to another group if an answer changes meanwhile.
@@ -56,6 +56,7 @@ pub view DateBoard(id: Text, board: Board, time_zone: Text, is_open: Bool) {
               is_open={is_open}
               on.fix={@confirming = date}
               on.ask={@asking = (date, value)}
+              on.merge={on.merge(value)}
             />
           }
         </ul>

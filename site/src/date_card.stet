@@ -22,6 +22,7 @@ pub view DateCard(
   is_open: Bool,
   on.fix,
   on.ask: KeyGuest,
+  on.merge: GuestReport,
 ) {
   live when = slot_text(date.slot)
 
@@ -58,7 +59,9 @@ pub view DateCard(
         </button>
       }
     </div>
-    if date.outlook is :waiting { <AwaitedGuests id={id} date={date} guests={guests}/> }
+    if date.outlook is :waiting {
+      <AwaitedGuests id={id} date={date} guests={guests} on.merge={on.merge(value)}/>
+    }
     if is_open and date.outlook is not :passed {
       <Rescuers id={id} date={date} on.ask={on.ask(value)}/>
     }

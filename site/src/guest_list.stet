@@ -9,8 +9,9 @@ import ./essential_toggle { EssentialToggle }
 import ./invitation_links { GroupLink }
 import ./reminding { ChaseGuest, RemindAll }
 
-pub view GuestList(id: Text, board: Board, is_on_list: Bool) {
+pub view GuestList(id: Text, board: Board, is_on_list: Bool, on.merge: GuestReport) {
   live upcoming = board.dates.filter(date => date.outlook is not :passed).map(date => date.id)
+  live can_pick_anyone = board.guests.any(guest => guest.can_be_picked)
 
   <GroupLink id={id} code={board.group_code}/>
   <div class="card stack">
@@ -28,18 +29,21 @@ pub view GuestList(id: Text, board: Board, is_on_list: Bool) {
     if board.guests.is_empty() { <p class="empty">"Nobody is on the list yet."</p> }
     if board.guests.any(guest => guest.offers_reminder) { <RemindAll id={id}/> }
     <ul class="list guests">
-      for guest in board.guests { <GuestRow id={id} guest={guest} date_ids={@upcoming}/> }
+      for guest in board.guests {
+        <GuestRow
+          id={id}
+          guest={guest}
+          can_pick_anyone={@can_pick_anyone}
+          date_ids={@upcoming}
+          on.merge={on.merge(guest)}
+        />
+      }
     </ul>
-    if board.guests.any(guest => guest.standing is :invited(_)) {
-      <small class="muted">
-        "If someone you've named joins by the group link, they'll be listed twice. Move their star, and remove the spare."
-      </small>
-    }
     <NewGuestForm id={id}/>
   </div>
 }
 
-view GuestRow(id: Text, guest: GuestReport, date_ids: List<Int>) {
+view GuestRow(id: Text, guest: GuestReport, can_pick_anyone: Bool, date_ids: List<Int>, on.merge) {
   action remove() {
     skip if running
 
@@ -58,13 +62,10 @@ view GuestRow(id: Text, guest: GuestReport, date_ids: List<Int>) {
   <li>
     <Avatar name={guest.name} class="wide-only"/>
     <div class="who">
-      <strong>{guest.name}</strong>
-      if guest.invited_as is some(label) and label != guest.name {
-        <span class="muted">" (invited as {label})"</span>
-      }
+      <GuestName guest={guest}/>
       <div class="row standing">
         <small class="muted">{standing_text(guest, date_ids)}</small>
-        <ChaseGuest id={id} guest={guest}/>
+        <ChaseGuest id={id} guest={guest} can_pick_anyone={can_pick_anyone} on.merge={on.merge()}/>
       </div>
     </div>
     <EssentialToggle
@@ -76,6 +77,13 @@ view GuestRow(id: Text, guest: GuestReport, date_ids: List<Int>) {
       <Icon name={icons.x}/>
     </button>
   </li>
+}
+
+pub view GuestName(guest: GuestReport) {
+  <strong>{guest.name}</strong>
+  if guest.invited_as is some(label) and label != guest.name {
+    <span class="muted">" (invited as {label})"</span>
+  }
 }
 
 fn standing_text(guest: GuestReport, date_ids: [Int]) -> Text {

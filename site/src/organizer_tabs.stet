@@ -1,11 +1,12 @@
 // The parts of a gathering's screen that are only for its organizer.
 import widgets/tabs
-import ../../src/board { Board }
+import ../../src/board { Board, GuestReport }
 import ../../src/overview { Overview }
 import ./answer_sheet { AnswerSheet }
 import ./answer_table { AnswerTable }
 import ./date_board { DateBoard }
 import ./guest_list { GuestList }
+import ./match_dialog { MatchDialog }
 
 pub table Section | label: Str {
   dates           | "Dates"
@@ -19,6 +20,9 @@ pub view OrganizerTabs(id: Text, shown: Overview, board: Board, edit section: Se
   live unanswered = shown.dates.count(date => not date.has_passed and date.my_answer is none)
   live offered = Section.all.filter(it => it is not :mine or @is_answering)
   live current = if @offered.has(@section) { @section } else { Section.dates }
+
+  // The dialog has to outlast the row or the card that opened it, which any change can take away.
+  var matching: GuestReport? = none
 
   <tabs.Tabs
     id="sections"
@@ -39,10 +43,19 @@ pub view OrganizerTabs(id: Text, shown: Overview, board: Board, edit section: Se
         board={board}
         time_zone={shown.time_zone}
         is_open={shown.fixed is none}
+        on.merge={@matching = value}
       />
-      :guests => <GuestList id={id} board={board} is_on_list={shown.is_guest}/>
+      :guests => <GuestList
+        id={id}
+        board={board}
+        is_on_list={shown.is_guest}
+        on.merge={@matching = value}
+      />
       :answers => <AnswerTable board={board}/>
       :mine => <AnswerSheet id={id} dates={shown.dates}/>
     }
   </tabs.Panel>
+  if @matching is some(named) {
+    <MatchDialog id={id} named={named} guests={board.guests} on.close={@matching = none}/>
+  }
 }

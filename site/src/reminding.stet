@@ -9,18 +9,25 @@ import ./invitation_links
 
 // The button stays for someone who was just reminded, since their 24 hours may end while the screen
 // is open. Until then, pressing it says why they can't be.
-pub view ChaseGuest(id: Text, guest: GuestReport) {
+pub view ChaseGuest(id: Text, guest: GuestReport, can_pick_anyone: Bool, on.merge) {
   if guest.reminded_at is some(moment) {
     <small class="muted">"Reminded " <RelativeTime at={moment} is_past={true}/></small>
   }
   if guest.standing is :invited(code) {
-    <button
-      class="link"
-      aria-label="Copy {guest.name}'s link"
-      on.click={invitation_links.copy_link(code, "{guest.name}'s link")}
-    >
-      "Copy their link"
-    </button>
+    <span class="row links">
+      <button
+        class="link"
+        aria-label="Copy {guest.name}'s link"
+        on.click={invitation_links.copy_link(code, "{guest.name}'s link")}
+      >
+        "Copy their link"
+      </button>
+      if can_pick_anyone {
+        <button class="link" aria-label="Already here? {guest.name}" on.click={on.merge()}>
+          "Already here?"
+        </button>
+      }
+    </span>
   } else if guest.offers_reminder {
     <button
       class="link"

@@ -51,7 +51,7 @@ test "the guest list says whom reminding all has reached, and when each guest la
       "Bea Answered 1 of 1",
       "Cal Has left",
       "Oz Answered 0 of 1",
-      "Dot Hasn't joined yet Copy their link",
+      "Dot Hasn't joined yet Copy their link Already here?",
     ]
 
     wait(2s)

@@ -1,0 +1,1 @@
+.effects { margin: 0; overflow-wrap: anywhere }
