@@ -23,7 +23,11 @@ view HomeScreen() at "/" in Shell {
     }
     if summary.reminded_to_answer is some(owed) {
       <ReminderCard title={summary.title} organizer={summary.organizer} owed={owed}>
-        <a class="button" href="/gatherings/{summary.id}" aria-label="Answer now: {summary.title}">
+        <a
+          class="button answer-now"
+          href="/gatherings/{summary.id}"
+          aria-label="Answer now: {summary.title}"
+        >
           "Answer now"
         </a>
       </ReminderCard>

@@ -81,3 +81,34 @@ test "a guest's two screens say who is waiting, until they've answered" {
     expect tab.count(lines) == 0
   })
 }
+
+test "the parts of a guest's line on the list are set apart, at any width" {
+  play(() => {
+    Reunion { id, oz, .. } = start_reunion()
+    expect reminding(oz, id, "Eve") == ""
+    tab = oz.open_tab("/gatherings/{id}?section=guests")
+    for width in [320, 390, 1000] {
+      tab.resize(width, 800)
+      parts = tab.bounding_boxes(css(".guests li:first-child .standing > *"))
+      expect parts.size == 3
+      for i in 1..parts.size {
+        (last, part) = (parts[i - 1], parts[i])
+        expect part.x == parts[0].x or part.x - (last.x + last.width) >= 20.0
+      }
+    }
+  })
+}
+
+test "on a phone, \"Answer now\" is below the reminder's words, which keep their room" {
+  play(() => {
+    Reunion { id, oz, eve, .. } = start_reunion()
+    expect reminding(oz, id, "Eve") == ""
+    tab = eve.open_tab("/")
+    for width in [320, 390, 430, 1000] {
+      tab.resize(width, 800)
+      words = tab.bounding_box(css(".reminder .grow"))
+      expect (tab.bounding_box("Answer now: Reunion").y >= words.y + words.height) == (width < 1000)
+      expect words.width > F64(width) * 0.6
+    }
+  })
+}
