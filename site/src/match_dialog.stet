@@ -57,7 +57,7 @@ view Picker(guests: List<GuestReport>, on.pick: GuestReport) {
     on.input={@typed = value}
     on.pick={on.pick(value)}
   >
-    view row(guest) { <span><GuestName guest={guest}/></span> }
+    view row(guest) { <span class="choice"><GuestName guest={guest}/></span> }
   </combobox.Combobox>
 }
 
