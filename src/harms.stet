@@ -2,7 +2,9 @@
 // one, so these show that the rules together leave no way round. Nothing calls them.
 import ./facts
 import ./gathering { Gathering }
+import ./matching
 import ./rules
+import ./verdict
 
 // After anyone else's change, each of a guest's answers is one that they'd given, for that very day
 // and time. The `require` on `before` is kept too, so several changes can do no more than one.
@@ -109,6 +111,34 @@ pub proof fn no_reminder_does_harm(
         guest.seat == :joined(person_id)
           and any date_id, _ in before.dates { not guest.answers.has(date_id) }
       }
+  }
+}
+
+// Saying who a named guest is costs nobody anything that they've said or been sent, and never lets
+// a date work without someone who had to be there.
+pub proof fn no_match_does_harm(
+  before: Gathering,
+  after: Gathering,
+  named_id: Int,
+  picked_id: Int,
+  date_id: Int,
+) {
+  require matching.can_merge(before, named_id, picked_id)
+  require matching.merges(before, after, named_id, picked_id)
+
+  claim every id, guest in before.guests {
+    if guest.seat is :joined(_) {
+      after.guests.get(id)?.seat == guest.seat
+        and after.answer(id, date_id) == before.answer(id, date_id)
+        and after.ask(id, date_id) == before.ask(id, date_id)
+        and after.reminder_for(guest) == before.reminder_for(guest)
+    }
+  }
+
+  claim every id, guest in before.guests {
+    if guest.is_essential and verdict.works(after, date_id) {
+      before.answer(if id == named_id { picked_id } else { id }, date_id) is some(:yes)
+    }
   }
 }
 

@@ -69,7 +69,9 @@ pub fn keeps_matches_genuine(before: Gathering, after: Gathering, user_id: Str) 
     before.organizer_id == user_id
       and was.seat is :joined(holder)
       and holder != before.organizer_id
-      and guest == Guest { ..was, matched_to: guest.matched_to, is_essential: guest.is_essential }
+      and guest.seat == was.seat
+      and guest.answers == was.answers
+      and guest.asks == was.asks
       and after.reminders == before.reminders
       and before.guests.any((named_id, named) => {
         named.seat is :invited
