@@ -1,8 +1,9 @@
 #!/bin/sh
 # Gives the built server a gathering with the most dates and guests allowed, has every date wait on
-# their answers, fixes one, and checks that it's all still there after the server is killed.
+# their answers, fixes one, says who a named guest is, and checks that it's all still there after
+# the server is killed.
 exec python3 - <<'END'
-import contextlib, json, os, socket, subprocess, tempfile, time, urllib.request, uuid
+import contextlib, json, os, re, socket, subprocess, tempfile, time, urllib.request, uuid
 
 with socket.socket() as probe:
     probe.bind(("127.0.0.1", 0))
@@ -10,14 +11,17 @@ with socket.socket() as probe:
 
 site = f"http://127.0.0.1:{port}"
 email, password = "ann@example.com", uuid.uuid4().hex
-browser = urllib.request.build_opener(
-    urllib.request.HTTPCookieProcessor(), urllib.request.ProxyHandler({}))
+browser, megs_browser = [
+    urllib.request.build_opener(urllib.request.HTTPCookieProcessor(), urllib.request.ProxyHandler({}))
+    for _ in range(2)]
+log = tempfile.NamedTemporaryFile("a")  # The server prints its mail here too.
 
 
 @contextlib.contextmanager
 def serving(data):
-    settings = {"PORT": str(port), "DATA": data, "ADMIN_EMAIL": email, "ADMIN_PASSWORD": password}
-    server = subprocess.Popen([os.environ["PROGRAM"]], env=os.environ | settings)
+    settings = {"PORT": str(port), "DATA": data, "SMTP": "log", "ADMIN_EMAIL": email,
+                "ADMIN_PASSWORD": password}
+    server = subprocess.Popen([os.environ["PROGRAM"]], env=os.environ | settings, stdout=log, stderr=log)
     try:
         for _ in range(300):
             with contextlib.suppress(OSError):
@@ -28,12 +32,23 @@ def serving(data):
     finally:
         server.kill()
         server.wait()
+        print(open(log.name).read())
 
 
-def call(name, **arguments):
+def call(name, /, by=browser, **arguments):
     headers = {"Content-Type": "application/json", "Idempotency-Key": uuid.uuid4().hex, "Origin": site}
     request = urllib.request.Request(f"{site}/_calls/{name}", json.dumps(arguments).encode(), headers)
-    return json.load(browser.open(request, timeout=30))
+    return json.load(by.open(request, timeout=30))
+
+
+def sign_up_meg():
+    account = {"name": "ö" * 100, "email": "meg@example.com", "password": password}
+    call("account/join", by=megs_browser, **account)
+    for _ in range(300):
+        if mailed := re.search(r'"Your code to join"\n.* (\S+)\n', open(log.name).read()):
+            return call("account/join", by=megs_browser, code=mailed[1], **account)
+        time.sleep(0.1)
+    raise TimeoutError("no code was mailed")
 
 
 plan = {
@@ -58,10 +73,20 @@ with tempfile.TemporaryDirectory() as folder:
         last_date = call("overview/show", id=gathering)["dates"][-1]
         call("fixing/fix", id=gathering, date_id=last_date["id"])
 
+        board = call("overview/show", id=gathering)["board"]
+        call("guests/remove", id=gathering, guest_id=board["guests"][-1]["id"])
+        sign_up_meg()
+        call("invitations/accept", by=megs_browser, code=board["group_code"])
+        listed = call("overview/show", id=gathering)["board"]["guests"]
+        call("matching/merge", id=gathering, named_id=listed[1]["id"], picked_id=listed[99]["id"])
+        call("guests/add", id=gathering, guest=plan["guests"][0])  # in the place that's now free
+
     with serving(f"{folder}/data"):
         shown = call("overview/show", id=gathering)
         assert shown["fixed"]["slot"]["day"] == "2999-01-30"
         assert [date["outlook"] for date in shown["board"]["dates"]] == ["works"] * 30
         assert shown["board"]["details"]["answer_by"] == "2998-12-31"
         assert len(shown["board"]["guests"]) == 100
+        meg = shown["board"]["guests"][98]
+        assert (meg["name"], meg["invited_as"]) == ("ö" * 100, "é" * 100)
 END
