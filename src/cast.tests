@@ -1,10 +1,12 @@
 // What the scenes share. Each begins on Monday, March 1, 2027, just after 09:00 UTC.
 import calls { ExportCall }
 import time
-import server/scenarios { TestClient }
+import server/scenarios { TestClient, wait }
 import ./account { joined }
 import ./answers
+import ./asks
 import ./board { Board, GuestReport }
+import ./fixing
 import ./gathering { Answer, Details, Slot, Turnout }
 import ./gatherings { Plan }
 import ./guests { NewGuest }
@@ -59,6 +61,21 @@ pub fn nearly_working_supper() -> Supper {
 pub fn working_supper() -> Supper {
   supper = nearly_working_supper()
   supper.bo.send(Server.answers.set(supper.id, friday, :yes))
+  supper
+}
+
+// Nobody is essential, and Ed has joined and left. Ann asked Bo and Di about Friday, Bo agreed, and
+// she fixed it an hour ago.
+pub fn fixed_supper() -> Supper {
+  supper = nearly_working_supper()
+  (id, ann, ed) = (supper.id, supper.ann, joined("Ed"))
+  _ = ed.send(Server.invitations.accept(board_of(ann, id).group_code))
+  ed.send(Server.invitations.leave(id))
+  ann.send(Server.guests.set_essential(id, bo_id, false))
+  for guest_id in [bo_id, di_id] { ann.send(Server.asks.send(id, friday, guest_id, "")) }
+  supper.bo.send(Server.asks.reply(id, friday, true, "I need a lift"))
+  ann.send(Server.fixing.fix(id, friday))
+  wait(1h)
   supper
 }
 

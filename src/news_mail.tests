@@ -1,15 +1,17 @@
+import calls { Edit, Seen }
 import tasks
-import server/scenarios { Checkpoint, checkpoint, kill, last_as_reply, start, wait }
+import server/scenarios { Checkpoint, checkpoint, kill, last_as_reply, set_peer, start, wait }
 import ./answers
 import ./asks
 import ./cast {
-  Supper, bo_id, board_of, friday, march, nearly_working_supper, saturday, supper_plan,
-  working_supper,
+  Supper, bo_id, board_of, di_id, fixed_supper, friday, march, nearly_working_supper, saturday,
+  supper_plan, working_supper,
 }
 import ./dates
 import ./fixing
-import ./gathering { Answer }
+import ./gathering { Answer, Details }
 import ./gatherings
+import ./guests
 import ./invitations
 import ./main { play }
 import ./overview
@@ -192,5 +194,125 @@ test "that a date works again is mailed after a pause, if it still does and isn'
     expect subjects_for_ann(since).is_empty()
     wait(30m)
     expect subjects_for_ann(since) == if change == "nothing" { ["A date works now"] } else { [] }
+  })
+}
+
+// ## A fixed gathering that's called off or moved
+
+// The text of each mail to Ann, Bo, Cy, Di and Ed.
+fn all_mail(since: Checkpoint) -> List<List<Text>> {
+  ["Ann", "Bo", "Cy", "Di", "Ed"].map(
+    name => since.outgoing_calls("MAIL {name}@example.com").map(it => it.body.lines().join("\n"))
+  )
+}
+
+fn to_each_guest(texts: List<Text>) -> List<List<Text>> { [[], texts, texts, texts, []] }
+
+fn change_details(supper: Supper, change: fn(edit Details)) {
+  shown = board_of(supper.ann, supper.id).details
+  var wanted = copy shown
+  change(edit wanted)
+  _ = supper.ann.send(Server.gatherings.update(supper.id, Edit.of(shown, wanted)))
+}
+
+fn move_to(supper: Supper, place: Str) {
+  change_details(supper, it => { it.place = place })
+}
+
+test "deleting a fixed gathering tells each guest once, even across an outage and a restart" {
+  play(() => {
+    Supper { id, ann, .. } = fixed_supper()
+    _ = ann.send(Server.invitations.accept(board_of(ann, id).group_code))
+    (since, is_down) = (checkpoint(), each(false, true))
+    if is_down { set_peer("smtp", :down) }
+    ann.send(Server.gatherings.delete(id, Seen.of(some(friday))))
+    if is_down {
+      wait(5m)
+      kill()
+      start([])
+      wait(20m)
+      set_peer("smtp", :ok)
+    }
+
+    wait(1h)
+    expect all_mail(since) == to_each_guest(["Supper: This gathering has been called off"])
+  })
+}
+
+test "a new place is mailed without its name, and more changes come as one mail after a pause" {
+  play(() => {
+    (supper, since) = (fixed_supper(), checkpoint())
+    moved: Text = "Supper: The place has changed\n\nhttps://app.example/gatherings/{supper.id}"
+    for place in ["The Crown", "The Anchor", "The Bell"] {
+      move_to(supper, place)
+      wait(2m)
+    }
+
+    wait(3m + 59s)
+    expect all_mail(since) == to_each_guest([copy moved])
+    wait(1h)
+    expect all_mail(since) == to_each_guest([copy moved, moved])
+  })
+}
+
+test "no other detail is mailed" {
+  play(() => {
+    (supper, since) = (fixed_supper(), checkpoint())
+    change_details(supper, it => match each("note", "turnout", "name", "nothing") {
+      "note" => it.note = "Come hungry."
+      "turnout" => it.min_turnout = 1
+      "name" => it.title = "Dinner"
+      else => {}
+    })
+
+    wait(1h)
+    expect all_mail(since) == to_each_guest([])
+  })
+}
+
+test "nobody is told of a move or a deletion once the date has passed or been reopened" {
+  play(() => {
+    (supper, has_passed) = (fixed_supper(), each(true, false))
+    if not has_passed { supper.ann.send(Server.fixing.reopen(supper.id, friday)) }
+    wait(if has_passed { 24h * 5 } else { 1h })
+    since = checkpoint()
+    move_to(supper, "The Crown")
+    wait(1h)
+    shown_id = supper.ann.send(Server.overview.show(supper.id)).fixed?.id
+    supper.ann.send(Server.gatherings.delete(supper.id, Seen.of(shown_id)))
+    wait(1h)
+    expect all_mail(since) == to_each_guest([])
+  })
+}
+
+test "a move that's waiting isn't mailed to a guest who has gone, or once the plan is off" {
+  play(() => {
+    (supper, since) = (fixed_supper(), checkpoint())
+    Supper { id, ann, di, .. } = copy supper
+    set_peer("smtp", :down)
+    move_to(supper, "The Crown")
+    wait(1m)
+    expected: List<Text> = match each("left", "removed", "reopened", "deleted") {
+      "left" => {
+        di.send(Server.invitations.leave(id))
+        []
+      }
+      "removed" => {
+        ann.send(Server.guests.remove(id, di_id))
+        []
+      }
+      "reopened" => {
+        ann.send(Server.fixing.reopen(id, friday))
+        ["The date is open again"]
+      }
+      else => {
+        ann.send(Server.gatherings.delete(id, Seen.of(some(friday))))
+        ["This gathering has been called off"]
+      }
+    }
+
+    set_peer("smtp", :ok)
+    wait(1h)
+    expect since.outgoing_calls("MAIL Di@example.com").map(it => it.header("subject")) == expected
   })
 }

@@ -2,7 +2,9 @@
 import test_tabs { css }
 import server/scenarios { becomes_true, wait }
 import ../answers
-import ../cast { Supper, friday, nearly_working_supper, saturday, sunday, working_supper }
+import ../cast {
+  Supper, fixed_supper, friday, nearly_working_supper, saturday, sunday, working_supper,
+}
 import ../fixing
 import ../invitations
 import ../main { play }
@@ -137,5 +139,24 @@ test "the organizer isn't left waiting for a guest who has left" {
     expect tab.texts(css(".alert"))
       == ["This date has stopped working. Needs a yes from Bo (has left)."]
     expect tab.texts(css(".tally"))[0] == "1 yes, 2 needed · 1 could rearrange"
+  })
+}
+
+test "deleting and editing say that guests will be mailed, just while a fixed date is to come" {
+  play(() => {
+    Supper { id, ann, .. } = fixed_supper()
+    stage = each("fixed", "passed", "reopened")
+    if stage == "passed" { wait(24h * 5) }
+    if stage == "reopened" { ann.send(Server.fixing.reopen(id, friday)) }
+    tab = ann.open_tab("/gatherings/{id}")
+    for (item, warning) in [
+      ("Edit details and turnout", "If you change the place, your guests will be mailed."),
+      ("Delete this gathering", "Your guests will be mailed that it has been called off."),
+    ] {
+      for step in ["Manage this gathering", item] { tab.click(step) }
+      expect tab.has_text(css("dialog"), if stage == "fixed" { warning } else { "mailed" })
+        == (stage == "fixed")
+      tab.click("Cancel")
+    }
   })
 }
