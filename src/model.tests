@@ -25,6 +25,7 @@ pub type Step =
   | reopen(date_id: Int)
   | star(guest_id: Int, is_essential: Bool)
   | set_turnout(needed: Int)
+  | move(venue: Text)
   | invite(name: Text, is_essential: Bool)
   | merge(named_id: Int, picked_id: Int)
   | remove_guest(guest_id: Int)
@@ -38,6 +39,7 @@ pub type Step =
 pub data Model {
   today: Int = 1,
   needed: Int,
+  venue: Text,
   last_id: Int,
   days: Map<Int, Int>,                         // by date id
   places: Map<Int, Place>,                     // by guest id
@@ -109,6 +111,13 @@ pub fn Model.reminder_of(self, person: Person) -> Int? {
   if owed.any(date_id => listed.has(date_id)) { owed.size } else { none }
 }
 
+// The day on which this guest expects to turn up, and where.
+pub fn Model.appointment_of(self, person: Person) -> (Int, Text)? {
+  date_id = try @fixed_id
+  if person is :ann or @place_of(person) is none or not @is_upcoming(date_id) { return none }
+  (@days[date_id], @venue)
+}
+
 // From one noon to the next.
 pub fn Model.pass_a_day(edit self) {
   @today += 1
@@ -139,7 +148,7 @@ pub fn Model.allows(self, person: Person, step: Step) -> Bool {
     :fix(date_id) => organizes and is_open and @is_upcoming(date_id) and @works(date_id)
     :reopen(date_id) => organizes and @fixed_id == date_id
     :star(id, _) => organizes and @places.has(id)
-    :set_turnout(_) | :invite(_, _) | :remove_guest(_) => organizes
+    :set_turnout(_) | :move(_) | :invite(_, _) | :remove_guest(_) => organizes
     :merge(named_id, picked_id) => organizes
       and @places.get(named_id) is some(named)
       and named.holder is none
@@ -171,6 +180,7 @@ pub fn Model.apply(edit self, person: Person, step: Step) {
     :reopen(_) => @fixed_id = none
     :star(id, is_essential) => @places[id].is_essential = is_essential
     :set_turnout(needed) => @needed = needed
+    :move(venue) => @venue = venue
     :invite(name, is_essential) =>
       @add_place(Place { name, holder: none, is_essential, invited_as: name })
     :merge(named_id, picked_id) => {

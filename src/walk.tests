@@ -1,6 +1,6 @@
 // Takes the server and the plain model through the same random steps, and after each one compares
 // whether it was accepted and what everyone then sees.
-import calls { Edit }
+import calls { Edit, Seen }
 import random { Rng }
 import time
 import server/scenarios { Checkpoint, TestClient, checkpoint, kill, start, wait }
@@ -9,6 +9,7 @@ import ./asks
 import ./board { Board, DateReport, Outlook }
 import ./cast {
   Supper, bo_id, board_of, cy_id, di_id, friday, march, saturday, start_supper, sunday, supper_plan,
+  working_supper,
 }
 import ./dates
 import ./fixing
@@ -75,6 +76,50 @@ test "nobody is mailed the same news twice in ten minutes, and the last word is 
   })
 }
 
+test "a guest who plans to turn up is mailed whenever that plan ends or changes" (seed: u64)
+    with scenarios {
+  set_time_limit(5m)
+  play(() => {
+    Supper { id, ann, bo, cy, di } = working_supper()
+    ann.send(Server.fixing.fix(id, friday))
+    clients = [copy ann, bo, cy, di]
+    var rng = random.new(seed), expected = model_of_fixed_supper(), codes = Map<Int, Text>()
+    wait(3h)
+    for _ in 0..rng.below(25) {
+      (since, before) = (checkpoint(), copy expected)
+      take_step(edit rng, edit expected, edit codes, clients, id)
+      wait(11m)
+      for person in Person.all {
+        (was, next) = (before.appointment_of(person), expected.appointment_of(person))
+        subjects = subjects_for(person, since)
+        if was is not none and next != was and expected.place_of(person) is not none {
+          expect subjects.size == 1
+        }
+
+        expect subjects.has("The place has changed")
+          == (was is some(earlier) and next is some(later) and earlier.1 != later.1)
+      }
+
+      if rng.chance(0.03) {
+        wait(24h * 5)
+        for _ in 0..5 { expected.pass_a_day() }
+      }
+    }
+
+    since = checkpoint()
+    ann.send(Server.gatherings.delete(id, Seen.of(expected.fixed_id)))
+    wait(30m)
+    for person in Person.all {
+      expect subjects_for(person, since)
+        == if expected.appointment_of(person) is none {
+          []
+        } else {
+          ["This gathering has been called off"]
+        }
+    }
+  })
+}
+
 fn subjects_for(person: Person, since: Checkpoint) -> List<Text> {
   since.outgoing_calls("MAIL {model.name_of(person)}@example.com").map(it => it.header("subject"))
 }
@@ -113,7 +158,11 @@ fn take_step(
 }
 
 fn details_of(expected: Model) -> Details {
-  Details { ..supper_plan(expected.needed).details, answer_by: in_march(expected.answer_by) }
+  Details {
+    ..supper_plan(expected.needed).details,
+    place: expected.venue,
+    answer_by: in_march(expected.answer_by),
+  }
 }
 
 fn in_march(day: Int?) -> time.Date? { day.map(it => march(it).day) }
@@ -121,6 +170,7 @@ fn in_march(day: Int?) -> time.Date? { day.map(it => march(it).day) }
 fn model_of_supper() -> Model {
   Model {
     needed: 2,
+    venue: "Ann's flat",
     last_id: di_id,
     days: Map.of_pairs([(friday, 5), (saturday, 6), (sunday, 7)]),
     places: Map.of_pairs([
@@ -131,11 +181,19 @@ fn model_of_supper() -> Model {
   }
 }
 
+fn model_of_fixed_supper() -> Model {
+  var expected = model_of_supper()
+  for person in [Person.bo, :cy] { expected.apply(person, :answer(friday, :yes)) }
+  expected.apply(:di, :answer(friday, :could_rearrange))
+  expected.apply(:ann, :fix(friday))
+  expected
+}
+
 // ## Drawing a step
 
 // Most random moves are refused, so this usually looks for one of the same kind that isn't.
 fn draw_move(edit rng: Rng, expected: Model, kept_ids: [Int]) -> (Person, Step) {
-  (roll, tries) = (rng.below(123), if rng.chance(0.75) { 200 } else { 0 })
+  (roll, tries) = (rng.below(131), if rng.chance(0.75) { 200 } else { 0 })
   var move = (pick(edit rng, Person.all), draw_step(edit rng, roll, expected, kept_ids))
   for _ in 0..tries {
     if expected.allows(move.0, move.1) { break }
@@ -170,6 +228,7 @@ fn draw_step(edit rng: Rng, roll: Int, expected: Model, kept_ids: [Int]) -> Step
     108 => :choose_day(none)
     109..=115 => :choose_day(max(1, expected.today + pick(edit rng, [-1, 0, 1, 1, 2])))
     119..=122 => :merge(pick(edit rng, kept_ids + [any_id]), guest_id)
+    123..=130 => :move(pick(edit rng, ["Ann's flat", "The Crown", ""]))
     else => :join
   }
 }
@@ -193,6 +252,10 @@ fn send(client: TestClient, step: Step, id: Str, code: Str, shown: Details) -> I
       change = Edit.of(shown, Details { ..shown, min_turnout: wanted })
       client.post_call(Server.gatherings.update(id, change))
     }
+    :move(venue) => client.post_call(Server.gatherings.update(id, Edit.of(shown, Details {
+      ..shown,
+      place: venue,
+    })))
     :choose_day(day) => {
       change = Edit.of(shown, Details { ..shown, answer_by: in_march(day) })
       client.post_call(Server.gatherings.update(id, change))
@@ -222,7 +285,7 @@ fn compare_screens(client: TestClient, reader: Person, id: Str, expected: Model)
 
   shown = client.send(Server.overview.show(id))
   date_ids = expected.days.keys().sorted_by(date_id => expected.days[date_id])
-  expect shown.dates.map(date => date.id) == date_ids
+  expect shown.dates.map(date => date.id) == date_ids and shown.place == expected.venue
   expect shown.fixed?.id == expected.fixed_id and shown.is_guest == (own_id is not none)
   for date in shown.dates {
     coming = expected.who_said(:yes, date.id).map(guest_id => expected.places[guest_id].name)
