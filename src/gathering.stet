@@ -164,6 +164,11 @@ pub fn Gathering.shown_answer_by(self) -> time.Date? {
   if @fixed_date_id is none { @details.answer_by } else { none }
 }
 
+// Whether guests are planning to turn up: a date is fixed, and hasn't passed.
+pub fn Gathering.is_on(self, now: Moment) -> Bool {
+  @fixed_date_id is some(date_id) and @dates.get(date_id)?.has_passed(now) == false
+}
+
 pub fn Gathering.reminder_for(self, guest: Guest) -> Reminder? {
   @reminders.get(try guest.seat.holder())
 }

@@ -7,6 +7,7 @@ import ./answer_by
 import ./dates
 import ./gathering { Answer, Details, Gathering, Guest, Slot }
 import ./guests { NewGuest }
+import ./news_mail
 import ./state { State }
 
 const max_organized = 200
@@ -80,6 +81,10 @@ export mutation update(edit db: State, edit tx: Tx, id: Text, change: Edit<Detai
     gathering.deadline = answer_by.deadline_for(gathering, details.answer_by, tx.now)
   }
 
+  if details.place != gathering.details.place and gathering.is_on(tx.now) {
+    news_mail.tell_guests(edit tx, id, gathering.guests.values(), :place_changed)
+  }
+
   gathering.details = details
   db.save(id, gathering)
   details
@@ -87,7 +92,9 @@ export mutation update(edit db: State, edit tx: Tx, id: Text, change: Edit<Detai
 
 // `fixed_date_id` is what the screen showed, so that nobody unknowingly deletes a settled plan.
 export mutation delete(edit db: State, edit tx: Tx, id: Text, fixed_date_id: Seen<Int?>) {
-  fixed_date_id.check_unchanged(access.as_organizer(db, tx.user_id, id).fixed_date_id)
+  gathering = access.as_organizer(db, tx.user_id, id)
+  fixed_date_id.check_unchanged(gathering.fixed_date_id)
+  if gathering.is_on(tx.now) { news_mail.tell_called_off(edit tx, id, gathering) }
   db.gatherings.remove(id)
 }
 

@@ -25,6 +25,8 @@ pub type News =
   | reminder
   | answers_overdue
   | date_works
+  | place_changed
+  | called_off
 
 pub News is Json
 
@@ -38,9 +40,17 @@ table headline(news: News) -> Str {
   :reminder        => "The organizer is waiting for your answers"
   :answers_overdue => "The answer-by day has ended with answers missing"
   :date_works      => "A date works now"
+  :place_changed   => "The place has changed"
+  :called_off      => "This gathering has been called off"
 }
 
-data Letter { gathering_id: Text, user_id: Text, news: News }
+data Letter {
+  gathering_id: Text,
+  user_id: Text,
+  news: News,
+  deleted_title: Text? = none,  // for a gathering that's no longer there to be read
+}
+
 Letter is Json { is_saved = true }
 
 data Letters {}
@@ -67,10 +77,31 @@ Pauses is jobs.Queue {
 // A queue finds a job by its owner, so this owns the letter's pause.
 fn Letter.topic(self) -> Text { "{@gathering_id} {@user_id} {@news.name}" }
 
-// Nobody is told of what they did themselves.
 pub fn tell(edit tx: Tx, gathering_id: Str, user_id: Str, news: News) {
-  if user_id == tx.user_id { return }
-  letter = Letter { gathering_id, user_id, news }
+  enqueue(edit tx, Letter { gathering_id, user_id, news })
+}
+
+pub fn tell_guests(edit tx: Tx, gathering_id: Str, guests: [Guest], news: News) {
+  for guest in guests {
+    if guest.seat is :joined(user_id) { tell(edit tx, gathering_id, user_id, news) }
+  }
+}
+
+pub fn tell_called_off(edit tx: Tx, gathering_id: Str, deleted: Gathering) {
+  for _, guest in deleted.guests {
+    :joined(user_id) = guest.seat else continue
+    enqueue(edit tx, Letter {
+      gathering_id,
+      user_id,
+      news: :called_off,
+      deleted_title: deleted.details.title,
+    })
+  }
+}
+
+// Nobody is told of what they did themselves.
+fn enqueue(edit tx: Tx, letter: Letter) {
+  if letter.user_id == tx.user_id { return }
 
   // After a rollback a newer release's pause may be unreadable, which mustn't refuse the call.
   found = Pauses {}.first_for(tx, letter.topic()) catch _ { none }
@@ -78,12 +109,6 @@ pub fn tell(edit tx: Tx, gathering_id: Str, user_id: Str, news: News) {
   if not pause.value.has_repeat {
     Pauses {}.cancel(edit tx, pause)
     Pauses {}.add(edit tx, letter.topic(), Pause { ..pause.value, has_repeat: true })
-  }
-}
-
-pub fn tell_guests(edit tx: Tx, gathering_id: Str, guests: [Guest], news: News) {
-  for guest in guests {
-    if guest.seat is :joined(user_id) { tell(edit tx, gathering_id, user_id, news) }
   }
 }
 
@@ -111,24 +136,32 @@ pub fn send_all() {
 }
 
 fn send(mailer: Mailer, site_url: Href, letter: Letter, posted_at: Moment) {
-  // They may have left by now, or the gathering may have been deleted.
-  stored = database.state().gatherings.get(letter.gathering_id) else return
-  gathering = access.open(stored, letter.user_id) else return
-  if not letter.is_still_true(gathering, posted_at, Clock.now()) { return }
+  text = compose(site_url, letter, posted_at) else return
   member = database.members().get(letter.user_id) else return
   if member.disabled { return }
 
   address =
     smtp.Address.parse_international(member.name) else fail jobs.give_up(error.other("bad address"))
-  link: Href = "{site_url}/gatherings/{letter.gathering_id}"
   message = smtp.Mail {
     sender: smtp.Mailbox { name: "One Ask Away", address: mailer.sender },
     to: [smtp.Mailbox { name: "", address }],
     subject: headline(letter.news),
-    text: "{gathering.details.title}: {headline(letter.news)}\n\n{link}\n",
+    text,
   }
 
   with mail.Transport = mailer.relay { jobs.require_sent(mail.try_send("", message)) }
+}
+
+// Returns none if there's no longer anything to tell this person.
+fn compose(site_url: Href, letter: Letter, posted_at: Moment) -> Text? {
+  if letter.deleted_title is some(title) { return "{title}: {headline(letter.news)}\n" }
+
+  // They may have left by now, or the gathering may have been deleted.
+  stored = try database.state().gatherings.get(letter.gathering_id)
+  gathering = try access.open(stored, letter.user_id)
+  if not letter.is_still_true(gathering, posted_at, Clock.now()) { return none }
+  link: Href = "{site_url}/gatherings/{letter.gathering_id}"
+  "{gathering.details.title}: {headline(letter.news)}\n\n{link}\n"
 }
 
 // A letter can wait for a pause or an outage, and be overtaken by the opposite news.
@@ -139,6 +172,8 @@ fn Letter.is_still_true(self, gathering: Gathering, posted_at: Moment, now: Mome
       not overview.list_requests(gathering, access.own_place(gathering, @user_id), now).is_empty()
     :fixed => gathering.fixed_date_id is not none
     :reopened => gathering.fixed_date_id is none
+    :place_changed => gathering.is_on(now)
+    :called_off => false  // since it's still there
     :stopped_working => verdict.fixed_date_fails(gathering, now)
     :date_works => verdict.has_date_to_fix(gathering, now)
     :answers_overdue =>

@@ -25,6 +25,7 @@ view GatheringScreen(id: Text, edit section: Section = :dates) at "/gatherings/{
         details={board.details}
         time_zone={@shown.time_zone}
         fixed_date_id={@shown.fixed?.id}
+        mails_guests={@shown.fixed?.has_passed == false}
       />
     }
   </header>

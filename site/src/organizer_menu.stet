@@ -10,14 +10,15 @@ import ../../src/gatherings
 import ./answer_by_field { AnswerByField }
 import ./layout { Field }
 
-pub view OrganizerMenu(id: Text, details: Details, time_zone: Text, fixed_date_id: Int?) {
+pub view OrganizerMenu(id: Text, details: Details, time_zone: Text, fixed_date_id: Int?, mails_guests: Bool) {
   live decision = calls.deciding_on(fixed_date_id)
   var is_editing = false
 
   action delete() {
     skip if running
 
-    detail = "It will be gone for all of your guests too. This can't be undone."
+    warning = if mails_guests { "Your guests will be mailed that it has been called off. " } else { "" }
+    detail = "{warning}It will be gone for all of your guests too. This can't be undone."
     if await dialog.confirm(
       "Delete {details.title}?",
       detail,
@@ -35,11 +36,11 @@ pub view OrganizerMenu(id: Text, details: Details, time_zone: Text, fixed_date_i
     <menus.MenuItem on.click={delete()}>"Delete this gathering"</menus.MenuItem>
   </menus.Menu>
   if @is_editing {
-    <DetailsDialog id={id} details={details} time_zone={time_zone} on.close={@is_editing = false}/>
+    <DetailsDialog id={id} details={details} time_zone={time_zone} mails_guests={mails_guests} on.close={@is_editing = false}/>
   }
 }
 
-view DetailsDialog(id: Text, details: Details, time_zone: Text, on.close) {
+view DetailsDialog(id: Text, details: Details, time_zone: Text, mails_guests: Bool, on.close) {
   var draft = Draft.of(details)
 
   <dialog.Dialog aria-label="Details" on.close={on.close()}>
@@ -53,7 +54,12 @@ view DetailsDialog(id: Text, details: Details, time_zone: Text, on.close) {
     >
       <h2>"Edit the details"</h2>
       <Field label="Name" value={edit @draft.title} required/>
-      <Field label="Place (optional)" value={edit @draft.place}/>
+      <div>
+        <Field label="Place (optional)" value={edit @draft.place} aria-describedby={if mails_guests { "place-hint" }}/>
+        if mails_guests {
+          <small id="place-hint" class="muted">"If you change the place, your guests will be mailed."</small>
+        }
+      </div>
       <label>
         "Note for your guests (optional)" <textarea value={edit @draft.note}></textarea>
       </label>
