@@ -1,9 +1,9 @@
 // A request's way from the organizer's screen to a guest's, and back.
 import test_tabs { css }
-import server/scenarios { becomes_true, wait }
+import server/scenarios { becomes_true, checkpoint, wait }
 import ../answers
 import ../asks
-import ../cast { Supper, bo_id, di_id, friday, nearly_working_supper }
+import ../cast { Supper, bo_id, di_id, fixed_supper, friday, nearly_working_supper }
 import ../guests
 import ../main { play }
 
@@ -60,5 +60,31 @@ test "a yes that's been taken back isn't shown as if it stood" {
     bo.send(Server.answers.set(id, friday, :no))
     expect ann.open_tab("/gatherings/{id}").texts(css(".rescuer p"))
       == ["Bo rearranged and said yes, but has since changed their answer."]
+  })
+}
+
+test "while a date is fixed, the organizer sees the replies, and no guest does" {
+  play(() => {
+    Supper { id, ann, cy, .. } = fixed_supper()
+    (organizer, guest) = (ann.open_tab("/gatherings/{id}"), cy.open_tab("/gatherings/{id}"))
+    expect organizer.texts(css(".works .rescuer p"))
+      == ["Bo rearranged and said yes. “I need a lift”"]
+    expect organizer.count(css(".rescuer")) == 1 and organizer.count(css(".date button")) == 0
+    expect guest.is_visible("The date is fixed") and not guest.received_text().contains("a lift")
+  })
+}
+
+test "a reply that comes after the date is fixed is on the screen that its mail links to" {
+  play(() => {
+    (Supper { id, ann, di, .. }, since) = (fixed_supper(), checkpoint())
+    di.send(Server.answers.set(id, friday, :no))
+    wait(30s)
+    [mail] = since.outgoing_calls("MAIL Ann@example.com") else panic("there should be just one")
+    expect mail.header("subject") == "Your request has a reply"
+    tab = ann.open_tab(mail.body.lines()[2].replace("https://app.example", ""))
+    expect tab.texts(css(".rescuer p"))
+      == ["Bo rearranged and said yes. “I need a lift”", "Di couldn't rearrange."]
+    expect tab.texts(css(".fixed h2, .coming, .alert"))
+      == ["Friday, Mar 5", "2 said yes: Bo and Cy"]
   })
 }
