@@ -3,8 +3,13 @@ import test_tabs { css }
 import server/scenarios { becomes_true, checkpoint, wait }
 import ../answers
 import ../asks
-import ../cast { Supper, bo_id, di_id, fixed_supper, friday, nearly_working_supper }
+import ../cast {
+  Supper, bo_id, board_of, di_id, fixed_supper, friday, nearly_working_supper, saturday,
+  start_supper, sunday,
+}
+import ../fixing
 import ../guests
+import ../invitations
 import ../main { play }
 
 with scenarios, test_tabs
@@ -86,5 +91,47 @@ test "a reply that comes after the date is fixed is on the screen that its mail 
       == ["Bo rearranged and said yes. “I need a lift”", "Di couldn't rearrange."]
     expect tab.texts(css(".fixed h2, .coming, .alert"))
       == ["Friday, Mar 5", "2 said yes: Bo and Cy"]
+  })
+}
+
+type Fate = unasked | waiting | agreed | declined
+type DateId = Int where friday <= it <= sunday
+type Days = Int where 0 <= it <= 7
+
+// `fates` has what becomes of Bo and of Di, for each date.
+test "whichever date is fixed, each card has just its own replies and nothing to press" (
+  fates: [(Fate, Fate); 3],
+  fixed_id: DateId,
+  days_later: Days,
+) {
+  set_time_limit(5m)
+  play(() => {
+    Supper { id, ann, bo, cy, di } = start_supper()
+    ann.send(Server.guests.set_essential(id, bo_id, false))
+    var replies = List<(Text, Text)>()
+    for i, (date_id, day) in [(friday, "Friday"), (saturday, "Saturday"), (sunday, "Sunday")] {
+      cy.send(Server.answers.set(id, date_id, :yes))
+      people = [("Bo", bo_id, copy bo, fates[i].0), ("Di", di_id, copy di, fates[i].1)]
+      for (_, guest_id, guest, fate) in people {
+        guest.send(Server.answers.set(id, date_id, :could_rearrange))
+        if fate is not :unasked { ann.send(Server.asks.send(id, date_id, guest_id, "")) }
+      }
+
+      for (name, _, guest, fate) in people {
+        if fate is :unasked | :waiting { continue }
+        guest.send(Server.asks.reply(id, date_id, fate is :agreed, "{name} on {day}"))
+        outcome = if fate is :agreed { "rearranged and said yes" } else { "couldn't rearrange" }
+        replies.push(("{day}, Mar", "{name} {outcome}. “{name} on {day}”"))
+      }
+    }
+
+    _ = ann.send(Server.invitations.accept(board_of(ann, id).group_code))
+    ann.send(Server.answers.set(id, fixed_id, :yes))
+    ann.send(Server.fixing.fix(id, fixed_id))
+    wait(24h * days_later)
+    tab = ann.open_tab("/gatherings/{id}")
+    expect tab.texts(css(".rescuer p")).sorted() == replies.map(((_, line)) => line).sorted()
+    for (heading, line) in replies { expect tab.has_text(css(".date", showing: heading), line) }
+    expect tab.count(css(".date")) == 3 and tab.count(css(".date button")) == 0
   })
 }
