@@ -41,7 +41,7 @@
 - Dates and times are in the time zone where the gathering was created. A date has passed once its start time has, or its whole day if it has no time. It then can't be added, answered, asked about or fixed.
 - Agreeing to a request changes that guest's answer to yes, and declining changes it to no. Answering yes or no for that date is a reply too.
 - A guest has one request at a time for each date. Once they've replied, the organizer can ask again, which replaces that reply.
-- While a date is fixed, guests can change their answer for that date alone, the dates can't be changed, and requests are put aside. Reopening brings them back.
+- While a date is fixed, guests can change their answer for that date alone, the dates can't be changed, and waiting requests are put aside until it's reopened. The organizer sees every reply on its date's card meanwhile, even once that date has passed.
 - A gathering has up to 30 dates and 100 guests, and a person organizes up to 200 gatherings.
 - A guest is mailed when dates are added, when they're asked to rearrange or reminded, and when the date is fixed or reopened. The organizer is mailed a reply, when a guest stops the fixed date from working, and when the answer-by day ends with answers owed. They're also mailed when no date is fixed, no upcoming one works, and another guest's answer makes one work, unless that's a reply. A mail has only the gathering's name, the kind of news and a link.
 - While a date is fixed and hasn't passed, changing the place or deleting the gathering mails each guest who has joined and not left, apart from the organizer, and the form and the confirmation say so. The mail that it's been called off has no link. A change of place is only mailed if a fixed date is still to come when its turn does. No other detail is mailed, and at other times neither is deleting.

@@ -62,8 +62,8 @@ pub view DateCard(
     if date.outlook is :waiting {
       <AwaitedGuests id={id} date={date} guests={guests} on.merge={on.merge(value)}/>
     }
-    if is_open and date.outlook is not :passed {
-      <Rescuers id={id} date={date} on.ask={on.ask(value)}/>
+    if not is_open or date.outlook is not :passed {
+      <Rescuers id={id} date={date} is_open={is_open} on.ask={on.ask(value)}/>
     }
   </li>
 }

@@ -1,4 +1,5 @@
 // The foot of a date's card: whom the organizer could ask, and what became of those they've asked.
+// While a date is fixed, it has only the replies.
 import avatar { Avatar }
 import widgets/dialog
 import widgets/relative_time { RelativeTime }
@@ -7,10 +8,11 @@ import ../../src/board { DateReport, KeyGuest }
 import ../../src/gathering { Answer, Reply }
 import ./date_parts { slot_text }
 
-pub view Rescuers(id: Text, date: DateReport, on.ask: KeyGuest) {
+pub view Rescuers(id: Text, date: DateReport, is_open: Bool, on.ask: KeyGuest) {
+  live asked = date.asked.filter(guest => is_open or guest.ask?.reply is not none)
   live unasked = date.rescuers.filter(guest => guest.ask is none or guest.ask?.reply is not none)
 
-  for guest in date.asked {
+  for guest in @asked {
     ask = guest.ask else continue
     <div class="row rescuer">
       <Avatar name={guest.name}/>
@@ -34,7 +36,7 @@ pub view Rescuers(id: Text, date: DateReport, on.ask: KeyGuest) {
       }
     </div>
   }
-  for guest in @unasked {
+  for guest in @unasked if is_open {
     <div class="row rescuer">
       <Avatar name={guest.name}/>
       <p class="grow">
