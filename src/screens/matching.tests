@@ -1,7 +1,7 @@
 // Saying who a named guest turned out to be.
 import test_tabs { BrowserTab, css }
-import server/scenarios { becomes_true, wait }
-import ../account { joined }
+import server/scenarios { becomes_true, kill, start, wait }
+import ../account { joined, joined_as }
 import ../cast {
   Party, bea_id, board_of, friday, gran_id, guest_named, meg_id, party_plan, personal_code,
   start_party, uncle_id,
@@ -123,5 +123,74 @@ test "it's offered only while another guest has joined and not left" {
     expect becomes_true(3s, () => tab.count(offers) == links)
     meg.send(Server.invitations.leave(id))
     expect becomes_true(3s, () => tab.count(offers) == 0)
+  })
+}
+
+fn warnings(tab: BrowserTab) -> List<Text> { tab.texts(css("dialog .alert")) }
+
+fn first_row(tab: BrowserTab) -> Text {
+  tab.texts(css(".guests li:first-child .who > :is(strong, span)")).join(" ")
+}
+
+test "picking a guest for a second place warns, and the list then keeps both names" {
+  play(() => {
+    Party { id, oz, meg, .. } = start_party()
+    oz.send(Server.guests.set_essential(id, uncle_id, true))
+    tab = oz.open_tab("/gatherings/{id}?section=guests")
+    tab.click("Already here? Gran")
+    pick(tab, "Meg")
+    expect warnings(tab).is_empty()
+    tab.click("Confirm")
+
+    before = board_of(oz, id)
+    for button in ["Cancel", "Confirm"] {
+      expect board_of(oz, id) == before
+      tab.click("Already here? Uncle Bo")
+      pick(tab, "Meg (invited as Gran)")
+      expect warnings(tab) == [
+        "Meg is already invited as Gran. One person's answers will stand for Gran and Uncle Bo.",
+      ]
+      tab.click(button)
+    }
+
+    expect first_row(tab) == "Meg (invited as Gran and Uncle Bo)"
+    tab.close()
+    kill()
+    start([])
+    meg.send(Server.invitations.leave(id))
+    _ = meg.send(Server.invitations.accept(board_of(oz, id).group_code))
+    reopened = oz.open_tab("/gatherings/{id}?section=guests")
+    expect first_row(reopened) == "Meg (invited as Gran and Uncle Bo)"
+    expect reopened.attribute("Meg is essential", "aria-pressed") == "true"
+  })
+}
+
+test "so does picking one who came by a personal link, even under that link's own name" {
+  play(() => {
+    Party { id, oz, .. } = start_party()
+    (name, was_listed, listed) = each(
+      ("Rosa", "Rosa (invited as Uncle Bo)", "Rosa (invited as Uncle Bo and Gran)"),
+      ("Uncle Bo", "Uncle Bo", "Uncle Bo (invited as Gran)"),
+    )
+    _ = joined_as(name, "rosa").send(Server.invitations.accept(personal_code(oz, id, "Uncle Bo")))
+    tab = oz.open_tab("/gatherings/{id}?section=guests")
+    tab.click("Already here? Gran")
+    pick(tab, was_listed)
+    expect warnings(tab) == [
+      "{name} is already invited as Uncle Bo. One person's answers will stand for Uncle Bo and Gran.",
+    ]
+    tab.click("Confirm")
+    expect first_row(tab) == listed
+  })
+}
+
+test "the warning comes if the picked guest gains a place while the confirmation is open" {
+  play(() => {
+    Party { id, oz, .. } = start_party()
+    tab = oz.open_tab("/gatherings/{id}?section=guests")
+    tab.click("Already here? Uncle Bo")
+    pick(tab, "Meg")
+    oz.send(Server.matching.merge(id, gran_id, meg_id))
+    expect becomes_true(3s, () => warnings(tab).size == 1)
   })
 }
