@@ -142,6 +142,18 @@ pub proof fn no_match_does_harm(
   }
 }
 
+// Whoever makes a change, a guest who stays on the list goes on standing for each named guest that
+// they stood for.
+pub proof fn no_name_is_lost(before: Gathering, after: Gathering, user_id: Str, name: Text) {
+  require rules.hold_for_guests(before, after, user_id)
+
+  claim every id, guest in after.guests {
+    if before.guests.get(id) is some(was) and was.invited_as() == name {
+      guest.invited_as() == name
+    }
+  }
+}
+
 // The rules compare a new gathering with an empty one, so this is where each fact begins.
 pub proof fn each_fact_starts_true(gathering: Gathering, person_id: Str) {
   claim facts.names_only_listed_dates(gathering.emptied())
