@@ -1,8 +1,7 @@
 # Notes
 
 ## Open questions
-- May the organizer say that a named guest is the organizer? The ticket offers "everyone on the list who has joined and not left", but rule 9 keeps the organizer out of a place that's kept for a guest, and their own yes would then stand in for Gran's. So their own row isn't offered, and is refused. An organizer who has named themselves can star their own row and remove the other.
-- If the picked guest was already invited under another name, should the list show both? It shows only the latest, as in "M (invited as Gran)".
+- Should deleting mail the guests if the choice was reopened just before, and "The date is open again" hasn't reached them yet? Nobody is mailed, since no date is fixed, and the mail that was waiting goes with the gathering. So after an outage, or a second reopening within ten minutes, a guest's last mail can still be "A date has been fixed".
 
 ## Rules that always hold
 1. A date works only when every essential guest says yes and the turnout is reached.
@@ -21,7 +20,7 @@
 14. Only a joined guest who owes an answer is reminded, only by the organizer or the day that the organizer set, and never twice within 24 hours for one gathering, even across a restart.
 15. What a reminder says gives away nothing about the stars, the turnout or other guests.
 16. Only the organizer says who a named guest is.
-17. The guest who is picked keeps every answer, request, reply and reminder, and no star is lost on the way.
+17. The guest who is picked keeps every answer, request, reply and reminder, and no star is lost on the way, nor a name that a guest was invited under.
 
 | Who | Sees | Does |
 |-|-|-|
@@ -60,7 +59,8 @@
 
 ### Saying who a named guest is
 - "Already here?" is beside the link of a named guest who hasn't joined, on the guest list and on a waiting date's card, unless there's nobody to pick. The organizer picks from the other guests who have joined and not left, sees what will happen, and confirms. The app never guesses from names.
-- The picked guest's row stays where it is, under their own name, with "(invited as Gran)" unless the two names are the same. It's essential if either row is at that moment. It keeps both through leaving and coming back, and any personal link of its own still works.
+- The picked guest's row stays where it is, under their own name, with each name that they were invited under in the order gained, as in "M (invited as Gran and Uncle Bo)". Repeats and their own name are left out. It's essential if either row is at that moment. It keeps the names and the star through leaving and coming back, and any personal link of its own still works.
+- One guest can be picked for several named guests. If they already have a named place, by a personal link or an earlier match, the confirmation names it, and warns that one person's answers will stand for them all.
 - The named guest's row goes, so it owes nothing and frees its place, and its link stops working. There's no undo.
 - It works while a date is fixed. Nobody is mailed, and no guest's screen changes, except that a waiting request goes on saying truly whether it's decisive.
 - It's refused with the reason, and nothing changes, if either row has gone, the picked guest has left, or someone has used the named guest's link.
@@ -68,6 +68,7 @@
 ### Settled by the owner
 - Only a guest who answered "could rearrange" can rescue a date. A no is taken as a no, and silence as silence.
 - The organizer counts toward the turnout only if they put themselves on the guest list. They then answer like any guest.
+- The organizer can't say that a named guest is the organizer. One who has named themselves can star their own row and remove the other.
 - Guests aren't told who is essential, since that also says who isn't. A guest who is asked to rearrange does learn that their yes would make that date work, and anyone can tell that a date which was fixed without someone didn't need them.
 - A waiting request goes on saying whether it's decisive, so that nobody rearranges for nothing. A guest who watches that change may work out that someone is essential, or what turnout is needed.
 - A date that stops working after it's fixed stays fixed, since people have planned around it. The organizer is warned, and can reopen the choice.

@@ -38,7 +38,7 @@ pub data GuestReport {
   name: Text,
   is_essential: Bool,
   standing: Standing,
-  invited_as: Text?,
+  invited_as: List<Text>,
   answers: Map<Int, Answer>,  // by date id
   reminded_at: Moment?,
   offers_reminder: Bool,  // whether they can be reminded, now or when their 24 hours are up
@@ -72,6 +72,7 @@ pub spec fn Board.is_true_of(self, gathering: Gathering, now: Moment) -> Bool {
 spec fn GuestReport.is_true_of(self, guest: Guest) -> Bool {
   @name == guest.name
     and @is_essential == guest.is_essential
+    and @invited_as == guest.invited_as()
     and identical(@answers, guest.answers)
     and match @standing {
       :invited(code) => guest.seat is :invited and guest.link?.code == code

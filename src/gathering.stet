@@ -1,5 +1,6 @@
 // A gathering as it's saved. Nothing here knows about the store or about who is calling.
 import time
+import server/store
 import ./effects { changes_only_date, is_waiting, with_reply }
 
 // A form shows the message that follows each `where`.
@@ -62,11 +63,35 @@ pub data Guest {
   is_essential: Bool = false,
   answers: Map<Int, Answer> = Map(),  // by date id
   asks: Map<Int, Ask> = Map(),        // by date id
-  matched_to: Text? = none,           // the named guest who the organizer last said this is
+  matched_to: List<Text> = [],        // each named guest who the organizer has said this is
 }
 
-pub fn Guest.invited_as(self) -> Text? {
-  if @matched_to is none { @link?.name } else { @matched_to }
+pub Guest is store.Row {
+  version = 2
+
+  fn upgrade(take old: GuestV1) -> Guest {
+    GuestV1 { name, seat, link, is_essential, answers, asks, matched_to } = take old
+    names: List<Text> = if matched_to is some(named) { [named] } else { [] }
+    Guest { name, seat, link, is_essential, answers, asks, matched_to: names }
+  }
+}
+
+// A Guest as earlier releases saved it, with at most one match.
+data GuestV1 {
+  name: Text,
+  seat: Seat,
+  link: PersonalLink? = none,
+  is_essential: Bool = false,
+  answers: Map<Int, Answer> = Map(),
+  asks: Map<Int, Ask> = Map(),
+  matched_to: Text? = none,
+}
+
+pub GuestV1 is store.Row
+
+// The name of each named place that this guest has, in the order that they gained them.
+pub fn Guest.invited_as(self) -> List<Text> {
+  if @link is some(link) { [link.name] + @matched_to } else { @matched_to }
 }
 
 pub fn Guest.says_yes(self, date_id: Int) -> Bool { @answers.get(date_id) is some(:yes) }

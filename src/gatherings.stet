@@ -54,7 +54,7 @@ export mutation create(edit db: State, edit tx: Tx, plan: Plan) -> Text {
 
     invariant every _, listed in gathering.guests {
       listed.asks.is_empty()
-        and listed.matched_to is none
+        and listed.matched_to.is_empty()
         and ((listed.seat == :joined(tx.user_id) and listed.link is none)
           or (listed.seat is :invited and listed.answers.is_empty()))
     }

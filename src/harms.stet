@@ -115,7 +115,7 @@ pub proof fn no_reminder_does_harm(
 }
 
 // Saying who a named guest is costs nobody anything that they've said or been sent, and never lets
-// a date work without someone who had to be there.
+// a date work without someone who had to be there, or takes their name off the list.
 pub proof fn no_match_does_harm(
   before: Gathering,
   after: Gathering,
@@ -140,6 +140,10 @@ pub proof fn no_match_does_harm(
       before.answer(if id == named_id { picked_id } else { id }, date_id) is some(:yes)
     }
   }
+
+  claim before.guests.get(named_id) is some(named)
+    and after.guests.get(picked_id) is some(picked)
+    and picked.invited_as().has(named.name)
 }
 
 // Whoever makes a change, a guest who stays on the list goes on standing for each named guest that
@@ -148,8 +152,8 @@ pub proof fn no_name_is_lost(before: Gathering, after: Gathering, user_id: Str, 
   require rules.hold_for_guests(before, after, user_id)
 
   claim every id, guest in after.guests {
-    if before.guests.get(id) is some(was) and was.invited_as() == name {
-      guest.invited_as() == name
+    if before.guests.get(id) is some(was) and was.invited_as().has(name) {
+      guest.invited_as().has(name)
     }
   }
 }

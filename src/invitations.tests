@@ -25,7 +25,7 @@ test "a personal link gives its place to one account, and goes on working for th
 
     expect rosa.send(Server.invitations.accept(code)) == id
     listed = guest_named(ann, id, "Rosa")
-    expect listed.is_essential and listed.invited_as == "Gran" and listed.standing is :joined
+    expect listed.is_essential and listed.invited_as == ["Gran"] and listed.standing is :joined
     expect rosa.send(Server.invitations.preview(code)).gathering_id == id
     expect refusal(joined("Mal"), Server.invitations.accept(code))
       .starts_with("Someone else has used")

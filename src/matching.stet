@@ -44,7 +44,7 @@ fn merge_places(edit gathering: Gathering, named_id: Int, picked_id: Int) {
     :joined(_) => {}
   }
 
-  picked.matched_to = named.name
+  picked.matched_to.push(named.name)
   picked.is_essential = picked.is_essential or named.is_essential
 
   // Guests see who said yes in this order, which `swap_remove` would change.
@@ -64,14 +64,13 @@ pub spec fn merges(was: Gathering, saved: Gathering, named_id: Int, picked_id: I
     and was.guests.get(named_id) is some(named)
     and was.guests.get(picked_id) is some(picked)
     and not saved.guests.has(named_id)
-    and identical(
-      saved.guests.get(picked_id),
-      some(Guest {
-        ..picked,
-        matched_to: named.name,
-        is_essential: picked.is_essential or named.is_essential,
-      }),
-    )
+    and saved.guests.get(picked_id) is some(merged)
+    and merged.matched_to == picked.matched_to + [named.name]
+    and identical(merged, Guest {
+      ..picked,
+      matched_to: merged.matched_to,
+      is_essential: picked.is_essential or named.is_essential,
+    })
     and every id: Int {
       id == named_id or id == picked_id or identical(saved.guests.get(id), was.guests.get(id))
     }

@@ -18,7 +18,7 @@ import ./reminders { reminder_of, reminding }
 with scenarios
 
 // Each row's name, what it was invited as, and its star.
-fn rows(oz: TestClient, id: Str) -> List<(Text, Text?, Bool)> {
+fn rows(oz: TestClient, id: Str) -> List<(Text, List<Text>, Bool)> {
   board_of(oz, id).guests.map(it => (it.name, it.invited_as, it.is_essential))
 }
 
@@ -43,10 +43,10 @@ test "two rows become one, the dates are regrouped, and no guest can tell" {
     }
 
     expect rows(oz, id) == [
-      ("Uncle Bo", some("Uncle Bo"), false),
-      ("Meg", some("Gran"), true),
-      ("Al", none, false),
-      ("Bea", none, false),
+      ("Uncle Bo", ["Uncle Bo"], false),
+      ("Meg", ["Gran"], true),
+      ("Al", [], false),
+      ("Bea", [], false),
     ]
     reports = board_of(oz, id).dates
     expect reports.map(it => it.outlook) == [:works, :one_ask_away, :further_off]
@@ -103,7 +103,7 @@ test "the unused link stops working, and the star and the name outlast leaving" 
     meg.send(Server.invitations.leave(id))
     _ = meg.send(Server.invitations.accept(board_of(oz, id).group_code))
     listed = guest_named(oz, id, "Meg")
-    expect listed.standing is :joined and listed.is_essential and listed.invited_as == "Gran"
+    expect listed.standing is :joined and listed.is_essential and listed.invited_as == ["Gran"]
   })
 }
 
@@ -114,7 +114,7 @@ test "a guest who came by a link of their own can be picked, and that link still
     _ = bo.send(accepting)
     oz.send(Server.matching.merge(id, gran_id, uncle_id))
     bo.send(Server.invitations.leave(id))
-    expect bo.send(accepting) == id and rows(oz, id)[0] == ("Bo", some("Gran"), true)
+    expect bo.send(accepting) == id and rows(oz, id)[0] == ("Bo", ["Uncle Bo", "Gran"], true)
   })
 }
 
@@ -178,7 +178,7 @@ test "of two matches and a newcomer who race for one place, just one gets it and
 
       winner = replies.find_where(reply => reply.status() == 200) else panic("there's one")
       names: List<Text> = ["Meg", "Al", "Rosa"]
-      expect rows(oz, id).filter(row => row.2) == [(names[winner], some("Gran"), true)]
+      expect rows(oz, id).filter(row => row.2) == [(names[winner], ["Gran"], true)]
     })
   })
 }
@@ -191,7 +191,7 @@ test "it works while a date is fixed, and the only mail is about the fixing" {
     oz.send(Server.fixing.fix(id, friday))
     oz.send(Server.matching.merge(id, uncle_id, bea_id))
     expect oz.send(Server.overview.show(id)).fixed?.coming == some(["Meg", "Al", "Bea"])
-    expect guest_named(oz, id, "Bea").invited_as == "Uncle Bo"
+    expect guest_named(oz, id, "Bea").invited_as == ["Uncle Bo"]
     wait(30m)
     expect since.outgoing_calls("MAIL").map(it => it.header("subject"))
       == List.filled(3, "A date has been fixed")

@@ -10,7 +10,7 @@ pub data Place {
   holder: Person?,
   has_left: Bool = false,
   is_essential: Bool = false,
-  invited_as: Text? = none,
+  invited_as: List<Text> = [],
 }
 
 pub type Step =
@@ -182,10 +182,10 @@ pub fn Model.apply(edit self, person: Person, step: Step) {
     :set_turnout(needed) => @needed = needed
     :move(venue) => @venue = venue
     :invite(name, is_essential) =>
-      @add_place(Place { name, holder: none, is_essential, invited_as: name })
+      @add_place(Place { name, holder: none, is_essential, invited_as: [name] })
     :merge(named_id, picked_id) => {
       named = @places.swap_remove(named_id) else panic("it's on the list")
-      @places[picked_id].invited_as = named.name
+      @places[picked_id].invited_as.push(named.name)
       if named.is_essential { @places[picked_id].is_essential = true }
     }
     :remove_guest(id) => {

@@ -64,8 +64,8 @@ pub fn keeps_organizer_out_of_kept_places(before: Gathering, after: Gathering) -
 // place goes, and that guest gains its name and any star, and keeps all that was theirs.
 pub fn keeps_matches_genuine(before: Gathering, after: Gathering, user_id: Str) -> Bool {
   after.guests.all((id, guest) => {
-    if guest.matched_to == before.guests.get(id)?.matched_to { return true }
-    was = before.guests.get(id) else return false
+    was = before.guests.get(id) else return guest.matched_to.is_empty()
+    if guest.matched_to == was.matched_to { return true }
     before.organizer_id == user_id
       and was.seat is :joined(holder)
       and holder != before.organizer_id
@@ -73,10 +73,12 @@ pub fn keeps_matches_genuine(before: Gathering, after: Gathering, user_id: Str) 
       and guest.answers == was.answers
       and guest.asks == was.asks
       and after.reminders == before.reminders
+      and guest.matched_to.size == was.matched_to.size + 1
+      and guest.matched_to[..was.matched_to.size] == was.matched_to
       and before.guests.any((named_id, named) => {
         named.seat is :invited
           and not after.guests.has(named_id)
-          and guest.matched_to == named.name
+          and guest.matched_to.last() == named.name
           and guest.is_essential == (was.is_essential or named.is_essential)
       })
   })

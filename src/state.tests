@@ -177,26 +177,36 @@ test "the organizer takes no place that's kept for a guest" {
 
 fn say_cy_is_bo(edit sample: Gathering) {
   sample.guests.swap_remove(cy)
-  sample.guests[bo].matched_to = "Cy"
+  sample.guests[bo].matched_to = ["Cy"]
 }
 
 test "only the organizer says who a named guest is, and that place then goes" {
   user_id = each("ann", "bo", "mal", "")
   expect is_allowed(user_id, say_cy_is_bo) == (user_id == "ann")
-  expect not is_allowed(user_id, it => { it.guests[bo].matched_to = "Cy" })
+  expect not is_allowed(user_id, it => { it.guests[bo].matched_to = ["Cy"] })
   expect not is_allowed(user_id, it => {
     say_cy_is_bo(edit it)
-    it.guests[bo].matched_to = "Gran"
+    it.guests[bo].matched_to = ["Gran"]
   })
 
   expect not is_allowed("di", it => {
     add_guest(edit it, :joined("di"))
-    it.guests[cy + 1].matched_to = "Cy"
+    it.guests[cy + 1].matched_to = ["Cy"]
   })
 
   var sample = supper()
   say_cy_is_bo(edit sample)
-  expect not is_allowed_from(sample, user_id, it => { it.guests[bo].matched_to = none })
+  expect not is_allowed_from(sample, user_id, it => { it.guests[bo].matched_to = [] })
+}
+
+test "a second match adds its name after the first" {
+  var sample = supper()
+  sample.guests[bo].matched_to = ["Gran"]
+  names: List<Text> = each(["Gran", "Cy"], ["Cy"], ["Cy", "Gran"], ["Cy", "Cy"], [])
+  expect is_allowed_from(sample, "ann", it => {
+    it.guests.swap_remove(cy)
+    it.guests[bo].matched_to = names
+  }) == (names == ["Gran", "Cy"])
 }
 
 test "a match is of an unused place with another guest who has joined" {

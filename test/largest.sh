@@ -88,5 +88,5 @@ with tempfile.TemporaryDirectory() as folder:
         assert shown["board"]["details"]["answer_by"] == "2998-12-31"
         assert len(shown["board"]["guests"]) == 100
         meg = shown["board"]["guests"][98]
-        assert (meg["name"], meg["invited_as"]) == ("ö" * 100, "é" * 100)
+        assert (meg["name"], meg["invited_as"]) == ("ö" * 100, ["é" * 100])
 END

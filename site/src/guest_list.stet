@@ -1,6 +1,7 @@
 // Where the organizer invites guests, and marks the essential ones.
 import avatar { Avatar }
 import icons { Icon }
+import locale
 import widgets/dialog
 import ../../src/board { Board, GuestReport }
 import ../../src/guests
@@ -80,10 +81,20 @@ view GuestRow(id: Text, guest: GuestReport, can_pick_anyone: Bool, date_ids: Lis
 }
 
 pub view GuestName(guest: GuestReport) {
+  live labels = other_names(guest)
+
   <strong>{guest.name}</strong>
-  if guest.invited_as is some(label) and label != guest.name {
-    <span class="muted">" (invited as {label})"</span>
+  if not @labels.is_empty() { <span class="muted">" (invited as {locale.list(@labels)})"</span> }
+}
+
+// The names that a guest was invited under, without repeats or their own.
+fn other_names(guest: GuestReport) -> List<Text> {
+  var seen = Set.of([guest.name]), names = List<Text>()
+  for name in guest.invited_as {
+    if seen.add(name) { names.push(name) }
   }
+
+  names
 }
 
 fn standing_text(guest: GuestReport, date_ids: [Int]) -> Text {

@@ -1,4 +1,5 @@
 // Where the organizer says who a named guest turned out to be.
+import locale
 import text_search
 import widgets/combobox
 import widgets/dialog
@@ -62,8 +63,14 @@ view Picker(guests: List<GuestReport>, on.pick: GuestReport) {
 }
 
 view Outcome(named: GuestReport, picked: GuestReport) {
-  live merged = GuestReport { ..picked, invited_as: named.name }
+  live merged = GuestReport { ..picked, invited_as: picked.invited_as + [named.name] }
 
+  if not picked.invited_as.is_empty() {
+    <p class="alert warning" role="alert">
+      "{picked.name} is already invited as {locale.list(picked.invited_as)}. "
+      "One person's answers will stand for {locale.list(@merged.invited_as)}."
+    </p>
+  }
   <ul class="effects">
     <li>"The two rows become one: " <GuestName guest={@merged}/> "."</li>
     <li>

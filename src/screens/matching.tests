@@ -8,7 +8,7 @@ import ../cast {
 }
 import ../fixing
 import ../gatherings { Plan }
-import ../guests
+import ../guests { NewGuest }
 import ../invitations
 import ../main { play }
 import ../matching
@@ -192,5 +192,21 @@ test "the warning comes if the picked guest gains a place while the confirmation
     pick(tab, "Meg")
     oz.send(Server.matching.merge(id, gran_id, meg_id))
     expect becomes_true(3s, () => warnings(tab).size == 1)
+  })
+}
+
+test "the list leaves out a name that's repeated, and the guest's own" {
+  play(() => {
+    Party { id, oz, .. } = start_party()
+    oz.send(Server.matching.merge(id, uncle_id, meg_id))
+    for name in ["Meg", "Vi", "Uncle Bo", "Gran"] {
+      oz.send(Server.guests.add(id, NewGuest { name, is_essential: false }))
+      newest = board_of(oz, id).guests.last()?.id else panic("it's just been added")
+      oz.send(Server.matching.merge(id, newest, meg_id))
+    }
+
+    oz.send(Server.guests.remove(id, gran_id))
+    expect first_row(oz.open_tab("/gatherings/{id}?section=guests"))
+      == "Meg (invited as Uncle Bo, Vi, and Gran)"
   })
 }

@@ -1,7 +1,8 @@
 // What an earlier release saved still opens.
-import server/scenarios { checkpoint, wait }
+import server/scenarios { checkpoint, kill, start, wait }
 import ../account { signed_in }
 import ../cast { board_of, bo_id, di_id, friday, gran_id, guest_named, meg_id, saturday }
+import ../guests { NewGuest }
 import ../home
 import ../main { play_from }
 import ../matching
@@ -47,18 +48,46 @@ test "an old gathering opens as it was, and its named guests can be matched" wit
     [summary] = oz.send(Server.home.list()) else panic("there should be just one")
     board = board_of(oz, summary.id)
     expect board.guests.map(it => (it.name, it.invited_as, it.is_essential, it.answers.size)) == [
-      ("Gran", some("Gran"), true, 0),
-      ("Uncle Bo", some("Uncle Bo"), false, 0),
-      ("Meg", none, false, 3),
-      ("Al", none, false, 3),
-      ("Bea", none, false, 3),
+      ("Gran", ["Gran"], true, 0),
+      ("Uncle Bo", ["Uncle Bo"], false, 0),
+      ("Meg", [], false, 3),
+      ("Al", [], false, 3),
+      ("Bea", [], false, 3),
     ]
     expect board.dates.map(it => it.outlook) == [:waiting, :waiting, :waiting]
 
     wait(48h)  // as above
     oz.send(Server.matching.merge(summary.id, gran_id, meg_id))
-    expect guest_named(oz, summary.id, "Meg").invited_as == "Gran"
+    expect guest_named(oz, summary.id, "Meg").invited_as == ["Gran"]
     expect board_of(oz, summary.id).dates.map(it => it.outlook)
       == [:works, :one_ask_away, :further_off]
+  })
+}
+
+// The last release that kept one match for each guest wrote this, after `start_party`. Rosa joined
+// by Uncle Bo's link and was picked for Gran, and Meg was picked for Aunt Vi. Then the relay went
+// down, and Oz added a date three times, 11 minutes apart.
+const matched_journal: [u8] = embed "before_name_lists.journal"
+
+test "an old gathering has each name that its guests were saved with, and can gain more"
+    with scenarios {
+  play_from([("data/state.1", matched_journal)], () => {
+    oz = signed_in("Oz")
+    [summary] = oz.send(Server.home.list()) else panic("there should be just one")
+    expect board_of(oz, summary.id).guests
+        .map(it => (it.name, it.invited_as, it.is_essential, it.answers.size))
+      == [
+        ("Rosa", ["Uncle Bo", "Gran"], true, 0),
+        ("Meg", ["Aunt Vi"], false, 3),
+        ("Al", [], false, 3),
+        ("Bea", [], false, 3),
+      ]
+
+    wait(48h)  // as above
+    oz.send(Server.guests.add(summary.id, NewGuest { name: "Vi", is_essential: false }))
+    oz.send(Server.matching.merge(summary.id, guest_named(oz, summary.id, "Vi").id, meg_id))
+    kill()
+    start([])
+    expect guest_named(oz, summary.id, "Meg").invited_as == ["Aunt Vi", "Vi"]
   })
 }
