@@ -1,11 +1,13 @@
 import calls { Edit, Seen }
 import tasks
-import server/scenarios { Checkpoint, checkpoint, kill, last_as_reply, set_peer, start, wait }
+import server/scenarios {
+  Checkpoint, becomes_true, checkpoint, kill, last_as_reply, set_peer, start, wait,
+}
 import ./answers
 import ./asks
 import ./cast {
-  Supper, bo_id, board_of, di_id, fixed_supper, friday, march, nearly_working_supper, saturday,
-  supper_plan, working_supper,
+  Party, Supper, bo_id, board_of, di_id, fixed_supper, friday, march, nearly_working_supper,
+  saturday, start_party, supper_plan, working_supper,
 }
 import ./dates
 import ./fixing
@@ -194,6 +196,80 @@ test "that a date works again is mailed after a pause, if it still does and isn'
     expect subjects_for_ann(since).is_empty()
     wait(30m)
     expect subjects_for_ann(since) == if change == "nothing" { ["A date works now"] } else { [] }
+  })
+}
+
+// ## Outages
+
+fn times_for_meg(since: Checkpoint) -> List<Int> {
+  sent = since.outgoing_calls("MAIL Meg@example.com")
+  expect sent.all(it => it.header("subject") == "There are new dates to answer")
+  sent.map(it => it.at)
+}
+
+test "news that waited out an outage comes as one mail, and the next is ten minutes after that" {
+  play(() => {
+    Party { id, oz, .. } = start_party()
+    set_peer("smtp", :down)
+    for day in 10..16 {
+      oz.send(Server.dates.add(id, [march(day)]))
+      wait(11m)
+    }
+
+    (since, adds_seventh) = (checkpoint(), each(false, true))
+    set_peer("smtp", :ok)
+    expect becomes_true(15m, () => not times_for_meg(since).is_empty())
+    wait(2m)
+    if adds_seventh { oz.send(Server.dates.add(id, [march(16)])) }
+    wait(1h)
+    times = times_for_meg(since)
+    expect times.size == 1 + Int(adds_seventh)
+    if times is [first, second] { expect second - first >= 10m.ms() }
+  })
+}
+
+test "news that comes while a mail is on its way has a mail of its own, after the pause" {
+  play(() => {
+    (Party { id, oz, .. }, since) = (start_party(), checkpoint())
+    set_peer("smtp", :slow(20s))
+    for day in [10, 11] {
+      oz.send(Server.dates.add(id, [march(day)]))
+      wait(5s)
+    }
+
+    for _ in 0..3 { wait(10m) }
+    expect times_for_meg(since) is [first, second] and second - first >= 10m.ms()
+  })
+}
+
+test "a repeat isn't given up along with the letter that it waited behind" {
+  play(() => {
+    Party { id, oz, .. } = start_party()
+    set_peer("smtp", :down)
+    for day in [10, 11] {
+      oz.send(Server.dates.add(id, [march(day)]))
+      wait(40h)
+    }
+
+    since = checkpoint()
+    set_peer("smtp", :ok)
+    wait(1h)
+    expect times_for_meg(since).size == 1
+  })
+}
+
+test "news that was dropped unsent holds back no later mail" {
+  play(() => {
+    Supper { id, ann, .. } = working_supper()
+    set_peer("smtp", :down)
+    ann.send(Server.fixing.fix(id, friday))
+    ann.send(Server.fixing.reopen(id, friday))
+    wait(10s)
+    set_peer("smtp", :ok)
+    wait(1m)
+    since = checkpoint()
+    ann.send(Server.fixing.fix(id, friday))
+    expect mail_since(since)[1] == "Supper: A date has been fixed"
   })
 }
 

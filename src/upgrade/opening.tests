@@ -91,3 +91,14 @@ test "an old gathering has each name that its guests were saved with, and can ga
     expect guest_named(oz, summary.id, "Meg").invited_as == ["Aunt Vi", "Vi"]
   })
 }
+
+test "the letters that an old release left waiting come as one mail for each guest" with scenarios {
+  play_from([("data/state.1", matched_journal)], () => {
+    since = checkpoint()
+    wait(2h)
+    for name in ["Rosa", "Meg", "Al", "Bea"] {
+      expect since.outgoing_calls("MAIL {name}@example.com").map(it => it.header("subject"))
+        == ["There are new dates to answer"]
+    }
+  })
+}
