@@ -3,7 +3,7 @@
 import calls { Edit, Seen }
 import random { Rng }
 import time
-import server/scenarios { Checkpoint, TestClient, checkpoint, kill, start, wait }
+import server/scenarios { Checkpoint, TestClient, checkpoint, kill, set_peer, start, wait }
 import ./answers
 import ./asks
 import ./board { Board, DateReport, Outlook }
@@ -118,6 +118,70 @@ test "a guest who plans to turn up is mailed whenever that plan ends or changes"
         }
     }
   })
+}
+
+test "whatever the relay does, news is paced, repeats come as one, and none is lost" (seed: u64)
+    with scenarios {
+  set_time_limit(5m)
+  play(() => {
+    Supper { id, ann, bo, cy, di } = working_supper()
+    ann.send(Server.fixing.fix(id, friday))
+    (clients, since) = ([ann, bo, cy, di], checkpoint())
+    var rng = random.new(seed), expected = model_of_fixed_supper(), codes = Map<Int, Text>()
+    var stayers: List<Person> = [:bo, :cy, :di]
+    var latest = Map<Text, Checkpoint>()  // by subject
+    for _ in 0..70 {
+      if rng.chance(0.1) {
+        set_peer("smtp", pick(edit rng, [:ok, :down, :down, :slow(5s)]), optional: true)
+      }
+
+      (moment, before) = (checkpoint(), copy expected)
+      take_step(edit rng, edit expected, edit codes, clients, id)
+      if news_for_guests(before, expected) is some(subject) { latest[subject] = moment }
+      latest.retain((subject, _) => still_holds(subject, expected))
+      stayers.retain(person => expected.place_of(person) is not none)
+      wait(pick(edit rng, [1s, 20s, 3m, 10m]))
+    }
+
+    wait(2m)  // for any mail that's on its way
+    after_last_step = checkpoint()
+    set_peer("smtp", :ok, optional: true)
+    for _ in 0..4 { wait(10m) }
+    for person in Person.all {
+      expect most_repeats(subjects_for(person, after_last_step)) <= 1
+      var last_at = Map<Text, Int>()
+      for mail in since.outgoing_calls("MAIL {model.name_of(person)}@example.com") {
+        if last_at.get(mail.header("subject")) is some(last) { expect mail.at - last >= 10m.ms() }
+        last_at[mail.header("subject")] = mail.at
+      }
+    }
+
+    for subject, moment in latest {
+      for person in stayers { expect subjects_for(person, moment).has(subject) }
+    }
+  })
+}
+
+// What a step gives every guest to hear.
+fn news_for_guests(before: Model, after: Model) -> Str? {
+  if after.days.size > before.days.size { return "There are new dates to answer" }
+  if after.fixed_id != before.fixed_id {
+    return if after.fixed_id is none { "The date is open again" } else { "A date has been fixed" }
+  }
+
+  if after.fixed_id is not none and after.venue != before.venue {
+    "The place has changed"
+  } else {
+    none
+  }
+}
+
+fn still_holds(subject: Str, expected: Model) -> Bool {
+  match subject {
+    "There are new dates to answer" => true
+    "The date is open again" => expected.fixed_id is none
+    else => expected.fixed_id is not none
+  }
 }
 
 fn subjects_for(person: Person, since: Checkpoint) -> List<Text> {
