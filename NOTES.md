@@ -21,6 +21,8 @@
 15. What a reminder says gives away nothing about the stars, the turnout or other guests.
 16. Only the organizer says who a named guest is.
 17. The guest who is picked keeps every answer, request, reply and reminder, and no star is lost on the way, nor a name that a guest was invited under.
+18. No mail goes to someone who has left or been removed, or gives away a star, the turnout or another guest's answer.
+19. Nobody is mailed the same kind of news about a gathering twice within ten minutes, even after an outage, and news that still holds isn't lost by waiting its turn. The one exception is a mail whose arrival is unknown, because the server or the connection died just as the relay took it. That's sent again, since a second copy does less harm than none.
 
 | Who | Sees | Does |
 |-|-|-|
@@ -44,7 +46,7 @@
 - A gathering has up to 30 dates and 100 guests, and a person organizes up to 200 gatherings.
 - A guest is mailed when dates are added, when they're asked to rearrange or reminded, and when the date is fixed or reopened. The organizer is mailed a reply, when a guest stops the fixed date from working, and when the answer-by day ends with answers owed. They're also mailed when no date is fixed, no upcoming one works, and another guest's answer makes one work, unless that's a reply. A mail has only the gathering's name, the kind of news and a link.
 - While a date is fixed and hasn't passed, changing the place or deleting the gathering mails each guest who has joined and not left, apart from the organizer, and the form and the confirmation say so. The mail that it's been called off has no link. A change of place is only mailed if a fixed date is still to come when its turn does. No other detail is mailed, and at other times neither is deleting.
-- A person is mailed each kind of news about a gathering at once, and then at most every ten minutes. Repeats in between come as one mail. Apart from new dates and replies, news that no longer holds when its mail is due isn't mailed.
+- A person is mailed each kind of news about a gathering at once, and then no sooner than ten minutes after the last such mail really went. Repeats that have waited, for that or for the relay, come as one mail. Apart from new dates and replies, news that no longer holds when its mail is due isn't mailed.
 - A plan or a choice of more dates that hasn't been sent stays on that device, for that account, until it's sent or discarded.
 
 ### Chasing answers
@@ -52,7 +54,7 @@
 - A date that neither works nor is one ask away is "Waiting on answers" if it would be either once everyone who owes it an answer said yes. Its card names them. First, and marked, come those whose no would send it further off. Of more than five it shows four, until the organizer asks for the rest.
 - The organizer can remind any other guest who has joined and owes an answer, from that card or the guest list, or all of them at once, and is told who was reminded. Reminding someone who can't be is refused with the reason, and reminding all skips them. Someone who hasn't joined has their link to copy instead.
 - The 24 hours between reminders go by the account, so they hold for a guest who leaves, or is removed, and comes back. The guest list shows when each was last reminded.
-- A reminder shows on the guest's first screen and the gathering's whenever they owe an answer for a date that was listed when it was sent, unless they've left or been removed since. It counts all that they owe, including for dates added later, and reads the same however it was sent. If its mail is still waiting when the next is sent, only the later one is mailed.
+- A reminder shows on the guest's first screen and the gathering's whenever they owe an answer for a date that was listed when it was sent, unless they've left or been removed since. It counts all that they owe, including for dates added later, and reads the same however it was sent. If its mail is still waiting when the next is sent, the two come as one.
 - The organizer may set an answer-by day when planning or later, and change or clear it. It goes by the gathering's time zone. A day that's over can't be chosen, but one that's already set blocks no other edit. Everyone sees it on both screens while no date is fixed.
 - At 09:00 that day, everyone who can be reminded is. If the server was down, that happens when it's back, unless the day is over. Choosing the day after that hour reminds nobody. If the day is put off by one after it has reminded, the next reminders wait up to a minute for those 24 hours to end.
 - If answers are still owed when the day ends, the organizer is mailed once. Nothing closes, and late answers count.

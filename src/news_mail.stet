@@ -48,22 +48,28 @@ data Letter {
   gathering_id: Text,
   user_id: Text,
   news: News,
+  told_at: Moment = Moment.epoch(),
   deleted_title: Text? = none,  // for a gathering that's no longer there to be read
 }
 
 Letter is Json { is_saved = true }
 
+// A queue finds a job by its owner, which is this. A topic has at most one letter and one pause.
+fn Letter.topic(self) -> Text { "{@gathering_id} {@user_id} {@news.name}" }
+
 data Letters {}
 
 Letters is jobs.Queue {
-  name = "news"
+  name = "news_by_topic"
   Value = Letter
 }
 
-// Each letter begins a pause, and all of its repeats meanwhile are sent as one when that ends.
-// Otherwise whoever kept changing their mind could flood a mailbox, and fill the queue.
+// Each mail that goes begins a pause, and all of its repeats meanwhile are sent as one when that
+// ends. Otherwise whoever kept changing their mind could flood a mailbox, and fill the queue. A
+// repeat of a letter that hasn't gone yet is kept in a pause too, in case that letter misses it.
 const pause_length = 10m
 
+// If there's a repeat, `letter` is the latest.
 data Pause { letter: Letter, ends_at: Moment, has_repeat: Bool = false }
 Pause is Json { is_saved = true }
 
@@ -74,11 +80,8 @@ Pauses is jobs.Queue {
   Value = Pause
 }
 
-// A queue finds a job by its owner, so this owns the letter's pause.
-fn Letter.topic(self) -> Text { "{@gathering_id} {@user_id} {@news.name}" }
-
 pub fn tell(edit tx: Tx, gathering_id: Str, user_id: Str, news: News) {
-  enqueue(edit tx, Letter { gathering_id, user_id, news })
+  post(edit tx, Letter { gathering_id, user_id, news, told_at: tx.now })
 }
 
 pub fn tell_guests(edit tx: Tx, gathering_id: Str, guests: [Guest], news: News) {
@@ -90,31 +93,33 @@ pub fn tell_guests(edit tx: Tx, gathering_id: Str, guests: [Guest], news: News) 
 pub fn tell_called_off(edit tx: Tx, gathering_id: Str, deleted: Gathering) {
   for _, guest in deleted.guests {
     :joined(user_id) = guest.seat else continue
-    enqueue(edit tx, Letter {
+    post(edit tx, Letter {
       gathering_id,
       user_id,
       news: :called_off,
+      told_at: tx.now,
       deleted_title: deleted.details.title,
     })
   }
 }
 
 // Nobody is told of what they did themselves.
-fn enqueue(edit tx: Tx, letter: Letter) {
+fn post(edit tx: Tx, letter: Letter) {
   if letter.user_id == tx.user_id { return }
-
-  // After a rollback a newer release's pause may be unreadable, which mustn't refuse the call.
-  found = Pauses {}.first_for(tx, letter.topic()) catch _ { none }
-  pause = found else return post(edit tx, letter)
-  if not pause.value.has_repeat {
-    Pauses {}.cancel(edit tx, pause)
-    Pauses {}.add(edit tx, letter.topic(), Pause { ..pause.value, has_repeat: true })
+  pause = take_pause(edit tx, letter.topic())
+  if pause is none and Letters {}.count_for(tx, letter.topic()) == 0 {
+    return Letters {}.add(edit tx, letter.topic(), letter)
   }
+
+  ends_at = pause?.ends_at else (tx.now + pause_length)
+  Pauses {}.add(edit tx, letter.topic(), Pause { letter, ends_at, has_repeat: true })
 }
 
-fn post(edit tx: Tx, letter: Letter) {
-  Letters {}.add(edit tx, letter.gathering_id, letter)
-  Pauses {}.add(edit tx, letter.topic(), Pause { letter, ends_at: tx.now + pause_length })
+fn take_pause(edit tx: Tx, topic: Str) -> Pause? {
+  // After a rollback a newer release's pause may be unreadable, which mustn't refuse the call.
+  job = try (Pauses {}.first_for(tx, topic) catch _ { none })
+  Pauses {}.cancel(edit tx, job)
+  job.value
 }
 
 // Ends each pause when its time comes, until the server stops.
@@ -129,16 +134,44 @@ fn post_repeat(edit _db: State, edit tx: Tx, pause: Pause, _: ()) {
   if pause.has_repeat { post(edit tx, pause.letter) }
 }
 
+// Earlier releases queued letters here, by gathering, and may have left several on one topic.
+data OldLetters {}
+
+OldLetters is jobs.Queue {
+  name = "news"
+  Value = Letter
+}
+
+// A gathering's are posted together, so that its repeats come as one mail.
+pub fn post_old_letters() {
+  OldLetters {}.run(
+    database,
+    :exact,
+    _ => (),
+    (_, edit tx, letter, _) => {
+      post(edit tx, letter)
+      while OldLetters {}.first_for(tx, letter.gathering_id) is some(job) {
+        OldLetters {}.cancel(edit tx, job)
+        post(edit tx, job.value)
+      }
+    },
+  )
+}
+
 // Sends the mail until the server stops. account_mail.stet logs what's wrong with the settings.
 pub fn send_all() {
   (mailer, site_url) = account_mail.read_settings() catch _ { return }
-  Letters {}.run_calls(database, :one_peer, job => send(mailer, site_url, job.value, job.added_at))
+  Letters {}.run(database, :one_peer, job => send(mailer, site_url, job.value), follow_up)
 }
 
-fn send(mailer: Mailer, site_url: Href, letter: Letter, posted_at: Moment) {
-  text = compose(site_url, letter, posted_at) else return
-  member = database.members().get(letter.user_id) else return
-  if member.disabled { return }
+// A mail covers all that was told before it was written.
+type Outcome = sent(written_at: Moment) | dropped
+
+fn send(mailer: Mailer, site_url: Href, letter: Letter) -> Outcome {
+  now = Clock.now()
+  text = compose(site_url, letter, now) else return :dropped
+  member = database.members().get(letter.user_id) else return :dropped
+  if member.disabled { return :dropped }
 
   address =
     smtp.Address.parse_international(member.name) else fail jobs.give_up(error.other("bad address"))
@@ -150,22 +183,37 @@ fn send(mailer: Mailer, site_url: Href, letter: Letter, posted_at: Moment) {
   }
 
   with mail.Transport = mailer.relay { jobs.require_sent(mail.try_send("", message)) }
+  :sent(now)
+}
+
+fn follow_up(edit _db: State, edit tx: Tx, letter: Letter, outcome: Outcome) {
+  repeat = take_pause(edit tx, letter.topic())?.letter
+  match outcome {
+    :sent(written_at) => Pauses {}.add(edit tx, letter.topic(), Pause {
+      has_repeat: repeat is some(latest) and latest.told_at >= written_at,
+      letter: repeat else letter,
+      ends_at: tx.now + pause_length,
+    })
+
+    // The repeat may have made the news true again, just after it was looked at.
+    :dropped => if repeat is some(latest) { post(edit tx, latest) }
+  }
 }
 
 // Returns none if there's no longer anything to tell this person.
-fn compose(site_url: Href, letter: Letter, posted_at: Moment) -> Text? {
+fn compose(site_url: Href, letter: Letter, now: Moment) -> Text? {
   if letter.deleted_title is some(title) { return "{title}: {headline(letter.news)}\n" }
 
   // They may have left by now, or the gathering may have been deleted.
   stored = try database.state().gatherings.get(letter.gathering_id)
   gathering = try access.open(stored, letter.user_id)
-  if not letter.is_still_true(gathering, posted_at, Clock.now()) { return none }
+  if not letter.is_still_true(gathering, now) { return none }
   link: Href = "{site_url}/gatherings/{letter.gathering_id}"
   "{gathering.details.title}: {headline(letter.news)}\n\n{link}\n"
 }
 
 // A letter can wait for a pause or an outage, and be overtaken by the opposite news.
-fn Letter.is_still_true(self, gathering: Gathering, posted_at: Moment, now: Moment) -> Bool {
+fn Letter.is_still_true(self, gathering: Gathering, now: Moment) -> Bool {
   match @news {
     :new_dates | :reply => true
     :request =>
@@ -178,11 +226,7 @@ fn Letter.is_still_true(self, gathering: Gathering, posted_at: Moment, now: Mome
     :date_works => verdict.has_date_to_fix(gathering, now)
     :answers_overdue =>
       gathering.deadline?.next is some(:nothing) and owing.is_anything_owed(gathering, now)
-
-    // If they've been reminded again since, that has a letter of its own.
-    :reminder => gathering.reminders.get(@user_id) is some(last)
-      and last.sent_at <= posted_at
-      and owing.reminded_to_answer(gathering, access.own_place(gathering, @user_id), now)
-        is not none
+    :reminder =>
+      owing.reminded_to_answer(gathering, access.own_place(gathering, @user_id), now) is not none
   }
 }

@@ -48,6 +48,7 @@ pub fn add(edit router: backend.Router) {
   router.background(() => account_mail.send_links(database))
   router.background(() => news_mail.send_all())
   router.background(() => news_mail.end_pauses())
+  router.background(() => news_mail.post_old_letters())
   router.background(() => answer_by.keep_days())
 }
 
