@@ -2,54 +2,9 @@
 # Gives the built server a gathering with the most dates and guests allowed, has every date wait on
 # their answers, fixes one, says who a named guest is, and checks that it's all still there after
 # the server is killed.
-exec python3 - <<'END'
-import contextlib, json, os, re, socket, subprocess, tempfile, time, urllib.request, uuid
-
-with socket.socket() as probe:
-    probe.bind(("127.0.0.1", 0))
-    port = probe.getsockname()[1]
-
-site = f"http://127.0.0.1:{port}"
-email, password = "ann@example.com", uuid.uuid4().hex
-browser, megs_browser = [
-    urllib.request.build_opener(urllib.request.HTTPCookieProcessor(), urllib.request.ProxyHandler({}))
-    for _ in range(2)]
-log = tempfile.NamedTemporaryFile("a")  # The server prints its mail here too.
-
-
-@contextlib.contextmanager
-def serving(data):
-    settings = {"PORT": str(port), "DATA": data, "SMTP": "log", "ADMIN_EMAIL": email,
-                "ADMIN_PASSWORD": password}
-    server = subprocess.Popen([os.environ["PROGRAM"]], env=os.environ | settings, stdout=log, stderr=log)
-    try:
-        for _ in range(300):
-            with contextlib.suppress(OSError):
-                browser.open(f"{site}/healthz", timeout=5)
-                break
-            time.sleep(0.1)
-        yield
-    finally:
-        server.kill()
-        server.wait()
-        print(open(log.name).read())
-
-
-def call(name, /, by=browser, **arguments):
-    headers = {"Content-Type": "application/json", "Idempotency-Key": uuid.uuid4().hex, "Origin": site}
-    request = urllib.request.Request(f"{site}/_calls/{name}", json.dumps(arguments).encode(), headers)
-    return json.load(by.open(request, timeout=30))
-
-
-def sign_up_meg():
-    account = {"name": "ö" * 100, "email": "meg@example.com", "password": password}
-    call("account/join", by=megs_browser, **account)
-    for _ in range(300):
-        if mailed := re.search(r'"Your code to join"\n.* (\S+)\n', open(log.name).read()):
-            return call("account/join", by=megs_browser, code=mailed[1], **account)
-        time.sleep(0.1)
-    raise TimeoutError("no code was mailed")
-
+PYTHONPATH="$(dirname "$0")" exec python3 -B - <<'END'
+import tempfile
+from serving import admin, serving, sign_up
 
 plan = {
     "details": {"title": "é" * 80, "place": "é" * 120, "note": "é" * 500, "min_turnout": 1},
@@ -61,7 +16,7 @@ plan = {
 
 with tempfile.TemporaryDirectory() as folder:
     with serving(f"{folder}/data"):
-        call("account/sign_in", email=email, password=password)
+        call = admin().call
         gathering = call("gatherings/create", plan=plan)
         chasing = plan["details"] | {"min_turnout": 100, "answer_by": "2998-12-31"}
         call("gatherings/update", id=gathering, change={"was": plan["details"], "now": chasing})
@@ -75,8 +30,7 @@ with tempfile.TemporaryDirectory() as folder:
 
         board = call("overview/show", id=gathering)["board"]
         call("guests/remove", id=gathering, guest_id=board["guests"][-1]["id"])
-        sign_up_meg()
-        call("invitations/accept", by=megs_browser, code=board["group_code"])
+        sign_up("ö" * 100).call("invitations/accept", code=board["group_code"])
         listed = call("overview/show", id=gathering)["board"]["guests"]
         call("matching/merge", id=gathering, named_id=listed[1]["id"], picked_id=listed[99]["id"])
         call("guests/add", id=gathering, guest=plan["guests"][0])  # in the place that's now free
