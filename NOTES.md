@@ -47,6 +47,7 @@
 - A guest is mailed when dates are added, when they're asked to rearrange or reminded, and when the date is fixed or reopened. The organizer is mailed a reply, when a guest stops the fixed date from working, and when the answer-by day ends with answers owed. They're also mailed when no date is fixed, no upcoming one works, and another guest's answer makes one work, unless that's a reply. A mail has only the gathering's name, the kind of news and a link.
 - While a date is fixed and hasn't passed, changing the place or deleting the gathering mails each guest who has joined and not left, apart from the organizer, and the form and the confirmation say so. The mail that it's been called off has no link. A change of place is only mailed if a fixed date is still to come when its turn does. No other detail is mailed, and at other times neither is deleting.
 - A person is mailed each kind of news about a gathering at once, and then no sooner than ten minutes after the last such mail really went. Repeats that have waited, for that or for the relay, come as one mail. Apart from new dates and replies, news that no longer holds when its mail is due isn't mailed.
+- A person's or a gathering's name can be in any script. On screen it reads in its own direction, and changes that of no other words. It's saved as it was typed.
 - A plan or a choice of more dates that hasn't been sent stays on that device, for that account, until it's sent or discarded.
 
 ### Chasing answers

@@ -1,6 +1,7 @@
 // The organizer's requests that someone rearrange, and the replies.
 import calls
 import server/backend { Tx }
+import ../share/names { isolated }
 import ./access
 import ./dates
 import ./effects { changes_only, is_upcoming, is_waiting, with_reply }
@@ -46,7 +47,7 @@ export mutation send(
   spec was = gathering
   edit guest = gathering.guests[guest_id]
   if guest.owes_reply(date_id) {
-    fail calls.invalid("You've already asked {guest.name} about that date.")
+    fail calls.invalid("You've already asked {isolated(guest.name)} about that date.")
   }
 
   guest.asks[date_id] = Ask { note, sent_at: tx.now }
@@ -71,7 +72,7 @@ export mutation withdraw(edit db: State, edit tx: Tx, id: Text, date_id: Int, gu
   var gathering = access.as_organizer(db, tx.user_id, id)
   edit guest = gathering.guests.get(guest_id) else return
   if guest.asks.get(date_id)?.reply is not none {
-    fail calls.invalid("{guest.name} has already replied.")
+    fail calls.invalid("{isolated(guest.name)} has already replied.")
   }
 
   guest.asks.swap_remove(date_id)

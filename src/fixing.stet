@@ -1,6 +1,7 @@
 // Fixing the date, and reopening the choice.
 import calls
 import server/backend { Tx }
+import ../share/names { isolated }
 import ./access
 import ./dates
 import ./effects { is_upcoming }
@@ -73,7 +74,7 @@ fn settle(edit gathering: Gathering, date_id: Int, now: Moment) {
 fn obstacle(gathering: Gathering, date_id: Int) -> Text {
   for _, guest in gathering.guests {
     if guest.is_essential and not guest.says_yes(date_id) {
-      return "It needs a yes from {guest.name}."
+      return "It needs a yes from {isolated(guest.name)}."
     }
   }
 

@@ -1,6 +1,7 @@
 // The organizer's word that a guest whom they named is someone who has joined by another link.
 import calls
 import server/backend { Tx }
+import ../share/names { isolated }
 import ./access
 import ./gathering { Gathering, Guest }
 import ./rules
@@ -31,14 +32,14 @@ fn merge_places(edit gathering: Gathering, named_id: Int, picked_id: Int) {
   named = copy (gathering.guests.get(named_id)
     else fail calls.invalid("The guest that you named is no longer on the list."))
   if named.seat is not :invited {
-    fail calls.invalid("{named.name} has already joined by that guest's link.")
+    fail calls.invalid("{isolated(named.name)} has already joined by that guest's link.")
   }
 
   edit picked = gathering.guests.get(picked_id)
     else fail calls.invalid("The guest that you picked is no longer on the list.")
   match picked.seat {
-    :invited => fail calls.invalid("{picked.name} hasn't joined yet.")
-    :left(_) => fail calls.invalid("{picked.name} has left.")
+    :invited => fail calls.invalid("{isolated(picked.name)} hasn't joined yet.")
+    :left(_) => fail calls.invalid("{isolated(picked.name)} has left.")
     :joined(user_id) if user_id == gathering.organizer_id =>
       fail calls.invalid("You can't take a place that's kept for a guest.")
     :joined(_) => {}

@@ -1,6 +1,7 @@
 // The organizer's reminders to guests who owe answers.
 import calls
 import server/backend { Tx }
+import ../share/names { isolated }
 import ./access
 import ./gathering { Gathering, Guest, Reminder }
 import ./news_mail
@@ -23,7 +24,7 @@ export mutation send(edit db: State, edit tx: Tx, id: Text, guest_id: Int) {
   guest = copy (gathering.guests.get(guest_id)
     else fail calls.invalid("That guest is no longer on the list."))
   if owing.excuse(gathering, guest, tx.now) is some(excuse) {
-    fail calls.invalid(explain(excuse, guest.name))
+    fail calls.invalid(explain(excuse, isolated(guest.name)))
   }
 
   record(edit gathering, guest, tx.now)

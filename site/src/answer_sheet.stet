@@ -1,5 +1,6 @@
 // Where a guest answers for each date.
 import locale
+import ../../share/names { isolated }
 import ../../src/answers
 import ../../src/gathering { Answer }
 import ../../src/overview { ListedDate }
@@ -33,7 +34,7 @@ pub view AnswerSheet(id: Text, dates: List<ListedDate>) {
           <DateLeaf slot={date.slot}/>
           <div class="grow">
             <h3>{slot_text(date.slot)}</h3>
-            <p class="muted">{yes_text(date.coming)}</p>
+            <p class="muted">{yes_text(date.coming.map(isolated))}</p>
           </div>
           <AnswerButtons id={id} date={date}/>
         </li>

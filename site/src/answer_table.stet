@@ -3,6 +3,7 @@ import fields
 import icons { Icon }
 import locale
 import extra/data_table
+import ../../share/names { isolated }
 import ../../src/board { Board }
 import ../../src/gathering { Answer, Slot }
 import ./answer_parts { AnswerIcon, answer_label }
@@ -43,7 +44,7 @@ pub view AnswerTable(board: Board) {
         if row.is_essential {
           <span class="star" role="img" aria-label="essential"><Icon name={icons.star}/></span>
         }
-        {row.name}
+        {isolated(row.name)}
       }
     }
   </data_table.Table>

@@ -1,4 +1,5 @@
 // The foot of a date's card while it's waiting on answers: who owes it one.
+import ../../share/names { isolated }
 import ../../src/board { DateReport, GuestReport }
 import ./reminding { ChaseGuest }
 
@@ -20,7 +21,7 @@ pub view AwaitedGuests(
       guest = guests.first_where(it => it.id == awaited.id) else continue
       <li class="row">
         <p class="grow">
-          <strong>{guest.name}</strong>
+          <strong>{isolated(guest.name)}</strong>
           if awaited.is_needed { " " <span class="badge primary">"Can't do without"</span> }
         </p>
         <ChaseGuest

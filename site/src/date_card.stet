@@ -2,6 +2,7 @@
 import icons { Icon }
 import locale
 import widgets/dialog
+import ../../share/names { isolated }
 import ../../src/board { DateReport, GuestReport, KeyGuest, Outlook }
 import ../../src/dates
 import ./awaited_guests { AwaitedGuests }
@@ -91,10 +92,11 @@ pub fn obstacles_text(date: DateReport, min_turnout: Int) -> Text {
 }
 
 fn describe(guest: KeyGuest) -> Text {
+  name = isolated(guest.name)
   match guest.answer {
-    none if guest.has_left => "{guest.name} (has left)"
-    none => "{guest.name} (no answer yet)"
-    some(:could_rearrange) => "{guest.name} (could rearrange)"
-    some(answer) => "{guest.name} (said {answer.name})"
+    none if guest.has_left => "{name} (has left)"
+    none => "{name} (no answer yet)"
+    some(:could_rearrange) => "{name} (could rearrange)"
+    some(answer) => "{name} (said {answer.name})"
   }
 }

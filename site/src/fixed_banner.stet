@@ -4,6 +4,7 @@ import icons { Icon }
 import locale
 import widgets/dialog
 import ../../share/calendar_file { Event, Start }
+import ../../share/names { isolated }
 import ../../src/board { Board }
 import ../../src/fixing
 import ../../src/overview { ListedDate, Overview }
@@ -32,7 +33,7 @@ pub view FixedBanner(id: Text, shown: Overview, date: ListedDate) {
         "Nobody is saying yes."
       } else {
         <strong>"{date.coming.size} said yes: "</strong>
-        {locale.list(date.coming)}
+        {locale.list(date.coming.map(isolated))}
       }
     </p>
     if shown.board is some(board) { <Reopening id={id} board={board} date_id={date.id}/> }

@@ -2,6 +2,7 @@
 import icons { Icon }
 import router
 import widgets/dialog
+import ../../share/names { isolated }
 import ../../src/invitations
 import ../../src/overview { Overview }
 import ./answer_sheet { AnswerSheet }
@@ -55,9 +56,9 @@ view Heading(shown: Overview) {
 
   <div class="stack grow heading">
     <a class="back" href="/"><Icon name={icons.arrow_left}/>"Your gatherings"</a>
-    <h1>{shown.title}</h1>
+    <h1>{isolated(shown.title)}</h1>
     <p class="facts muted">
-      <span><Icon name={icons.user}/>"Organized by {shown.organizer}"</span>
+      <span><Icon name={icons.user}/>"Organized by {isolated(shown.organizer)}"</span>
       if not shown.place.is_blank() { <span><Icon name={icons.map_pin}/>{shown.place}</span> }
       if shown.answer_by is some(day) {
         <span class="answer-by">

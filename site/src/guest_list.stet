@@ -3,6 +3,7 @@ import avatar { Avatar }
 import icons { Icon }
 import locale
 import widgets/dialog
+import ../../share/names { isolated }
 import ../../src/board { Board, GuestReport }
 import ../../src/guests
 import ../../src/invitations
@@ -51,7 +52,7 @@ view GuestRow(id: Text, guest: GuestReport, can_pick_anyone: Bool, date_ids: Lis
     detail =
       "Their answers will be erased. They can still join by the group link, unless you replace it."
     if await dialog.confirm(
-      "Remove {guest.name}?",
+      "Remove {isolated(guest.name)}?",
       detail,
       accept: "Remove",
       is_destructive: true,
@@ -83,7 +84,7 @@ view GuestRow(id: Text, guest: GuestReport, can_pick_anyone: Bool, date_ids: Lis
 pub view GuestName(guest: GuestReport) {
   live labels = other_names(guest)
 
-  <strong>{guest.name}</strong>
+  <strong>{isolated(guest.name)}</strong>
   if not @labels.is_empty() { <span class="muted">" (invited as {locale.list(@labels)})"</span> }
 }
 
@@ -91,7 +92,7 @@ pub view GuestName(guest: GuestReport) {
 fn other_names(guest: GuestReport) -> List<Text> {
   var seen = Set.of([guest.name]), names = List<Text>()
   for name in guest.invited_as {
-    if seen.add(name) { names.push(name) }
+    if seen.add(name) { names.push(isolated(name)) }
   }
 
   names

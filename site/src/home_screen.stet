@@ -1,6 +1,7 @@
 // The first screen has any requests and reminders that are waiting for a person, and then their
 // gatherings.
 import icons { Icon }
+import ../../share/names { isolated }
 import ../../src/home { Summary }
 import ./date_parts { DateLeaf, answer_by_text, zoned_slot_text }
 import ./layout { Shell }
@@ -65,7 +66,7 @@ view Gatherings(summaries: List<Summary>) {
             <span class="undecided"><Icon name={icons.calendar_search}/></span>
           }
           <div class="grow">
-            <h3>{summary.title}</h3>
+            <h3>{isolated(summary.title)}</h3>
             <p class="muted">{byline(summary)}</p>
             if summary.answer_by is some(day) {
               <p class="muted answer-by">{answer_by_text(day, summary.time_zone)}</p>
@@ -84,7 +85,7 @@ fn byline(summary: Summary) -> Text {
     return if summary.place.is_blank() { when } else { "{when} · {summary.place}" }
   }
 
-  progress = summary.progress else return "Organized by {summary.organizer}"
+  progress = summary.progress else return "Organized by {isolated(summary.organizer)}"
   if summary.is_over { return "You're organizing" }
   "You're organizing · {progress.guests_answered} of {progress.guests} answered"
 }

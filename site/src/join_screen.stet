@@ -1,6 +1,7 @@
 // What an invitation link opens.
 import icons { Icon }
 import router
+import ../../share/names { isolated }
 import ../../src/invitations
 import ./layout { Shell }
 
@@ -10,8 +11,10 @@ view JoinScreen(code: Text) at "/join/{code}" in Shell {
   <title>"You're invited"</title>
   <div class="card stack invitation">
     <span class="seal"><Icon name={icons.mail_open}/></span>
-    <p class="muted">"{@invitation.organizer} invites {@invitation.addressee else "you"} to"</p>
-    <h1>{@invitation.title}</h1>
+    <p class="muted">
+      "{isolated(@invitation.organizer)} invites {isolated(@invitation.addressee else "you")} to"
+    </p>
+    <h1>{isolated(@invitation.title)}</h1>
     if not @invitation.place.is_blank() { <p class="muted">{@invitation.place}</p> }
     if not @invitation.note.is_blank() { <p class="note">{@invitation.note}</p> }
     if @invitation.gathering_id is some(id) {

@@ -3,6 +3,7 @@ import avatar { Avatar }
 import icons { Icon }
 import widgets/dialog
 import widgets/toasts
+import ../../share/names { isolated }
 import ../../src/account
 import ./sign_in { SignInAgain }
 
@@ -28,7 +29,7 @@ pub view Shell(children: view()) in Layout {
     <Brand/>
     <a class="me" href="/account" aria-label="Your account">
       <Avatar name={@name}/>
-      <span class="wide-only">{@name}</span>
+      <span class="wide-only">{isolated(@name)}</span>
     </a>
     <button class="ghost small" on.click={Server.sign_out("/")}>"Sign out"</button>
   </header>

@@ -4,6 +4,7 @@ import text_search
 import widgets/combobox
 import widgets/dialog
 import widgets/toasts
+import ../../share/names { isolated }
 import ../../src/board { GuestReport }
 import ../../src/matching
 import ./guest_list { GuestName }
@@ -17,11 +18,12 @@ pub view MatchDialog(id: Text, named: GuestReport, guests: List<GuestReport>, on
       <form
         on.submit={
           await Server.matching.merge(id, named.id, guest.id)
-          toasts.show("{named.name} is now listed as {guest.name}.", kind: :success)
+          outcome = "{isolated(named.name)} is now listed as {isolated(guest.name)}."
+          toasts.show(outcome, kind: :success)
           on.close()
         }
       >
-        <h2>"Are {named.name} and {guest.name} the same person?"</h2>
+        <h2>"Are {isolated(named.name)} and {isolated(guest.name)} the same person?"</h2>
         <Outcome named={latest(named, guests)} picked={latest(guest, guests)}/>
         <footer>
           <button type="button" class="ghost" autofocus on.click={@picked = none}>"Back"</button>
@@ -31,7 +33,7 @@ pub view MatchDialog(id: Text, named: GuestReport, guests: List<GuestReport>, on
       </form>
     } else {
       <div class="stack">
-        <h2>"Who is {named.name}?"</h2>
+        <h2>"Who is {isolated(named.name)}?"</h2>
         <p class="muted">"If they've joined without their own link, pick them here."</p>
         <Picker guests={guests.filter(it => it.can_be_picked)} on.pick={@picked = value}/>
         <div class="row"><button class="end" on.click={on.close()}>"Cancel"</button></div>
@@ -64,25 +66,27 @@ view Picker(guests: List<GuestReport>, on.pick: GuestReport) {
 
 view Outcome(named: GuestReport, picked: GuestReport) {
   live merged = GuestReport { ..picked, invited_as: picked.invited_as + [named.name] }
+  live named_name = isolated(named.name)
+  live picked_name = isolated(picked.name)
 
   if not picked.invited_as.is_empty() {
     <p class="alert warning" role="alert">
-      "{picked.name} is already invited as {locale.list(picked.invited_as)}. "
-      "One person's answers will stand for {locale.list(@merged.invited_as)}."
+      "{@picked_name} is already invited as {locale.list(picked.invited_as.map(isolated))}. "
+      "One person's answers will stand for {locale.list(@merged.invited_as.map(isolated))}."
     </p>
   }
   <ul class="effects">
     <li>"The two rows become one: " <GuestName guest={@merged}/> "."</li>
     <li>
       if picked.is_essential {
-        "{picked.name} stays essential."
+        "{@picked_name} stays essential."
       } else if named.is_essential {
-        "{picked.name} becomes essential, as {named.name} is."
+        "{@picked_name} becomes essential, as {@named_name} is."
       } else {
         "Neither is essential, and that stays so."
       }
     </li>
-    <li>"{picked.name} keeps every answer, and nobody is told."</li>
-    <li>"{named.name}'s unused link stops working. This can't be undone."</li>
+    <li>"{@picked_name} keeps every answer, and nobody is told."</li>
+    <li>"{@named_name}'s unused link stops working. This can't be undone."</li>
   </ul>
 }

@@ -5,6 +5,7 @@ import icons { Icon }
 import router
 import widgets/dialog
 import widgets/menus
+import ../../share/names { isolated }
 import ../../src/gathering { Details }
 import ../../src/gatherings
 import ./answer_by_field { AnswerByField }
@@ -20,7 +21,7 @@ pub view OrganizerMenu(id: Text, details: Details, time_zone: Text, fixed_date_i
     warning = if mails_guests { "Your guests will be mailed that it has been called off. " } else { "" }
     detail = "{warning}It will be gone for all of your guests too. This can't be undone."
     if await dialog.confirm(
-      "Delete {details.title}?",
+      "Delete {isolated(details.title)}?",
       detail,
       accept: "Delete",
       is_destructive: true,

@@ -3,6 +3,7 @@ import icons { Icon }
 import locale
 import widgets/relative_time { RelativeTime }
 import widgets/toasts
+import ../../share/names { isolated }
 import ../../src/board { GuestReport }
 import ../../src/reminders
 import ./invitation_links
@@ -18,7 +19,7 @@ pub view ChaseGuest(id: Text, guest: GuestReport, can_pick_anyone: Bool, on.merg
       <button
         class="link"
         aria-label="Copy {guest.name}'s link"
-        on.click={invitation_links.copy_link(code, "{guest.name}'s link")}
+        on.click={invitation_links.copy_link(code, "{isolated(guest.name)}'s link")}
       >
         "Copy their link"
       </button>
@@ -34,7 +35,7 @@ pub view ChaseGuest(id: Text, guest: GuestReport, can_pick_anyone: Bool, on.merg
       aria-label="Remind {guest.name}"
       on.click={
         await Server.reminders.send(id, guest.id)
-        toasts.show("Reminded {guest.name}.", kind: :success)
+        toasts.show("Reminded {isolated(guest.name)}.", kind: :success)
       }
     >
       "Remind"
@@ -54,7 +55,7 @@ pub view RemindAll(id: Text) {
       match @reminded {
         none => ""
         some([]) => "Nobody was reminded. A guest can be reminded once in 24 hours."
-        some(names) => "Reminded {locale.list(names)}."
+        some(names) => "Reminded {locale.list(names.map(isolated))}."
       }
     </p>
   </div>

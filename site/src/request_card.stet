@@ -2,6 +2,7 @@
 import icons { Icon }
 import locale
 import widgets/toasts
+import ../../share/names { isolated }
 import ../../src/asks
 import ../../src/overview { Request }
 import ./date_parts { DateLeaf, zoned_slot_text }
@@ -11,13 +12,13 @@ pub view RequestCard(id: Text, title: Text, organizer: Text, time_zone: Text, re
     class="card request tone-could_rearrange"
     on.submit={
       await Server.asks.reply(id, request.date_id, form)
-      toasts.show("{organizer} has your reply.", kind: :success)
+      toasts.show("{isolated(organizer)} has your reply.", kind: :success)
     }
   >
     <div class="row">
       <DateLeaf slot={request.slot}/>
       <div class="grow">
-        <p class="muted">"{organizer} asks about {title}"</p>
+        <p class="muted">"{isolated(organizer)} asks about {isolated(title)}"</p>
         day = locale.date(request.slot.day, :month_and_day)
         (before, after) = zoned_slot_text(request.slot, time_zone).cut_text(day)
         <h2>

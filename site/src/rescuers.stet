@@ -3,6 +3,7 @@
 import avatar { Avatar }
 import widgets/dialog
 import widgets/relative_time { RelativeTime }
+import ../../share/names { isolated }
 import ../../src/asks
 import ../../src/board { DateReport, KeyGuest }
 import ../../src/gathering { Answer, Reply }
@@ -18,12 +19,12 @@ pub view Rescuers(id: Text, date: DateReport, is_open: Bool, on.ask: KeyGuest) {
       <Avatar name={guest.name}/>
       if ask.reply is some(reply) {
         <p class="grow">
-          <strong>{guest.name}</strong>" {reply_text(reply, guest.answer)}"
+          <strong>{isolated(guest.name)}</strong>" {reply_text(reply, guest.answer)}"
           if not reply.note.is_blank() { " " <i>"“{reply.note}”"</i> }
         </p>
       } else {
         <p class="grow">
-          "Waiting for " <strong>{guest.name}</strong> " to reply "
+          "Waiting for " <strong>{isolated(guest.name)}</strong> " to reply "
           <span class="muted">"· " <RelativeTime at={ask.sent_at} is_past={true}/></span>
         </p>
         <button
@@ -40,12 +41,12 @@ pub view Rescuers(id: Text, date: DateReport, is_open: Bool, on.ask: KeyGuest) {
     <div class="row rescuer">
       <Avatar name={guest.name}/>
       <p class="grow">
-        "Works if " <strong>{guest.name}</strong> " rearranges. "
+        "Works if " <strong>{isolated(guest.name)}</strong> " rearranges. "
         <span class="muted">
           if guest.is_essential { "They're essential." } else { "They'd complete the turnout." }
         </span>
       </p>
-      <button class="ask" on.click={on.ask(guest)}>"Ask {guest.name}"</button>
+      <button class="ask" on.click={on.ask(guest)}>"Ask {isolated(guest.name)}"</button>
     </div>
   }
 }
@@ -66,7 +67,7 @@ pub view AskDialog(id: Text, date: DateReport, guest: KeyGuest, on.close) {
         on.close()
       }
     >
-      <h2>"Ask {guest.name} to rearrange"</h2>
+      <h2>"Ask {isolated(guest.name)} to rearrange"</h2>
       <p class="muted">
         "They'll see that their yes would make {slot_text(date.slot)} work. No other guest sees this."
       </p>
