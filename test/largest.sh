@@ -1,10 +1,10 @@
 #!/bin/sh
 # Gives the built server a gathering with the most dates and guests allowed, has every date wait on
 # their answers, fixes one, says who a named guest is, and checks that it's all still there after
-# the server is killed.
+# the server is killed. Then one guest is picked for all the rest, and hears of a move and a deletion.
 PYTHONPATH="$(dirname "$0")" exec python3 -B - <<'END'
 import tempfile
-from serving import admin, serving, sign_up
+from serving import admin, logged, serving, sign_up, wait_for
 
 plan = {
     "details": {"title": "é" * 80, "place": "é" * 120, "note": "é" * 500, "min_turnout": 1},
@@ -43,4 +43,17 @@ with tempfile.TemporaryDirectory() as folder:
         assert len(shown["board"]["guests"]) == 100
         meg = shown["board"]["guests"][98]
         assert (meg["name"], meg["invited_as"]) == ("ö" * 100, ["é" * 100])
+
+        for guest in shown["board"]["guests"]:
+            if guest["id"] not in (meg["id"], listed[0]["id"]):
+                call("matching/merge", id=gathering, named_id=guest["id"], picked_id=meg["id"])
+
+        board = call("overview/show", id=gathering)["board"]
+        assert [len(guest["invited_as"]) for guest in board["guests"]] == [0, 99]
+
+        moved = board["details"] | {"place": "ö" * 120}
+        call("gatherings/update", id=gathering, change={"was": board["details"], "now": moved})
+        wait_for(lambda: f"{'é' * 80}: The place has changed" in logged())
+        call("gatherings/delete", id=gathering, fixed_date_id=last_date["id"])
+        wait_for(lambda: f"{'é' * 80}: This gathering has been called off" in logged())
 END
