@@ -18,8 +18,12 @@ pub view OrganizerMenu(id: Text, details: Details, time_zone: Text, fixed_date_i
   action delete() {
     skip if running
 
-    warning = if mails_guests { "Your guests will be mailed that it has been called off. " } else { "" }
-    detail = "{warning}It will be gone for all of your guests too. This can't be undone."
+    detail = if mails_guests {
+      "Your guests will be mailed that it has been called off. This can't be undone."
+    } else {
+      "It will be gone for all of your guests too. This can't be undone."
+    }
+
     if await dialog.confirm(
       "Delete {isolated(details.title)}?",
       detail,
@@ -56,7 +60,10 @@ view DetailsDialog(id: Text, details: Details, time_zone: Text, mails_guests: Bo
       <h2>"Edit the details"</h2>
       <Field label="Name" value={edit @draft.title} required/>
       <div>
-        <Field label="Place (optional)" value={edit @draft.place} aria-describedby={if mails_guests { "place-hint" }}/>
+        <label>
+          "Place (optional)"
+          <input value={edit @draft.place} aria-describedby={if mails_guests { "place-hint" }}/>
+        </label>
         if mails_guests {
           <small id="place-hint" class="muted">"If you change the place, your guests will be mailed."</small>
         }
