@@ -273,6 +273,22 @@ test "news that was dropped unsent holds back no later mail" {
   })
 }
 
+test "news that comes true again while its letter is being looked at isn't lost" {
+  play(() => {
+    Supper { id, ann, .. } = working_supper()
+    simulate(only: [], () => {
+      for move in [Server.fixing.fix(id, friday), Server.fixing.reopen(id, friday)] {
+        ann.send(move)
+      }
+
+      since = checkpoint()
+      ann.send(Server.fixing.fix(id, friday))
+      wait(11m)
+      expect mail_since(since)[1] == "Supper: A date has been fixed"
+    })
+  })
+}
+
 // ## A fixed gathering that's called off or moved
 
 // The text of each mail to Ann, Bo, Cy, Di and Ed.
@@ -390,5 +406,20 @@ test "a move that's waiting isn't mailed to a guest who has gone, or once the pl
     set_peer("smtp", :ok)
     wait(1h)
     expect since.outgoing_calls("MAIL Di@example.com").map(it => it.header("subject")) == expected
+  })
+}
+
+test "a guest who leaves as the gathering is deleted is mailed only if they were too late" {
+  play(() => {
+    Supper { id, ann, di, .. } = fixed_supper()
+    racers = [ann, di]
+    moves = [Server.gatherings.delete(id, Seen.of(some(friday))), Server.invitations.leave(id)]
+    simulate(only: [], () => {
+      since = checkpoint()
+      statuses = tasks.map_index(2, i => racers[i].post_call(moves[i]).status())
+      wait(30s)
+      expect statuses is [200, 200 | 404]
+      expect all_mail(since).map(it => it.size) == [0, 1, 1, Int(statuses[1] == 404), 0]
+    })
   })
 }
