@@ -142,20 +142,15 @@ OldLetters is jobs.Queue {
   Value = Letter
 }
 
-// A gathering's are posted together, so that its repeats come as one mail.
-pub fn post_old_letters() {
-  OldLetters {}.run(
-    database,
-    :exact,
-    _ => (),
-    (_, edit tx, letter, _) => {
-      post(edit tx, letter)
-      while OldLetters {}.first_for(tx, letter.gathering_id) is some(job) {
-        OldLetters {}.cancel(edit tx, job)
-        post(edit tx, job.value)
-      }
-    },
-  )
+pub fn post_old_letters() { OldLetters {}.run(database, :exact, _ => (), post_together) }
+
+// A gathering's are all posted at once, so that its repeats come as one mail.
+fn post_together(edit _db: State, edit tx: Tx, letter: Letter, _: ()) {
+  post(edit tx, letter)
+  while OldLetters {}.first_for(tx, letter.gathering_id) is some(job) {
+    OldLetters {}.cancel(edit tx, job)
+    post(edit tx, job.value)
+  }
 }
 
 // Sends the mail until the server stops. account_mail.stet logs what's wrong with the settings.
