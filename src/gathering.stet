@@ -91,8 +91,9 @@ pub GuestV1 is store.Row
 
 // The name of each named place that this guest has, in the order that they gained them.
 pub fn Guest.invited_as(self) -> List<Text> {
-  claim if @link is some(link) { result.first() == link.name }
-  claim every name in @matched_to { result.has(name) }
+  claim every name: Text {
+    result.has(name) == (@link?.name == name or @matched_to.has(name))
+  }
 
   if @link is some(link) { [link.name] + @matched_to } else { @matched_to }
 }
