@@ -85,7 +85,9 @@ pub view GuestName(guest: GuestReport) {
   live labels = other_names(guest)
 
   <strong>{isolated(guest.name)}</strong>
-  if not @labels.is_empty() { <span class="muted">" (invited as {locale.list(@labels)})"</span> }
+  if not @labels.is_empty() {
+    <span class="muted">" (invited as {locale.list(@labels)})"</span>
+  }
 }
 
 // The names that a guest was invited under, without repeats or their own.

@@ -11,7 +11,13 @@ import ../../src/gatherings
 import ./answer_by_field { AnswerByField }
 import ./layout { Field }
 
-pub view OrganizerMenu(id: Text, details: Details, time_zone: Text, fixed_date_id: Int?, mails_guests: Bool) {
+pub view OrganizerMenu(
+  id: Text,
+  details: Details,
+  time_zone: Text,
+  fixed_date_id: Int?,
+  mails_guests: Bool,
+) {
   live decision = calls.deciding_on(fixed_date_id)
   var is_editing = false
 
@@ -41,7 +47,13 @@ pub view OrganizerMenu(id: Text, details: Details, time_zone: Text, fixed_date_i
     <menus.MenuItem on.click={delete()}>"Delete this gathering"</menus.MenuItem>
   </menus.Menu>
   if @is_editing {
-    <DetailsDialog id={id} details={details} time_zone={time_zone} mails_guests={mails_guests} on.close={@is_editing = false}/>
+    <DetailsDialog
+      id={id}
+      details={details}
+      time_zone={time_zone}
+      mails_guests={mails_guests}
+      on.close={@is_editing = false}
+    />
   }
 }
 
@@ -65,7 +77,9 @@ view DetailsDialog(id: Text, details: Details, time_zone: Text, mails_guests: Bo
           <input value={edit @draft.place} aria-describedby={if mails_guests { "place-hint" }}/>
         </label>
         if mails_guests {
-          <small id="place-hint" class="muted">"If you change the place, your guests will be mailed."</small>
+          <small id="place-hint" class="muted">
+            "If you change the place, your guests will be mailed."
+          </small>
         }
       </div>
       <label>
