@@ -88,7 +88,7 @@ test "a guest who plans to turn up is mailed whenever that plan ends or changes"
     for _ in 0..rng.below(25) {
       (since, before) = (checkpoint(), copy expected)
       take_step(edit rng, edit expected, edit codes, clients, id)
-      wait(11m)
+      wait(11m, jumps: 10)
       for person in Person.all {
         (was, next) = (before.appointment_of(person), expected.appointment_of(person))
         subjects = subjects_for(person, since)
@@ -140,13 +140,13 @@ test "whatever the relay does, news is paced, repeats come as one, and none is l
       if news_for_guests(before, expected) is some(subject) { latest[subject] = moment }
       latest.retain((subject, _) => still_holds(subject, expected))
       stayers.retain(person => expected.place_of(person) is not none)
-      wait(pick(edit rng, [1s, 20s, 3m, 10m]))
+      wait(pick(edit rng, [1s, 20s, 3m, 11m]), jumps: 10)
     }
 
     wait(2m)  // for any mail that's on its way
     after_last_step = checkpoint()
     set_peer("smtp", :ok, optional: true)
-    for _ in 0..4 { wait(10m) }
+    wait(40m, jumps: 40)
     for person in Person.all {
       expect most_repeats(subjects_for(person, after_last_step)) <= 1
       var last_at = Map<Text, Int>()
