@@ -1,22 +1,23 @@
 // Berlin is an hour ahead of UTC until March 28, and two from then on.
 import calls { Edit, Seen }
-import server/scenarios { Checkpoint, TestClient, checkpoint, kill, set_peer, start, wait }
+import server/scenarios { TestClient, checkpoint, kill, set_peer, start, wait }
 import ./answers
-import ./cast { Reunion, board_of, march, refusal, start_reunion, supper_plan }
+import ./cast { Reunion, board_of, march, refusal, start_reunion, supper_plan, waiting_for_you }
 import ./fixing
 import ./gathering { Details }
 import ./gatherings { Plan }
 import ./guests { NewGuest }
 import ./invitations
+import ./mailbag { mail_since }
 import ./main { play }
 import ./overview
-import ./reminders { reminded_since, reminder_of, reminding }
+import ./reminders { reminder_of, reminding }
 
 with scenarios
 
-// Waits for a day of March, and a time in UTC.
+// Waits for a day of March, and a time in UTC. Ten seconds past the minute, its mail has gone.
 fn wait_until(day: Int, clock: Str) {
-  moment = time.parse("{march(day).day}T{clock}:00Z") else panic("no such time")
+  moment = time.parse("{march(day).day}T{clock}Z") else panic("no such time")
   wait(Duration.from_ms(moment.ms() - checkpoint().at))
 }
 
@@ -39,11 +40,6 @@ fn reunion_waiting_for_al() -> Reunion {
   reunion
 }
 
-fn subjects_for_oz(since: Checkpoint) -> List<Text> {
-  wait(10s)
-  since.outgoing_calls("MAIL Oz@example.com").map(it => it.header("subject"))
-}
-
 const overdue = "The answer-by day has ended with answers missing"
 
 test "the day reminds those who can be at 09:00, tells the organizer at its end, and closes nothing" {
@@ -53,26 +49,29 @@ test "the day reminds those who can be at 09:00, tells the organizer at its end,
     for guest in [bea, cal] { guest.send(Server.answers.set(id, 1, :yes)) }
     expect choosing(reunion, 3, by: al) == "Only the organizer can do that."
     expect choosing(reunion, 3) == ""
-    wait_until(2, "19:00")
+    wait_until(2, "19:00:00")
     expect reminding(oz, id, "Eve") == ""
     wait(10s)
 
     (since, before) = (checkpoint(), board_of(oz, id).dates)
-    wait_until(3, "07:59")
-    expect reminded_since(since).is_empty() and reminder_of(al, id) is none
-    wait_until(3, "08:00")
-    expect reminded_since(since) == ["Al"] and reminder_of(al, id) == 1
+    wait_until(3, "07:59:10")
+    expect mail_since(since).about(waiting_for_you).is_empty()
+    expect reminder_of(al, id) is none
+    wait_until(3, "08:00:10")
+    expect mail_since(since).about(waiting_for_you).recipients() == ["Al"]
+    expect reminder_of(al, id) == 1
     expect al.send(Server.overview.show(id)) == eve.send(Server.overview.show(id))
-    wait_until(3, "22:59")
-    expect subjects_for_oz(since).is_empty()
-    wait_until(3, "23:00")
-    expect subjects_for_oz(since) == [overdue]
+    wait_until(3, "22:59:10")
+    expect mail_since(since).to("Oz").is_empty()
+    wait_until(3, "23:00:10")
+    expect mail_since(since).to("Oz").subjects() == [overdue]
     expect choosing(reunion, 2) == "That answer-by day is already over."
 
     details = board_of(oz, id).details
     _ = oz.send(Server.gatherings.update(id, Edit.of(details, Details { ..details, title: "Do" })))
-    wait_until(6, "12:00")
-    expect subjects_for_oz(since) == [overdue] and reminded_since(since) == ["Al"]
+    wait_until(6, "12:00:10")
+    expect mail_since(since).to("Oz").subjects() == [overdue]
+    expect mail_since(since).about(waiting_for_you).recipients() == ["Al"]
     expect board_of(oz, id).dates == before
     al.send(Server.answers.set(id, 1, :yes))
     expect board_of(oz, id).dates[0].turnout == 3
@@ -83,13 +82,15 @@ test "a server that was down reminds when it's back, unless the day is over" {
   play(() => {
     _ = reunion_waiting_for_al()
     (since, is_back_in_time) = (checkpoint(), each(true, false))
-    wait_until(3, "07:00")
+    wait_until(3, "07:00:00")
     kill()
     wait(if is_back_in_time { 3h } else { 16h })
     for _ in 0..2 {
       start([])
-      expect reminded_since(since) == if is_back_in_time { ["Al"] } else { [] }
-      expect subjects_for_oz(since) == if is_back_in_time { [] } else { [overdue] }
+      wait(20s)
+      expect mail_since(since).about(waiting_for_you).recipients()
+        == if is_back_in_time { ["Al"] } else { [] }
+      expect mail_since(since).to("Oz").subjects() == if is_back_in_time { [] } else { [overdue] }
       kill()
     }
   })
@@ -99,12 +100,12 @@ test "a day that's moved sends nothing until the new one" {
   play(() => {
     reunion = reunion_waiting_for_al()
     since = checkpoint()
-    wait_until(2, "12:00")
+    wait_until(2, "12:00:00")
     expect choosing(reunion, 5) == ""
-    wait_until(5, "07:59")
-    expect since.outgoing_calls("MAIL").is_empty()
-    wait_until(5, "08:00")
-    expect reminded_since(since) == ["Al"]
+    wait_until(5, "07:59:00")
+    expect mail_since(since).is_empty()
+    wait_until(5, "08:00:10")
+    expect mail_since(since).about(waiting_for_you).recipients() == ["Al"]
   })
 }
 
@@ -112,7 +113,7 @@ test "the day sends nothing if it's cleared, a date is fixed, all have answered 
   play(() => {
     reunion = reunion_waiting_for_al()
     Reunion { id, oz, al, .. } = reunion
-    wait_until(2, "12:00")
+    wait_until(2, "12:00:00")
     match each("cleared", "fixed", "answered", "left", "deleted") {
       "cleared" => { expect choosing(reunion, none) == "" }
       "fixed" => oz.send(Server.fixing.fix(id, 1))
@@ -123,8 +124,8 @@ test "the day sends nothing if it's cleared, a date is fixed, all have answered 
 
     wait(10s)
     since = checkpoint()
-    wait_until(4, "12:00")
-    expect since.outgoing_calls("MAIL").is_empty()
+    wait_until(4, "12:00:00")
+    expect mail_since(since).is_empty()
   })
 }
 
@@ -132,10 +133,11 @@ test "a day that's chosen after its 09:00 reminds nobody, and can be chosen unti
   play(() => {
     reunion = reunion_waiting_for_al()
     since = checkpoint()
-    wait_until(2, each("08:01", "22:59"))
+    wait_until(2, each("08:01:00", "22:59:00"))
     expect choosing(reunion, 2) == ""
-    wait_until(2, "23:00")
-    expect subjects_for_oz(since) == [overdue] and reminded_since(since).is_empty()
+    wait_until(2, "23:00:10")
+    expect mail_since(since).to("Oz").subjects() == [overdue]
+    expect mail_since(since).about(waiting_for_you).is_empty()
     expect choosing(reunion, none) == "" and choosing(reunion, 2) != ""
   })
 }
@@ -144,14 +146,16 @@ test "a day that's put off by one reminds again, though its first reminders went
   play(() => {
     reunion = reunion_waiting_for_al()
     since = checkpoint()
-    wait_until(3, "07:59")
+    wait_until(3, "07:59:00")
     kill()
     wait(80s)
     start([])
-    expect reminded_since(since) == ["Al"] and choosing(reunion, 4) == ""
-    wait_until(4, "07:59")
+    wait(10s)
+    expect mail_since(since).about(waiting_for_you).recipients() == ["Al"]
+    expect choosing(reunion, 4) == ""
+    wait_until(4, "07:59:00")
     wait(2m)
-    expect reminded_since(since) == ["Al", "Al"]
+    expect mail_since(since).about(waiting_for_you).recipients() == ["Al", "Al"]
   })
 }
 
@@ -167,22 +171,22 @@ test "a plan's day goes by summer time, and waits for a guest who hasn't joined"
 
     _ = al.send(Server.invitations.accept(board_of(oz, id).group_code))
     since = checkpoint()
-    wait_until(28, "06:59")
-    expect reminded_since(since).is_empty()
-    wait_until(28, "07:00")
-    expect reminded_since(since) == ["Al"]
+    wait_until(28, "06:59:10")
+    expect mail_since(since).about(waiting_for_you).is_empty()
+    wait_until(28, "07:00:10")
+    expect mail_since(since).about(waiting_for_you).recipients() == ["Al"]
     al.send(Server.answers.set(id, 1, :no))
-    wait_until(28, "21:59")
-    expect subjects_for_oz(since).is_empty()
-    wait_until(28, "22:00")
-    expect subjects_for_oz(since) == [overdue]
+    wait_until(28, "21:59:10")
+    expect mail_since(since).to("Oz").is_empty()
+    wait_until(28, "22:00:10")
+    expect mail_since(since).to("Oz").subjects() == [overdue]
   })
 }
 
 test "the organizer's mail isn't sent if the answers come, or the day is put off, while it waits" {
   play(() => {
     reunion = reunion_waiting_for_al()
-    wait_until(3, "22:59")
+    wait_until(3, "22:59:00")
     set_peer("smtp", :down)
     wait(2m)
     (since, change) = (checkpoint(), each("nothing", "answered", "put off", "cleared"))
@@ -191,6 +195,6 @@ test "the organizer's mail isn't sent if the answers come, or the day is put off
     if change == "cleared" { expect choosing(reunion, none) == "" }
     set_peer("smtp", :ok)
     wait(30m)
-    expect subjects_for_oz(since) == if change == "nothing" { [overdue] } else { [] }
+    expect mail_since(since).to("Oz").subjects() == if change == "nothing" { [overdue] } else { [] }
   })
 }

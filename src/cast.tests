@@ -145,6 +145,9 @@ pub fn party_plan() -> Plan {
   }
 }
 
+// The subject of a reminder's mail.
+pub const waiting_for_you = "The organizer is waiting for your answers"
+
 // What the person is told when the call is refused, or "" if it isn't.
 pub fn refusal<T: Owned>(person: TestClient, call: ExportCall<T>) -> Text {
   _ = person.send(call) catch error { return error.message }

@@ -11,6 +11,7 @@ import ./fixing
 import ./guests { NewGuest }
 import ./home { Summary }
 import ./invitations
+import ./mailbag { mail_since }
 import ./main { play }
 import ./overview { Overview }
 import ./reminders { reminder_of, reminding }
@@ -53,7 +54,7 @@ test "two rows become one, the dates are regrouped, and no guest can tell" {
     expect reports[1].rescuers.map(it => it.name) == ["Meg"]
     expect screens(meg, id) == megs_screens and screens(al, id) == als_screens
     wait(30m)
-    expect since.outgoing_calls("MAIL").is_empty()
+    expect mail_since(since).is_empty()
     oz.send(Server.fixing.fix(id, friday))
   })
 }
@@ -193,8 +194,7 @@ test "it works while a date is fixed, and the only mail is about the fixing" {
     expect oz.send(Server.overview.show(id)).fixed?.coming == some(["Meg", "Al", "Bea"])
     expect guest_named(oz, id, "Bea").invited_as == ["Uncle Bo"]
     wait(30m)
-    expect since.outgoing_calls("MAIL").map(it => it.header("subject"))
-      == List.filled(3, "A date has been fixed")
+    expect mail_since(since).subjects() == List.filled(3, "A date has been fixed")
   })
 }
 

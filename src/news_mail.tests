@@ -1,8 +1,6 @@
 import calls { Edit, Seen }
 import tasks
-import server/scenarios {
-  Checkpoint, becomes_true, checkpoint, kill, last_as_reply, set_peer, start, wait,
-}
+import server/scenarios { becomes_true, checkpoint, kill, set_peer, start, wait }
 import ./answers
 import ./asks
 import ./cast {
@@ -15,30 +13,26 @@ import ./gathering { Answer, Details }
 import ./gatherings
 import ./guests
 import ./invitations
+import ./mailbag { Mailbag, mail_since }
 import ./main { play }
 import ./overview
 
 with scenarios
-
-// The first line of the newest mail to each of Ann, Bo, Cy and Di, or "" if they've had none.
-fn mail_since(since: Checkpoint) -> List<Text> {
-  wait(30s)
-  ["Ann", "Bo", "Cy", "Di"].map(name => {
-    sent = since.outgoing_calls("MAIL {name}@example.com")
-    if sent.is_empty() { Text("") } else { Text(last_as_reply(sent).body.lines()[0]) }
-  })
-}
 
 test "a request is mailed to that guest alone, and their reply to the organizer" {
   play(() => {
     Supper { id, ann, bo, .. } = nearly_working_supper()
     before_asking = checkpoint()
     ann.send(Server.asks.send(id, friday, bo_id, ""))
-    expect mail_since(before_asking) == ["", "Supper: Could you rearrange?", "", ""]
+    wait(30s)
+    expect mail_since(before_asking).recipients() == ["Bo"]
+    expect mail_since(before_asking).first_lines() == ["Supper: Could you rearrange?"]
 
     before_replying = checkpoint()
     bo.send(each(Server.asks.reply(id, friday, true, ""), Server.answers.set(id, friday, :no)))
-    expect mail_since(before_replying) == ["Supper: Your request has a reply", "", "", ""]
+    wait(30s)
+    expect mail_since(before_replying).recipients() == ["Ann"]
+    expect mail_since(before_replying).first_lines() == ["Supper: Your request has a reply"]
   })
 }
 
@@ -48,8 +42,8 @@ test "a mail has only the gathering's name, the kind of news and a link" {
     since = checkpoint()
     ann.send(Server.asks.send(id, friday, bo_id, "Just between us."))
     wait(30s)
-    expect last_as_reply(since.outgoing_calls("MAIL Bo@example.com")).body.lines()
-      == ["Supper: Could you rearrange?", "", "https://app.example/gatherings/{id}"]
+    expect mail_since(since).to("Bo").texts()
+      == ["Supper: Could you rearrange?\n\nhttps://app.example/gatherings/{id}"]
   })
 }
 
@@ -60,9 +54,12 @@ test "fixing and reopening are mailed to each guest who hasn't left" {
     since = checkpoint()
     ann.send(Server.fixing.fix(id, friday))
     fixed = "Supper: A date has been fixed"
-    expect mail_since(since) == ["", fixed, fixed, ""]
+    wait(30s)
+    expect mail_since(since).recipients() == ["Bo", "Cy"]
+    expect mail_since(since).first_lines() == [fixed, fixed]
     ann.send(Server.fixing.reopen(id, friday))
-    expect mail_since(since)[1] == "Supper: The date is open again"
+    wait(30s)
+    expect mail_since(since).to("Bo").first_lines() == [fixed, "Supper: The date is open again"]
   })
 }
 
@@ -72,9 +69,12 @@ test "the organizer is mailed if a guest stops the fixed date from working" {
     ann.send(Server.fixing.fix(id, friday))
     since = checkpoint()
     di.send(Server.answers.set(id, friday, :no))
-    expect mail_since(since)[0] == ""
+    wait(30s)
+    expect mail_since(since).to("Ann").is_empty()
     bo.send(each(Server.answers.set(id, friday, :no), Server.invitations.leave(id)))
-    expect mail_since(since)[0] == "Supper: The fixed date has stopped working"
+    wait(30s)
+    expect mail_since(since).to("Ann").first_lines()
+      == ["Supper: The fixed date has stopped working"]
   })
 }
 
@@ -85,11 +85,13 @@ test "if a guest backs out as the date is fixed, the organizer is either refused
     moves = [Server.fixing.fix(id, friday), Server.answers.set(id, friday, :no)]
     statuses =
       simulate(only: [], () => tasks.map_index(2, i => racers[i].post_call(moves[i]).status()))
-    (fixed_id, warning) = (ann.send(Server.overview.show(id)).fixed?.id, copy mail_since(since)[0])
+    fixed_id = ann.send(Server.overview.show(id)).fixed?.id
+    wait(30s)
+    warnings = mail_since(since).to("Ann").first_lines()
     if statuses == [200, 200] {
-      expect fixed_id == friday and warning == "Supper: The fixed date has stopped working"
+      expect fixed_id == friday and warnings == ["Supper: The fixed date has stopped working"]
     } else {
-      expect statuses == [400, 200] and fixed_id is none and warning == ""
+      expect statuses == [400, 200] and fixed_id is none and warnings.is_empty()
     }
   })
 }
@@ -99,9 +101,11 @@ test "guests are mailed about a date only if it's new" {
     Supper { id, ann, .. } = working_supper()
     since = checkpoint()
     ann.send(Server.dates.add(id, [march(5)]))
-    expect mail_since(since)[1] == ""
+    wait(30s)
+    expect mail_since(since).to("Bo").is_empty()
     ann.send(Server.dates.add(id, [march(9)]))
-    expect mail_since(since)[1] == "Supper: There are new dates to answer"
+    wait(30s)
+    expect mail_since(since).to("Bo").first_lines() == ["Supper: There are new dates to answer"]
   })
 }
 
@@ -117,7 +121,7 @@ test "a guest who keeps backing out doesn't flood the organizer" {
     }
 
     wait(30m)
-    expect since.outgoing_calls("MAIL Ann@example.com").size == 1
+    expect mail_since(since).to("Ann").mails.size == 1
   })
 }
 
@@ -134,10 +138,11 @@ test "a repeat is mailed when its pause ends, even after a crash, if it's still 
     if is_withdrawn { ann.send(withdrawing) }
     kill()
     start([])
-    wait(8m)
-    expect mail_since(since)[1] == ""
-    wait(1m)
-    expect mail_since(since)[1] == if is_withdrawn { "" } else { "Supper: Could you rearrange?" }
+    wait(8m + 30s)
+    expect mail_since(since).to("Bo").is_empty()
+    wait(1m + 30s)
+    expect mail_since(since).to("Bo").first_lines()
+      == if is_withdrawn { [] } else { ["Supper: Could you rearrange?"] }
   })
 }
 
@@ -149,13 +154,8 @@ test "one gathering's news doesn't hold back another's" {
     since = checkpoint()
     for gathering_id in [id, other_id] { ann.send(Server.dates.add(gathering_id, [march(9)])) }
     wait(30s)
-    expect since.outgoing_calls("MAIL Bo@example.com").size == 2
+    expect mail_since(since).to("Bo").mails.size == 2
   })
-}
-
-fn subjects_for_ann(since: Checkpoint) -> List<Text> {
-  wait(30s)
-  since.outgoing_calls("MAIL Ann@example.com").map(it => it.header("subject"))
 }
 
 test "the organizer is mailed when the first date works, unless a reply has told them" {
@@ -166,10 +166,12 @@ test "the organizer is mailed when the first date works, unless a reply has told
     if was_asked { ann.send(Server.asks.send(id, friday, bo_id, "")) }
     bo.send(Server.answers.set(id, friday, :yes))
     expected = if was_asked { "Your request has a reply" } else { "A date works now" }
-    expect subjects_for_ann(since) == [expected]
+    wait(30s)
+    expect mail_since(since).to("Ann").subjects() == [expected]
     wait(1h)
     bo.send(Server.answers.set(id, saturday, :yes))
-    expect subjects_for_ann(since) == [expected]
+    wait(30s)
+    expect mail_since(since).to("Ann").subjects() == [expected]
   })
 }
 
@@ -179,7 +181,8 @@ test "a date that worked but has passed doesn't hold back that mail" {
     wait(24h * 5)
     since = checkpoint()
     for guest in [bo, cy] { guest.send(Server.answers.set(id, saturday, :yes)) }
-    expect subjects_for_ann(since) == ["A date works now"]
+    wait(30s)
+    expect mail_since(since).to("Ann").subjects() == ["A date works now"]
   })
 }
 
@@ -192,20 +195,17 @@ test "that a date works again is mailed after a pause, if it still does and isn'
     change = each("nothing", "backed out", "fixed")
     if change == "backed out" { bo.send(Server.answers.set(id, friday, :no)) }
     if change == "fixed" { ann.send(Server.fixing.fix(id, friday)) }
-    wait(8m)
-    expect subjects_for_ann(since).is_empty()
+    wait(8m + 30s)
+    expect mail_since(since).to("Ann").is_empty()
     wait(30m)
-    expect subjects_for_ann(since) == if change == "nothing" { ["A date works now"] } else { [] }
+    expect mail_since(since).to("Ann").subjects()
+      == if change == "nothing" { ["A date works now"] } else { [] }
   })
 }
 
 // ## Outages
 
-fn times_for_meg(since: Checkpoint) -> List<Int> {
-  sent = since.outgoing_calls("MAIL Meg@example.com")
-  expect sent.all(it => it.header("subject") == "There are new dates to answer")
-  sent.map(it => it.at)
-}
+const new_dates = "There are new dates to answer"
 
 test "news that waited out an outage comes as one mail, and the next is ten minutes after that" {
   play(() => {
@@ -218,13 +218,13 @@ test "news that waited out an outage comes as one mail, and the next is ten minu
 
     (since, adds_seventh) = (checkpoint(), each(false, true))
     set_peer("smtp", :ok)
-    expect becomes_true(15m, () => not times_for_meg(since).is_empty())
+    expect becomes_true(15m, () => not mail_since(since).to("Meg").is_empty())
     wait(2m)
     if adds_seventh { oz.send(Server.dates.add(id, [march(16)])) }
     wait(1h)
-    times = times_for_meg(since)
-    expect times.size == 1 + Int(adds_seventh)
-    if times is [first, second] { expect second - first >= 10m.ms() }
+    megs = mail_since(since).to("Meg")
+    expect megs.subjects() == List<Text>.filled(1 + Int(adds_seventh), new_dates)
+    if megs.mails is [first, second] { expect second.sent_at - first.sent_at >= 10m.ms() }
   })
 }
 
@@ -238,7 +238,9 @@ test "news that comes while a mail is on its way has a mail of its own, after th
     }
 
     for _ in 0..3 { wait(10m) }
-    expect times_for_meg(since) is [first, second] and second - first >= 10m.ms()
+    megs = mail_since(since).to("Meg")
+    expect megs.subjects() == [new_dates, new_dates]
+    expect megs.mails[1].sent_at - megs.mails[0].sent_at >= 10m.ms()
   })
 }
 
@@ -254,7 +256,7 @@ test "a repeat isn't given up along with the letter that it waited behind" {
     since = checkpoint()
     set_peer("smtp", :ok)
     wait(1h)
-    expect times_for_meg(since).size == 1
+    expect mail_since(since).to("Meg").subjects() == [new_dates]
   })
 }
 
@@ -269,7 +271,8 @@ test "news that was dropped unsent holds back no later mail" {
     wait(1m)
     since = checkpoint()
     ann.send(Server.fixing.fix(id, friday))
-    expect mail_since(since)[1] == "Supper: A date has been fixed"
+    wait(30s)
+    expect mail_since(since).to("Bo").first_lines() == ["Supper: A date has been fixed"]
   })
 }
 
@@ -283,22 +286,19 @@ test "news that comes true again while its letter is being looked at isn't lost"
 
       since = checkpoint()
       ann.send(Server.fixing.fix(id, friday))
-      wait(11m)
-      expect mail_since(since)[1] == "Supper: A date has been fixed"
+      wait(11m + 30s)
+      expect mail_since(since).to("Bo").first_lines().last() == "Supper: A date has been fixed"
     })
   })
 }
 
 // ## A fixed gathering that's called off or moved
 
-// The text of each mail to Ann, Bo, Cy, Di and Ed.
-fn all_mail(since: Checkpoint) -> List<List<Text>> {
-  ["Ann", "Bo", "Cy", "Di", "Ed"].map(
-    name => since.outgoing_calls("MAIL {name}@example.com").map(it => it.body.lines().join("\n"))
-  )
+// Bo, Cy and Di have each had just these texts, and nobody else has had any.
+fn expect_each_guest_got(bag: Mailbag, texts: [Text]) {
+  for name in ["Bo", "Cy", "Di"] { expect bag.to(name).texts() == texts }
+  expect bag.mails.size == 3 * texts.size
 }
-
-fn to_each_guest(texts: List<Text>) -> List<List<Text>> { [[], texts, texts, texts, []] }
 
 fn change_details(supper: Supper, change: fn(edit Details)) {
   shown = board_of(supper.ann, supper.id).details
@@ -327,7 +327,7 @@ test "deleting a fixed gathering tells each guest once, even across an outage an
     }
 
     wait(1h)
-    expect all_mail(since) == to_each_guest(["Supper: This gathering has been called off"])
+    expect_each_guest_got(mail_since(since), ["Supper: This gathering has been called off"])
   })
 }
 
@@ -341,9 +341,9 @@ test "a new place is mailed without its name, and more changes come as one mail 
     }
 
     wait(3m + 59s)
-    expect all_mail(since) == to_each_guest([copy moved])
+    expect_each_guest_got(mail_since(since), [copy moved])
     wait(1h)
-    expect all_mail(since) == to_each_guest([copy moved, moved])
+    expect_each_guest_got(mail_since(since), [copy moved, moved])
   })
 }
 
@@ -358,7 +358,7 @@ test "no other detail is mailed" {
     })
 
     wait(1h)
-    expect all_mail(since) == to_each_guest([])
+    expect mail_since(since).is_empty()
   })
 }
 
@@ -373,7 +373,7 @@ test "nobody is told of a move or a deletion once the date has passed or been re
     shown_id = supper.ann.send(Server.overview.show(supper.id)).fixed?.id
     supper.ann.send(Server.gatherings.delete(supper.id, Seen.of(shown_id)))
     wait(1h)
-    expect all_mail(since) == to_each_guest([])
+    expect mail_since(since).is_empty()
   })
 }
 
@@ -405,7 +405,7 @@ test "a move that's waiting isn't mailed to a guest who has gone, or once the pl
 
     set_peer("smtp", :ok)
     wait(1h)
-    expect since.outgoing_calls("MAIL Di@example.com").map(it => it.header("subject")) == expected
+    expect mail_since(since).to("Di").subjects() == expected
   })
 }
 
@@ -419,7 +419,8 @@ test "a guest who leaves as the gathering is deleted is mailed only if they were
       statuses = tasks.map_index(2, i => racers[i].post_call(moves[i]).status())
       wait(30s)
       expect statuses is [200, 200 | 404]
-      expect all_mail(since).map(it => it.size) == [0, 1, 1, Int(statuses[1] == 404), 0]
+      expect mail_since(since).recipients()
+        == if statuses[1] == 404 { ["Bo", "Cy", "Di"] } else { ["Bo", "Cy"] }
     })
   })
 }

@@ -1,13 +1,14 @@
 import tasks
-import server/scenarios { Checkpoint, TestClient, checkpoint, kill, last_as_reply, start, wait }
+import server/scenarios { TestClient, checkpoint, kill, start, wait }
 import ./account
 import ./answers
-import ./cast { Reunion, april, board_of, guest_named, refusal, start_reunion }
+import ./cast { Reunion, april, board_of, guest_named, refusal, start_reunion, waiting_for_you }
 import ./dates
 import ./fixing
 import ./guests { NewGuest }
 import ./home
 import ./invitations
+import ./mailbag { mail_since }
 import ./main { play }
 import ./overview
 
@@ -20,18 +21,6 @@ pub fn reminder_of(person: TestClient, id: Str) -> Int? {
   shown
 }
 
-// The names of those who've been mailed a reminder, once for each mail.
-pub fn reminded_since(since: Checkpoint) -> List<Text> {
-  wait(10s)
-  names: List<Text> = ["Oz", "Eve", "Al", "Bea", "Cal"]
-  names.flat_map(name => {
-    sent = since.outgoing_calls("MAIL {name}@example.com")
-    List.filled(sent.count(it => it.header("subject") == waiting_for_you), name)
-  })
-}
-
-const waiting_for_you = "The organizer is waiting for your answers"
-
 pub fn reminding(oz: TestClient, id: Str, name: Str) -> Text {
   refusal(oz, Server.reminders.send(id, guest_named(oz, id, name).id))
 }
@@ -40,9 +29,11 @@ test "a reminder counts down with the answers, and there's no other for 24 hours
   play(() => {
     Reunion { id, oz, eve, al, .. } = start_reunion()
     (since, unreminded) = (checkpoint(), al.send(Server.overview.show(id)))
-    expect reminding(oz, id, "Eve") == "" and reminded_since(since) == ["Eve"]
-    expect last_as_reply(since.outgoing_calls("MAIL Eve@example.com")).body.lines()
-      == ["Reunion: {waiting_for_you}", "", "https://app.example/gatherings/{id}"]
+    expect reminding(oz, id, "Eve") == ""
+    wait(10s)
+    expect mail_since(since).about(waiting_for_you).recipients() == ["Eve"]
+    expect mail_since(since).texts()
+      == ["Reunion: {waiting_for_you}\n\nhttps://app.example/gatherings/{id}"]
     expect reminder_of(eve, id) == 3 and reminder_of(al, id) is none
     expect al.send(Server.overview.show(id)) == unreminded
 
@@ -59,7 +50,8 @@ test "a reminder counts down with the answers, and there's no other for 24 hours
     expect reminding(oz, id, "Eve") == "Eve was reminded less than 24 hours ago."
     wait(1m)
     expect reminding(oz, id, "Eve") == "" and reminder_of(eve, id) == 1
-    expect reminded_since(since) == ["Eve", "Eve"]
+    wait(10s)
+    expect mail_since(since).about(waiting_for_you).recipients() == ["Eve", "Eve"]
   })
 }
 
@@ -98,7 +90,9 @@ test "reminding all skips whoever can't be, and reminding one of those says why"
       "Dot hasn't joined yet. Send them their link instead.",
     ]
     expect refusal(oz, Server.reminders.send(id, 99)) == "That guest is no longer on the list."
-    expect oz.send(Server.reminders.send_to_all(id)).is_empty() and reminded_since(since) == ["Al"]
+    expect oz.send(Server.reminders.send_to_all(id)).is_empty()
+    wait(10s)
+    expect mail_since(since).about(waiting_for_you).recipients() == ["Al"]
   })
 }
 
@@ -124,7 +118,9 @@ test "a reminder is put aside while a date is fixed" {
     expect reminder_of(cal, id) is none
     expect reminding(oz, id, "Cal") == "The date has already been fixed."
     oz.send(Server.fixing.reopen(id, 1))
-    expect reminder_of(cal, id) == 2 and reminded_since(since).is_empty()
+    expect reminder_of(cal, id) == 2
+    wait(10s)
+    expect mail_since(since).about(waiting_for_you).is_empty()
   })
 }
 
@@ -150,7 +146,8 @@ test "reminders that are sent at the same moment reach each guest once" {
     replies = simulate(only: [], () => tasks.map(calls, call => call.send()))
     expect replies[1..].all(reply => reply.status() == 200)
     expect Int(replies[0].status() == 200) + replies[1..].count(it => it.contains("Eve")) == 1
-    expect reminded_since(since) == ["Eve", "Al", "Bea", "Cal"]
+    wait(10s)
+    expect mail_since(since).about(waiting_for_you).recipients() == ["Al", "Bea", "Cal", "Eve"]
   })
 }
 
@@ -167,6 +164,6 @@ test "a reminder that waits for the relay is mailed once, and only if it still s
     since = checkpoint()
     scenarios.set_peer("smtp", :ok)
     wait(30m)
-    expect reminded_since(since) == ["Bea", "Cal"]
+    expect mail_since(since).about(waiting_for_you).recipients() == ["Bea", "Cal"]
   })
 }

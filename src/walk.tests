@@ -18,9 +18,10 @@ import ./gatherings
 import ./guests { NewGuest }
 import ./home { Progress }
 import ./invitations
+import ./mailbag { mail_since }
 import ./main { play }
 import ./matching
-import ./model { Model, Person, Place, Request, Step }
+import ./model { Model, Person, Place, Request, Step, name_of }
 import ./overview
 import ./reminders
 
@@ -45,7 +46,10 @@ test "the server agrees with a plain model" (seed: u64) with scenarios {
       for reader in Person.all { compare_screens(clients[Int(reader)], reader, id, expected) }
     }
 
-    expect subjects_for(:ann, since).count(it => it.starts_with("The answer-by day has ended"))
+    expect mail_since(since)
+        .to("Ann")
+        .subjects()
+        .count(it => it.starts_with("The answer-by day has ended"))
       == expected.overdue_mails
   })
 }
@@ -64,13 +68,21 @@ test "nobody is mailed the same news twice in ten minutes, and the last word is 
       wait(8s)
     }
 
-    for person in Person.all { expect most_repeats(subjects_for(person, since)) <= 1 }
+    for person in Person.all {
+      expect most_repeats(mail_since(since).to(name_of(person)).subjects()) <= 1
+    }
+
     wait(30m)
-    for person in Person.all { expect most_repeats(subjects_for(person, since)) <= 2 }
+    for person in Person.all {
+      expect most_repeats(mail_since(since).to(name_of(person)).subjects()) <= 2
+    }
 
     (fixed, reopened) = ("A date has been fixed", "The date is open again")
     for person in stayers {
-      last_word = copy subjects_for(person, since).last_where(it => it == fixed or it == reopened)
+      last_word = copy mail_since(since)
+        .to(name_of(person))
+        .subjects()
+        .last_where(it => it == fixed or it == reopened)
       expect (last_word == fixed) == (expected.fixed_id is not none)
     }
   })
@@ -91,7 +103,7 @@ test "a guest who plans to turn up is mailed whenever that plan ends or changes"
       wait(11m, jumps: 10)
       for person in Person.all {
         (was, next) = (before.appointment_of(person), expected.appointment_of(person))
-        subjects = subjects_for(person, since)
+        subjects = mail_since(since).to(name_of(person)).subjects()
         if was is not none and next != was and expected.place_of(person) is not none {
           expect subjects.size == 1
         }
@@ -110,7 +122,7 @@ test "a guest who plans to turn up is mailed whenever that plan ends or changes"
     ann.send(Server.gatherings.delete(id, Seen.of(expected.fixed_id)))
     wait(30m)
     for person in Person.all {
-      expect subjects_for(person, since)
+      expect mail_since(since).to(name_of(person)).subjects()
         == if expected.appointment_of(person) is none {
           []
         } else {
@@ -148,16 +160,18 @@ test "whatever the relay does, news is paced, repeats come as one, and none is l
     set_peer("smtp", :ok, optional: true)
     wait(40m, jumps: 40)
     for person in Person.all {
-      expect most_repeats(subjects_for(person, after_last_step)) <= 1
+      expect most_repeats(mail_since(after_last_step).to(name_of(person)).subjects()) <= 1
       var last_at = Map<Text, Int>()
-      for mail in since.outgoing_calls("MAIL {model.name_of(person)}@example.com") {
-        if last_at.get(mail.header("subject")) is some(last) { expect mail.at - last >= 10m.ms() }
-        last_at[mail.header("subject")] = mail.at
+      for mail in mail_since(since).to(name_of(person)).mails {
+        if last_at.get(mail.subject) is some(last) { expect mail.sent_at - last >= 10m.ms() }
+        last_at[mail.subject] = mail.sent_at
       }
     }
 
     for subject, moment in latest {
-      for person in stayers { expect subjects_for(person, moment).has(subject) }
+      for person in stayers {
+        expect mail_since(moment).to(name_of(person)).subjects().has(subject)
+      }
     }
   })
 }
@@ -182,10 +196,6 @@ fn still_holds(subject: Str, expected: Model) -> Bool {
     "The date is open again" => expected.fixed_id is none
     else => expected.fixed_id is not none
   }
-}
-
-fn subjects_for(person: Person, since: Checkpoint) -> List<Text> {
-  since.outgoing_calls("MAIL {model.name_of(person)}@example.com").map(it => it.header("subject"))
 }
 
 fn most_repeats(subjects: [Text]) -> Int {

@@ -10,6 +10,7 @@ import ../cast {
 import ../fixing
 import ../guests
 import ../invitations
+import ../mailbag { mail_since }
 import ../main { play }
 
 with scenarios, test_tabs
@@ -84,9 +85,9 @@ test "a reply that comes after the date is fixed is on the screen that its mail 
     (Supper { id, ann, di, .. }, since) = (fixed_supper(), checkpoint())
     di.send(Server.answers.set(id, friday, :no))
     wait(30s)
-    [mail] = since.outgoing_calls("MAIL Ann@example.com") else panic("there should be just one")
-    expect mail.header("subject") == "Your request has a reply"
-    tab = ann.open_tab(mail.body.lines()[2].replace("https://app.example", ""))
+    [mail] = mail_since(since).to("Ann").mails else panic("there should be just one")
+    expect mail.subject == "Your request has a reply"
+    tab = ann.open_tab(mail.lines[2].replace("https://app.example", ""))
     expect tab.texts(css(".rescuer p"))
       == ["Bo rearranged and said yes. “I need a lift”", "Di couldn't rearrange."]
     expect tab.texts(css(".fixed h2, .coming, .alert"))

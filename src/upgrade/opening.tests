@@ -4,6 +4,7 @@ import ../account { signed_in }
 import ../cast { board_of, bo_id, di_id, friday, gran_id, guest_named, meg_id, saturday }
 import ../guests { NewGuest }
 import ../home
+import ../mailbag { mail_since }
 import ../main { play_from }
 import ../matching
 import ../overview
@@ -33,7 +34,7 @@ test "an old gathering has its answers and requests, no answer-by day and nobody
     wait(48h)  // This scene's calls reuse the old one's idempotency keys, which have to expire.
     shown = bo.send(Server.overview.show(summary.id))
     expect shown.requests.map(it => it.note) == ["Please?"] and shown.reminded_to_answer is none
-    expect since.outgoing_calls("MAIL").is_empty()
+    expect mail_since(since).is_empty()
     ann.send(Server.reminders.send(summary.id, bo_id))
     expect bo.send(Server.overview.show(summary.id)).reminded_to_answer == 1
   })
@@ -97,8 +98,7 @@ test "the letters that an old release left waiting come as one mail for each gue
     since = checkpoint()
     wait(2h)
     for name in ["Rosa", "Meg", "Al", "Bea"] {
-      expect since.outgoing_calls("MAIL {name}@example.com").map(it => it.header("subject"))
-        == ["There are new dates to answer"]
+      expect mail_since(since).to(name).subjects() == ["There are new dates to answer"]
     }
   })
 }
