@@ -1,4 +1,4 @@
-import calls { Edit, Seen }
+import calls { ExportCall, Seen }
 import server/access_test { Customer }
 import server/request_search
 import server/scenarios { TestClient, anonymous, wait }
@@ -7,7 +7,8 @@ import ./account { joined, signed_in }
 import ./answers
 import ./asks
 import ./cast {
-  Party, Supper, al_id, board_of, bo_id, cy_id, di_id, friday, gran_id, guest_named, march, meg_id,
+  Party, Supper, al_id, bo_id, board_of, change_details, changing_details, cy_id, di_id, friday,
+  gran_id, guest_named, join_by_group_link, joining_by_group_link, march, meg_id,
   nearly_working_supper, saturday, start_party, sunday, supper_plan,
 }
 import ./dates
@@ -108,13 +109,12 @@ test "a guest can't tell the turnout needed, who has joined or how another repli
     Supper { id, ann, bo, cy, .. } = nearly_working_supper()
     _ = start_own_supper(cy)
     ann.send(Server.asks.send(id, friday, bo_id, ""))
-    (ed, code) = (joined("Ed"), board_of(ann, id).group_code)
+    (ed, joining) = (joined("Ed"), joining_by_group_link(ann, id))
     _ = worlds.secretly(owner: ann, outsiders: [cy], () => {
       bo.send(Server.asks.reply(id, friday, false, "I'm in hospital."))
-      _ = ed.send(Server.invitations.accept(code))
+      _ = ed.send(joining)
       wait(delay)
-      raising = Edit.of(supper_plan().details, supper_plan(3).details)
-      ann.post_call(Server.gatherings.update(id, raising))
+      ann.post_call(raising_the_turnout(id))
     })
   })
 }
@@ -132,9 +132,7 @@ test "a reminder reads the same whoever else got one, and whatever the stars and
       () => ann.post_call(Server.reminders.send_to_all(id)),
       () => {
         ann.send(Server.guests.set_essential(id, cy_id, true))
-        _ = ann.send(
-          Server.gatherings.update(id, Edit.of(supper_plan().details, supper_plan(3).details))
-        )
+        _ = ann.send(raising_the_turnout(id))
         ann.post_call(Server.reminders.send(id, cy_id))
       },
     )
@@ -216,23 +214,23 @@ fn try_to_organize(outsider: TestClient, id: Str) {
   _ = outsider.post_call(Server.matching.merge(id, di_id, bo_id))
   _ = outsider.post_call(Server.fixing.reopen(id, friday))
   _ = outsider.post_call(Server.gatherings.delete(id, Seen.of(none)))
-  raising = Edit.of(supper_plan().details, supper_plan(3).details)
-  _ = outsider.post_call(Server.gatherings.update(id, raising))
+  _ = outsider.post_call(raising_the_turnout(id))
+}
+
+fn raising_the_turnout(id: Str) -> ExportCall<Details> {
+  changing_details(id, supper_plan().details, it => { it.min_turnout = 3 })
 }
 
 // Takes a gathering through each stage, and leaves it with a date that works and a waiting request.
 fn plan_together(organizer: TestClient, guest: TestClient, onlooker: TestClient) {
   organizer.send(Server.gatherings.delete(start_own_supper(organizer), Seen.of(none)))
   id = start_own_supper(organizer)
-  details = supper_plan(1).details
-  _ = organizer.send(Server.gatherings.update(id, Edit.of(details, Details {
-    ..details,
-    note: "Come hungry.",
-    answer_by: march(3).day,
-  })))
+  change_details(organizer, id, it => {
+    it.note = "Come hungry."
+    it.answer_by = march(3).day
+  })
 
-  accepting = Server.invitations.accept(board_of(organizer, id).group_code)
-  for person in [guest, onlooker] { _ = person.send(accepting) }
+  join_by_group_link([guest, onlooker], organizer, id)
   organizer.send(Server.guests.add(id, NewGuest { name: "Gran", is_essential: false }))
   organizer.send(Server.guests.remove(id, guest_named(organizer, id, "Gran").id))
   guest_id = board_of(organizer, id).guests[0].id

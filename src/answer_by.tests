@@ -1,8 +1,11 @@
 // Berlin is an hour ahead of UTC until March 28, and two from then on.
-import calls { Edit, Seen }
-import server/scenarios { TestClient, checkpoint, kill, set_peer, start, wait }
+import calls { Seen }
+import server/scenarios { checkpoint, kill, set_peer, start, wait }
 import ./answers
-import ./cast { Reunion, board_of, march, refusal, start_reunion, supper_plan, waiting_for_you }
+import ./cast {
+  Reunion, board_of, change_details, changing_details, join_by_group_link, march, refusal,
+  reminder_of, reminding, start_reunion, supper_plan, waiting_for_you,
+}
 import ./fixing
 import ./gathering { Details }
 import ./gatherings { Plan }
@@ -11,7 +14,6 @@ import ./invitations
 import ./mailbag { mail_since }
 import ./main { play }
 import ./overview
-import ./reminders { reminder_of, reminding }
 
 with scenarios
 
@@ -21,12 +23,12 @@ fn wait_until(day: Int, clock: Str) {
   wait(Duration.from_ms(moment.ms() - checkpoint().at))
 }
 
-// Chooses a day of March. Returns what the person is told if that's refused, or else "".
-fn choosing(reunion: Reunion, day: Int?, by: TestClient? = none) -> Text {
-  details = board_of(reunion.oz, reunion.id).details
-  change = Edit.of(details, Details { ..details, answer_by: day.map(it => march(it).day) })
-  refusal(by else reunion.oz, Server.gatherings.update(reunion.id, change))
+// Sets the answer-by day to a day of March, or clears it.
+fn choose_day(reunion: Reunion, day: Int?) {
+  change_details(reunion.oz, reunion.id, it => { it.answer_by = day.map(n => march(n).day) })
 }
+
+const day_is_over = "That answer-by day is already over."
 
 // Its day is March 3. The first date works, and only Al owes an answer.
 fn reunion_waiting_for_al() -> Reunion {
@@ -35,7 +37,7 @@ fn reunion_waiting_for_al() -> Reunion {
     guest.send(Server.answers.set(reunion.id, 1, :yes))
   }
 
-  expect choosing(reunion, 3) == ""
+  choose_day(reunion, 3)
   wait(10s)
   reunion
 }
@@ -47,8 +49,9 @@ test "the day reminds those who can be at 09:00, tells the organizer at its end,
     reunion = start_reunion(date_count: 1)
     Reunion { id, oz, eve, al, bea, cal } = reunion
     for guest in [bea, cal] { guest.send(Server.answers.set(id, 1, :yes)) }
-    expect choosing(reunion, 3, by: al) == "Only the organizer can do that."
-    expect choosing(reunion, 3) == ""
+    choosing = changing_details(id, board_of(oz, id).details, it => { it.answer_by = march(3).day })
+    expect refusal(al, choosing) == "Only the organizer can do that."
+    choose_day(reunion, 3)
     wait_until(2, "19:00:00")
     expect reminding(oz, id, "Eve") == ""
     wait(10s)
@@ -65,10 +68,9 @@ test "the day reminds those who can be at 09:00, tells the organizer at its end,
     expect mail_since(since).to("Oz").is_empty()
     wait_until(3, "23:00:10")
     expect mail_since(since).to("Oz").subjects() == [overdue]
-    expect choosing(reunion, 2) == "That answer-by day is already over."
+    expect choose_day(reunion, 2) fails e and e.message == day_is_over
 
-    details = board_of(oz, id).details
-    _ = oz.send(Server.gatherings.update(id, Edit.of(details, Details { ..details, title: "Do" })))
+    change_details(oz, id, it => { it.title = "Do" })
     wait_until(6, "12:00:10")
     expect mail_since(since).to("Oz").subjects() == [overdue]
     expect mail_since(since).about(waiting_for_you).recipients() == ["Al"]
@@ -101,7 +103,7 @@ test "a day that's moved sends nothing until the new one" {
     reunion = reunion_waiting_for_al()
     since = checkpoint()
     wait_until(2, "12:00:00")
-    expect choosing(reunion, 5) == ""
+    choose_day(reunion, 5)
     wait_until(5, "07:59:00")
     expect mail_since(since).is_empty()
     wait_until(5, "08:00:10")
@@ -115,7 +117,7 @@ test "the day sends nothing if it's cleared, a date is fixed, all have answered 
     Reunion { id, oz, al, .. } = reunion
     wait_until(2, "12:00:00")
     match each("cleared", "fixed", "answered", "left", "deleted") {
-      "cleared" => { expect choosing(reunion, none) == "" }
+      "cleared" => choose_day(reunion, none)
       "fixed" => oz.send(Server.fixing.fix(id, 1))
       "answered" => al.send(Server.answers.set(id, 1, :no))
       "left" => al.send(Server.invitations.leave(id))
@@ -134,11 +136,12 @@ test "a day that's chosen after its 09:00 reminds nobody, and can be chosen unti
     reunion = reunion_waiting_for_al()
     since = checkpoint()
     wait_until(2, each("08:01:00", "22:59:00"))
-    expect choosing(reunion, 2) == ""
+    choose_day(reunion, 2)
     wait_until(2, "23:00:10")
     expect mail_since(since).to("Oz").subjects() == [overdue]
     expect mail_since(since).about(waiting_for_you).is_empty()
-    expect choosing(reunion, none) == "" and choosing(reunion, 2) != ""
+    choose_day(reunion, none)
+    expect choose_day(reunion, 2) fails e and e.message == day_is_over
   })
 }
 
@@ -152,7 +155,7 @@ test "a day that's put off by one reminds again, though its first reminders went
     start([])
     wait(10s)
     expect mail_since(since).about(waiting_for_you).recipients() == ["Al"]
-    expect choosing(reunion, 4) == ""
+    choose_day(reunion, 4)
     wait_until(4, "07:59:00")
     wait(2m)
     expect mail_since(since).about(waiting_for_you).recipients() == ["Al", "Al"]
@@ -169,7 +172,7 @@ test "a plan's day goes by summer time, and waits for a guest who hasn't joined"
       guests: [NewGuest { name: "Dot", is_essential: false }],
     }))
 
-    _ = al.send(Server.invitations.accept(board_of(oz, id).group_code))
+    join_by_group_link([al], oz, id)
     since = checkpoint()
     wait_until(28, "06:59:10")
     expect mail_since(since).about(waiting_for_you).is_empty()
@@ -191,8 +194,8 @@ test "the organizer's mail isn't sent if the answers come, or the day is put off
     wait(2m)
     (since, change) = (checkpoint(), each("nothing", "answered", "put off", "cleared"))
     if change == "answered" { reunion.al.send(Server.answers.set(reunion.id, 1, :no)) }
-    if change == "put off" { expect choosing(reunion, 9) == "" }
-    if change == "cleared" { expect choosing(reunion, none) == "" }
+    if change == "put off" { choose_day(reunion, 9) }
+    if change == "cleared" { choose_day(reunion, none) }
     set_peer("smtp", :ok)
     wait(30m)
     expect mail_since(since).to("Oz").subjects() == if change == "nothing" { [overdue] } else { [] }

@@ -1,5 +1,7 @@
-// What the scenes share. Each begins on Monday, March 1, 2027, just after 09:00 UTC.
-import calls { ExportCall }
+// What the scenes share, apart from accounts (account.tests) and reading mail (mailbag.tests). Each
+// scene begins on Monday, March 1, 2027, just after 09:00 UTC.
+import calls { Edit, ExportCall }
+import test_tabs { BrowserTab }
 import time
 import server/scenarios { TestClient, wait }
 import ./account { joined }
@@ -10,8 +12,12 @@ import ./fixing
 import ./gathering { Answer, Details, Slot, Turnout }
 import ./gatherings { Plan }
 import ./guests { NewGuest }
+import ./home
 import ./invitations
 import ./overview
+import ./reminders
+
+// ## Gatherings to start from
 
 // The ids of a supper's dates, which are March 5, 6 and 7.
 pub const friday = 1
@@ -42,8 +48,7 @@ pub data Supper { id: Text, ann: TestClient, bo: TestClient, cy: TestClient, di:
 pub fn start_supper() -> Supper {
   (ann, bo, cy, di) = (joined("Ann"), joined("Bo"), joined("Cy"), joined("Di"))
   id = ann.send(Server.gatherings.create(supper_plan()))
-  accepting = Server.invitations.accept(board_of(ann, id).group_code)
-  for guest in [bo, cy, di] { _ = guest.send(accepting) }
+  join_by_group_link([bo, cy, di], ann, id)
   ann.send(Server.guests.set_essential(id, bo_id, true))
   Supper { id, ann, bo, cy, di }
 }
@@ -69,7 +74,7 @@ pub fn working_supper() -> Supper {
 pub fn fixed_supper() -> Supper {
   supper = nearly_working_supper()
   (id, ann, ed) = (supper.id, supper.ann, joined("Ed"))
-  _ = ed.send(Server.invitations.accept(board_of(ann, id).group_code))
+  join_by_group_link([ed], ann, id)
   ed.send(Server.invitations.leave(id))
   ann.send(Server.guests.set_essential(id, bo_id, false))
   for guest_id in [bo_id, di_id] { ann.send(Server.asks.send(id, friday, guest_id, "")) }
@@ -103,8 +108,7 @@ pub fn start_reunion(date_count: Int = 3) -> Reunion {
     slots: List.filled_by(date_count, i => april(i + 1)),
   }))
 
-  accepting = Server.invitations.accept(board_of(oz, id).group_code)
-  for guest in [eve, al, bea, cal] { _ = guest.send(accepting) }
+  join_by_group_link([eve, al, bea, cal], oz, id)
   oz.send(Server.guests.set_essential(id, guest_named(oz, id, "Eve").id, true))
   Reunion { id, oz, eve, al, bea, cal }
 }
@@ -124,8 +128,7 @@ pub const bea_id = 8
 pub fn start_party() -> Party {
   (oz, meg, al, bea) = (joined("Oz"), joined("Meg"), joined("Al"), joined("Bea"))
   id = oz.send(Server.gatherings.create(party_plan()))
-  accepting = Server.invitations.accept(board_of(oz, id).group_code)
-  for guest in [meg, al, bea] { _ = guest.send(accepting) }
+  join_by_group_link([meg, al, bea], oz, id)
   for (date_id, answer) in [(friday, Answer.yes), (saturday, :could_rearrange), (sunday, :no)] {
     meg.send(Server.answers.set(id, date_id, answer))
     for guest in [copy al, copy bea] { guest.send(Server.answers.set(id, date_id, :yes)) }
@@ -145,14 +148,41 @@ pub fn party_plan() -> Plan {
   }
 }
 
-// The subject of a reminder's mail.
-pub const waiting_for_you = "The organizer is waiting for your answers"
+// ## Steps
+
+pub fn join_by_group_link(people: [TestClient], organizer: TestClient, id: Str) {
+  joining = joining_by_group_link(organizer, id)
+  for person in people { _ = person.send(joining) }
+}
+
+// The call that does that, for a scene that sends it later or has it refused.
+pub fn joining_by_group_link(organizer: TestClient, id: Str) -> ExportCall<Text> {
+  Server.invitations.accept(board_of(organizer, id).group_code)
+}
+
+pub fn change_details(organizer: TestClient, id: Str, change: fn(edit Details)) {
+  _ = organizer.send(changing_details(id, board_of(organizer, id).details, change))
+}
+
+// The call that does that, from a form that began with `shown`.
+pub fn changing_details(id: Str, shown: Details, change: fn(edit Details)) -> ExportCall<Details> {
+  var wanted = copy shown
+  change(edit wanted)
+  Server.gatherings.update(id, Edit.of(shown, wanted))
+}
+
+// Reminds one guest, and returns the refusal or "".
+pub fn reminding(organizer: TestClient, id: Str, name: Str) -> Text {
+  refusal(organizer, Server.reminders.send(id, guest_named(organizer, id, name).id))
+}
 
 // What the person is told when the call is refused, or "" if it isn't.
 pub fn refusal<T: Owned>(person: TestClient, call: ExportCall<T>) -> Text {
   _ = person.send(call) catch error { return error.message }
   ""
 }
+
+// ## What people see
 
 pub fn board_of(organizer: TestClient, id: Str) -> Board {
   organizer.send(Server.overview.show(id)).board else panic("not the organizer")
@@ -166,3 +196,19 @@ pub fn personal_code(organizer: TestClient, id: Str, name: Str) -> Text {
   :invited(code) = guest_named(organizer, id, name).standing else panic("they've joined")
   code
 }
+
+// The code in the invitation link that was last copied.
+pub fn copied_code(tab: BrowserTab) -> Text {
+  link = tab.copied() else panic("nothing was copied")
+  link.cut_text("/join/").1 else panic("that isn't an invitation")
+}
+
+// How many answers a person's reminder says that they owe, which is the same on both screens.
+pub fn reminder_of(person: TestClient, id: Str) -> Int? {
+  shown = person.send(Server.overview.show(id)).reminded_to_answer
+  expect person.send(Server.home.list()).map(it => it.reminded_to_answer) == [shown]
+  shown
+}
+
+// The subject of a reminder's mail.
+pub const waiting_for_you = "The organizer is waiting for your answers"

@@ -1,7 +1,7 @@
 import test_tabs { css }
 import server/scenarios
 import ./account { joined }
-import ./cast { Supper, board_of, friday, refusal, supper_plan, working_supper }
+import ./cast { Supper, board_of, changing_details, friday, refusal, supper_plan, working_supper }
 import ./fixing
 import ./home
 import ./main { play }
@@ -20,8 +20,7 @@ test "a gathering is listed for its organizer alone" with test_tabs {
 test "only the organizer changes the turnout, and the dates follow it" {
   play(() => {
     Supper { id, ann, bo, .. } = working_supper()
-    details = supper_plan().details
-    raising = Server.gatherings.update(id, Edit.of(details, Details { ..details, min_turnout: 3 }))
+    raising = changing_details(id, supper_plan().details, it => { it.min_turnout = 3 })
     expect refusal(bo, raising) == "Only the organizer can do that."
     _ = ann.send(raising)
     expect board_of(ann, id).dates[0].rescuers.map(it => it.name) == ["Di"]

@@ -1,7 +1,10 @@
 import tasks
 import server/scenarios { anonymous }
 import ./account { joined }
-import ./cast { Supper, board_of, guest_named, personal_code, refusal, start_supper, supper_plan }
+import ./cast {
+  Supper, board_of, guest_named, join_by_group_link, joining_by_group_link, personal_code, refusal,
+  start_supper, supper_plan,
+}
 import ./gatherings { Plan }
 import ./guests { NewGuest }
 import ./main { play }
@@ -50,7 +53,7 @@ test "nobody gets onto the list twice, by either kind of link" {
     Supper { id, ann, cy, .. } = start_supper()
     ann.send(Server.guests.add(id, NewGuest { name: "Gran", is_essential: true }))
     before = board_of(ann, id)
-    _ = cy.send(Server.invitations.accept(before.group_code))
+    join_by_group_link([cy], ann, id)
     _ = cy.send(Server.invitations.accept(personal_code(ann, id, "Gran")))
     expect board_of(ann, id) == before
   })
@@ -59,12 +62,11 @@ test "nobody gets onto the list twice, by either kind of link" {
 test "a guest who is removed is kept out once the group link is replaced" {
   play(() => {
     Supper { id, ann, cy, .. } = start_supper()
-    old_code = board_of(ann, id).group_code
+    by_old_link = joining_by_group_link(ann, id)
     ann.send(Server.guests.remove(id, guest_named(ann, id, "Cy").id))
     ann.send(Server.invitations.replace_group_link(id))
     expect cy.send(Server.overview.show(id)) fails e and e.kind is :not_found
-    expect refusal(cy, Server.invitations.accept(old_code))
-      .starts_with("This invitation link doesn't work")
+    expect refusal(cy, by_old_link).starts_with("This invitation link doesn't work")
   })
 }
 
@@ -75,7 +77,7 @@ test "an essential guest who leaves is still essential, and can come back" {
     expect bo.send(Server.overview.show(id)) fails e and e.kind is :not_found
     expect guest_named(ann, id, "Bo").standing is :left and guest_named(ann, id, "Bo").is_essential
 
-    _ = bo.send(Server.invitations.accept(board_of(ann, id).group_code))
+    join_by_group_link([bo], ann, id)
     expect guest_named(ann, id, "Bo").standing is :joined and board_of(ann, id).guests.size == 3
   })
 }

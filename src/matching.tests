@@ -3,8 +3,9 @@ import server/scenarios { TestClient, checkpoint, kill, start, wait }
 import ./account { joined }
 import ./asks
 import ./cast {
-  Party, al_id, bea_id, board_of, friday, gran_id, guest_named, march, meg_id, personal_code,
-  refusal, saturday, start_party, uncle_id,
+  Party, al_id, bea_id, board_of, friday, gran_id, guest_named, join_by_group_link,
+  joining_by_group_link, march, meg_id, personal_code, refusal, reminder_of, reminding, saturday,
+  start_party, uncle_id,
 }
 import ./dates
 import ./fixing
@@ -14,7 +15,6 @@ import ./invitations
 import ./mailbag { mail_since }
 import ./main { play }
 import ./overview { Overview }
-import ./reminders { reminder_of, reminding }
 
 with scenarios
 
@@ -102,7 +102,7 @@ test "the unused link stops working, and the star and the name outlast leaving" 
     expect refusal(newcomer, Server.invitations.accept(code)) == dead_link
 
     meg.send(Server.invitations.leave(id))
-    _ = meg.send(Server.invitations.accept(board_of(oz, id).group_code))
+    join_by_group_link([meg], oz, id)
     listed = guest_named(oz, id, "Meg")
     expect listed.standing is :joined and listed.is_essential and listed.invited_as == ["Gran"]
   })
@@ -151,7 +151,7 @@ test "it's refused with the reason if either row has changed meanwhile" {
 test "a guest can't say who it is, and it can't be the organizer or someone who hasn't joined" {
   play(() => {
     Party { id, oz, al, .. } = start_party()
-    _ = oz.send(Server.invitations.accept(board_of(oz, id).group_code))
+    join_by_group_link([oz], oz, id)
     before = board_of(oz, id)
     expect refusal(al, Server.matching.merge(id, gran_id, meg_id))
       == "Only the organizer can do that."
@@ -205,7 +205,7 @@ test "it frees one place on a full list" {
       oz.send(Server.guests.add(id, NewGuest { name: "Cousin", is_essential: false }))
     }
 
-    (cy, accepting) = (joined("Cy"), Server.invitations.accept(board_of(oz, id).group_code))
+    (cy, accepting) = (joined("Cy"), joining_by_group_link(oz, id))
     expect refusal(cy, accepting).starts_with("The guest list is full.")
     oz.send(Server.matching.merge(id, gran_id, meg_id))
     expect refusal(cy, accepting) == ""

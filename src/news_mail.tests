@@ -1,15 +1,15 @@
-import calls { Edit, Seen }
+import calls { Seen }
 import tasks
 import server/scenarios { becomes_true, checkpoint, kill, set_peer, start, wait }
 import ./answers
 import ./asks
 import ./cast {
-  Party, Supper, bo_id, board_of, di_id, fixed_supper, friday, march, nearly_working_supper,
-  saturday, start_party, supper_plan, working_supper,
+  Party, Supper, bo_id, change_details, di_id, fixed_supper, friday, join_by_group_link, march,
+  nearly_working_supper, saturday, start_party, supper_plan, working_supper,
 }
 import ./dates
 import ./fixing
-import ./gathering { Answer, Details }
+import ./gathering { Answer }
 import ./gatherings
 import ./guests
 import ./invitations
@@ -150,7 +150,7 @@ test "one gathering's news doesn't hold back another's" {
   play(() => {
     Supper { id, ann, bo, .. } = working_supper()
     other_id = ann.send(Server.gatherings.create(supper_plan()))
-    _ = bo.send(Server.invitations.accept(board_of(ann, other_id).group_code))
+    join_by_group_link([bo], ann, other_id)
     since = checkpoint()
     for gathering_id in [id, other_id] { ann.send(Server.dates.add(gathering_id, [march(9)])) }
     wait(30s)
@@ -300,21 +300,10 @@ fn expect_each_guest_got(bag: Mailbag, texts: [Text]) {
   expect bag.mails.size == 3 * texts.size
 }
 
-fn change_details(supper: Supper, change: fn(edit Details)) {
-  shown = board_of(supper.ann, supper.id).details
-  var wanted = copy shown
-  change(edit wanted)
-  _ = supper.ann.send(Server.gatherings.update(supper.id, Edit.of(shown, wanted)))
-}
-
-fn move_to(supper: Supper, place: Str) {
-  change_details(supper, it => { it.place = place })
-}
-
 test "deleting a fixed gathering tells each guest once, even across an outage and a restart" {
   play(() => {
     Supper { id, ann, .. } = fixed_supper()
-    _ = ann.send(Server.invitations.accept(board_of(ann, id).group_code))
+    join_by_group_link([ann], ann, id)
     (since, is_down) = (checkpoint(), each(false, true))
     if is_down { set_peer("smtp", :down) }
     ann.send(Server.gatherings.delete(id, Seen.of(some(friday))))
@@ -333,10 +322,10 @@ test "deleting a fixed gathering tells each guest once, even across an outage an
 
 test "a new place is mailed without its name, and more changes come as one mail after a pause" {
   play(() => {
-    (supper, since) = (fixed_supper(), checkpoint())
-    moved: Text = "Supper: The place has changed\n\nhttps://app.example/gatherings/{supper.id}"
+    (Supper { id, ann, .. }, since) = (fixed_supper(), checkpoint())
+    moved: Text = "Supper: The place has changed\n\nhttps://app.example/gatherings/{id}"
     for place in ["The Crown", "The Anchor", "The Bell"] {
-      move_to(supper, place)
+      change_details(ann, id, it => { it.place = place })
       wait(2m)
     }
 
@@ -349,8 +338,8 @@ test "a new place is mailed without its name, and more changes come as one mail 
 
 test "no other detail is mailed" {
   play(() => {
-    (supper, since) = (fixed_supper(), checkpoint())
-    change_details(supper, it => match each("note", "turnout", "name", "nothing") {
+    (Supper { id, ann, .. }, since) = (fixed_supper(), checkpoint())
+    change_details(ann, id, it => match each("note", "turnout", "name", "nothing") {
       "note" => it.note = "Come hungry."
       "turnout" => it.min_turnout = 1
       "name" => it.title = "Dinner"
@@ -364,14 +353,14 @@ test "no other detail is mailed" {
 
 test "nobody is told of a move or a deletion once the date has passed or been reopened" {
   play(() => {
-    (supper, has_passed) = (fixed_supper(), each(true, false))
-    if not has_passed { supper.ann.send(Server.fixing.reopen(supper.id, friday)) }
+    (Supper { id, ann, .. }, has_passed) = (fixed_supper(), each(true, false))
+    if not has_passed { ann.send(Server.fixing.reopen(id, friday)) }
     wait(if has_passed { 24h * 5 } else { 1h })
     since = checkpoint()
-    move_to(supper, "The Crown")
+    change_details(ann, id, it => { it.place = "The Crown" })
     wait(1h)
-    shown_id = supper.ann.send(Server.overview.show(supper.id)).fixed?.id
-    supper.ann.send(Server.gatherings.delete(supper.id, Seen.of(shown_id)))
+    shown_id = ann.send(Server.overview.show(id)).fixed?.id
+    ann.send(Server.gatherings.delete(id, Seen.of(shown_id)))
     wait(1h)
     expect mail_since(since).is_empty()
   })
@@ -379,10 +368,9 @@ test "nobody is told of a move or a deletion once the date has passed or been re
 
 test "a move that's waiting isn't mailed to a guest who has gone, or once the plan is off" {
   play(() => {
-    (supper, since) = (fixed_supper(), checkpoint())
-    Supper { id, ann, di, .. } = copy supper
+    (Supper { id, ann, di, .. }, since) = (fixed_supper(), checkpoint())
     set_peer("smtp", :down)
-    move_to(supper, "The Crown")
+    change_details(ann, id, it => { it.place = "The Crown" })
     wait(1m)
     expected: List<Text> = match each("left", "removed", "reopened", "deleted") {
       "left" => {

@@ -2,28 +2,19 @@ import tasks
 import server/scenarios { TestClient, checkpoint, kill, start, wait }
 import ./account
 import ./answers
-import ./cast { Reunion, april, board_of, guest_named, refusal, start_reunion, waiting_for_you }
+import ./cast {
+  Reunion, april, guest_named, join_by_group_link, refusal, reminder_of, reminding, start_reunion,
+  waiting_for_you,
+}
 import ./dates
 import ./fixing
 import ./guests { NewGuest }
-import ./home
 import ./invitations
 import ./mailbag { mail_since }
 import ./main { play }
 import ./overview
 
 with scenarios
-
-// How many answers a person's reminder says that they owe, which is the same on both screens.
-pub fn reminder_of(person: TestClient, id: Str) -> Int? {
-  shown = person.send(Server.overview.show(id)).reminded_to_answer
-  expect person.send(Server.home.list()).map(it => it.reminded_to_answer) == [shown]
-  shown
-}
-
-pub fn reminding(oz: TestClient, id: Str, name: Str) -> Text {
-  refusal(oz, Server.reminders.send(id, guest_named(oz, id, name).id))
-}
 
 test "a reminder counts down with the answers, and there's no other for 24 hours" {
   play(() => {
@@ -69,15 +60,14 @@ test "a reminder that still shows counts the dates that were added since" {
 test "reminding all skips whoever can't be, and reminding one of those says why" {
   play(() => {
     Reunion { id, oz, eve, al, bea, cal } = start_reunion()
-    accepting = Server.invitations.accept(board_of(oz, id).group_code)
-    _ = oz.send(accepting)
+    join_by_group_link([oz], oz, id)
     for date_id in 1..=3 { bea.send(Server.answers.set(id, date_id, :no)) }
     cal.send(Server.invitations.leave(id))
     oz.send(Server.guests.add(id, NewGuest { name: "Dot", is_essential: false }))
     expect reminding(oz, id, "Eve") == ""
     wait(1h)
     eve.send(Server.invitations.leave(id))
-    _ = eve.send(accepting)
+    join_by_group_link([eve], oz, id)
     expect reminder_of(eve, id) is none
 
     since = checkpoint()
@@ -101,7 +91,7 @@ test "a guest who is removed and comes back sees no reminder, and gets no second
     Reunion { id, oz, eve, .. } = start_reunion()
     expect reminding(oz, id, "Eve") == ""
     oz.send(Server.guests.remove(id, guest_named(oz, id, "Eve").id))
-    _ = eve.send(Server.invitations.accept(board_of(oz, id).group_code))
+    join_by_group_link([eve], oz, id)
     expect reminder_of(eve, id) is none
     expect reminding(oz, id, "Eve") == "Eve was reminded less than 24 hours ago."
   })
@@ -158,7 +148,7 @@ test "a reminder that waits for the relay is mailed once, and only if it still s
     _ = oz.send(Server.reminders.send_to_all(id))
     eve.send(Server.answers.set(id, 1, :no))
     al.send(Server.invitations.leave(id))
-    _ = al.send(Server.invitations.accept(board_of(oz, id).group_code))
+    join_by_group_link([al], oz, id)
     wait(25h)
     expect reminding(oz, id, "Bea") == ""
     since = checkpoint()

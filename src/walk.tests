@@ -1,6 +1,6 @@
 // Takes the server and the plain model through the same random steps, and after each one compares
 // whether it was accepted and what everyone then sees.
-import calls { Edit, Seen }
+import calls { Seen }
 import random { Rng }
 import time
 import server/scenarios { Checkpoint, TestClient, checkpoint, kill, set_peer, start, wait }
@@ -8,8 +8,8 @@ import ./answers
 import ./asks
 import ./board { Board, DateReport, Outlook }
 import ./cast {
-  Supper, bo_id, board_of, cy_id, di_id, friday, march, saturday, start_supper, sunday, supper_plan,
-  working_supper,
+  Supper, bo_id, board_of, changing_details, cy_id, di_id, friday, march, saturday, start_supper,
+  sunday, supper_plan, working_supper,
 }
 import ./dates
 import ./fixing
@@ -322,18 +322,11 @@ fn send(client: TestClient, step: Step, id: Str, code: Str, shown: Details) -> I
     :reopen(date_id) => client.post_call(Server.fixing.reopen(id, date_id))
     :star(guest_id, is_essential) =>
       client.post_call(Server.guests.set_essential(id, guest_id, is_essential))
-    :set_turnout(wanted) => {
-      change = Edit.of(shown, Details { ..shown, min_turnout: wanted })
-      client.post_call(Server.gatherings.update(id, change))
-    }
-    :move(venue) => client.post_call(Server.gatherings.update(id, Edit.of(shown, Details {
-      ..shown,
-      place: venue,
-    })))
-    :choose_day(day) => {
-      change = Edit.of(shown, Details { ..shown, answer_by: in_march(day) })
-      client.post_call(Server.gatherings.update(id, change))
-    }
+    :set_turnout(wanted) =>
+      client.post_call(changing_details(id, shown, it => { it.min_turnout = wanted }))
+    :move(venue) => client.post_call(changing_details(id, shown, it => { it.place = venue }))
+    :choose_day(day) =>
+      client.post_call(changing_details(id, shown, it => { it.answer_by = in_march(day) }))
     :remind(guest_id) => client.post_call(Server.reminders.send(id, guest_id))
     :remind_all => client.post_call(Server.reminders.send_to_all(id))
     :invite(name, is_essential) =>

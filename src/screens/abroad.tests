@@ -1,14 +1,11 @@
 // The screens of someone whose device isn't in the gathering's time zone.
-import calls { Edit }
 import test_tabs { BrowserTab, css, open_blank_tab }
 import server/scenarios { wait }
 import ../account { sign_in_by_form }
 import ../answers
 import ../asks
-import ../cast { Supper, bo_id, march, saturday, start_supper, supper_plan }
+import ../cast { Supper, bo_id, change_details, march, saturday, start_supper }
 import ../fixing
-import ../gathering { Details }
-import ../gatherings
 import ../main { play }
 
 with scenarios, test_tabs
@@ -39,9 +36,8 @@ test "a request on the first screen says whose time it's in" {
 
 test "an answer-by day says whose time it's in" {
   play(() => {
-    (Supper { id, ann, .. }, details) = (start_supper(), supper_plan().details)
-    choosing = Edit.of(details, Details { ..details, answer_by: march(3).day })
-    _ = ann.send(Server.gatherings.update(id, choosing))
+    Supper { id, ann, .. } = start_supper()
+    change_details(ann, id, it => { it.answer_by = march(3).day })
     expect tab_in("Asia/Tokyo", "Bo").texts(css(".answer-by"))
       == ["Answer by Wednesday, Mar 3, UTC time"]
   })

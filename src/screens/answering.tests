@@ -3,9 +3,10 @@ import test_tabs { css, open_blank_tab, open_tab }
 import server/scenarios { becomes_true, wait }
 import ../account { join_by_form, joined, sign_in_by_form }
 import ../answers
-import ../cast { Supper, board_of, friday, nearly_working_supper, saturday, start_supper }
+import ../cast {
+  Supper, board_of, friday, join_by_group_link, nearly_working_supper, saturday, start_supper,
+}
 import ../fixing
-import ../invitations
 import ../main { play }
 
 with scenarios, test_tabs
@@ -95,7 +96,7 @@ test "a long list of yeses ends in a count" {
     Supper { id, ann, bo, .. } = start_supper()
     for name in ["Ed", "Flo", "Gus", "Hal", "Ivy"] {
       guest = joined(name)
-      _ = guest.send(Server.invitations.accept(board_of(ann, id).group_code))
+      join_by_group_link([guest], ann, id)
       guest.send(Server.answers.set(id, friday, :yes))
     }
 

@@ -4,12 +4,11 @@ import server/scenarios { becomes_true, checkpoint, wait }
 import ../answers
 import ../asks
 import ../cast {
-  Supper, bo_id, board_of, di_id, fixed_supper, friday, nearly_working_supper, saturday,
+  Supper, bo_id, di_id, fixed_supper, friday, join_by_group_link, nearly_working_supper, saturday,
   start_supper, sunday,
 }
 import ../fixing
 import ../guests
-import ../invitations
 import ../mailbag { mail_since }
 import ../main { play }
 
@@ -126,7 +125,7 @@ test "whichever date is fixed, each card has just its own replies and nothing to
       }
     }
 
-    _ = ann.send(Server.invitations.accept(board_of(ann, id).group_code))
+    join_by_group_link([ann], ann, id)
     ann.send(Server.answers.set(id, fixed_id, :yes))
     ann.send(Server.fixing.fix(id, fixed_id))
     wait(24h * days_later)

@@ -4,7 +4,7 @@ import server/scenarios { wait }
 import ../account { joined, joined_as, signed_in }
 import ../answers
 import ../asks
-import ../cast { board_of, friday, refusal, saturday, supper_plan }
+import ../cast { board_of, friday, joining_by_group_link, refusal, saturday, supper_plan }
 import ../fixing
 import ../gathering { Answer, Details }
 import ../gatherings { Plan }
@@ -78,7 +78,7 @@ test "on every screen and in every refusal, a name acts on no other words" (piec
     look(bo.open_tab("/join/{code}"))
     for i, person in people {
       _ = person.send(
-        Server.invitations.accept(if i == 4 { copy code } else { board_of(ann, id).group_code })
+        if i == 4 { Server.invitations.accept(code) } else { joining_by_group_link(ann, id) }
       )
       person.send(
         Server.answers.set(id, friday, if i == 0 { Answer.could_rearrange } else { :yes })

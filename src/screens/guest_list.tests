@@ -3,16 +3,11 @@ import test_tabs { BrowserTab, css }
 import server/scenarios { becomes_true }
 import ../account { joined }
 import ../answers
-import ../cast { Supper, board_of, nearly_working_supper, start_supper, sunday }
+import ../cast { Supper, board_of, copied_code, nearly_working_supper, start_supper, sunday }
 import ../invitations
 import ../main { play }
 
 with scenarios, test_tabs
-
-pub fn copied_code(tab: BrowserTab) -> Text {
-  link = tab.copied() else panic("nothing was copied")
-  link.cut_text("/join/").1 else panic("that isn't an invitation")
-}
 
 test "the organizer names a guest, sends their link, and sees them join" {
   play(() => {

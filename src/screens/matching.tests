@@ -3,8 +3,8 @@ import test_tabs { BrowserTab, css }
 import server/scenarios { becomes_true, kill, start, wait }
 import ../account { joined, joined_as }
 import ../cast {
-  Party, bea_id, board_of, friday, gran_id, guest_named, meg_id, party_plan, personal_code,
-  start_party, uncle_id,
+  Party, bea_id, board_of, friday, gran_id, guest_named, join_by_group_link, meg_id, party_plan,
+  personal_code, start_party, uncle_id,
 }
 import ../fixing
 import ../gatherings { Plan }
@@ -119,7 +119,7 @@ test "it's offered only while another guest has joined and not left" {
     offers = css("button", text: "Already here?")
     expect tab.count(css("button", text: "Copy their link")) == links and tab.count(offers) == 0
 
-    _ = meg.send(Server.invitations.accept(board_of(oz, id).group_code))
+    join_by_group_link([meg], oz, id)
     expect becomes_true(3s, () => tab.count(offers) == links)
     meg.send(Server.invitations.leave(id))
     expect becomes_true(3s, () => tab.count(offers) == 0)
@@ -158,7 +158,7 @@ test "picking a guest for a second place warns, and the list then keeps both nam
     kill()
     start([])
     meg.send(Server.invitations.leave(id))
-    _ = meg.send(Server.invitations.accept(board_of(oz, id).group_code))
+    join_by_group_link([meg], oz, id)
     reopened = oz.open_tab("/gatherings/{id}?section=guests")
     expect first_row(reopened) == "Meg (invited as Gran and Uncle Bo)"
     expect reopened.attribute("Meg is essential", "aria-pressed") == "true"

@@ -2,12 +2,10 @@
 import test_tabs { css }
 import server/scenarios { becomes_true, wait }
 import ../answers
-import ../cast { Reunion, board_of, personal_code, start_reunion }
+import ../cast { Reunion, copied_code, join_by_group_link, personal_code, reminding, start_reunion }
 import ../guests { NewGuest }
 import ../invitations
 import ../main { play }
-import ../reminders { reminding }
-import ./guest_list { copied_code }
 
 with scenarios, test_tabs
 
@@ -33,14 +31,13 @@ test "the organizer reminds a guest from a date's card, and is told why not a se
 test "the guest list says whom reminding all has reached, and when each guest last was" {
   play(() => {
     Reunion { id, oz, eve, bea, cal, .. } = start_reunion(date_count: 1)
-    accepting = Server.invitations.accept(board_of(oz, id).group_code)
-    _ = oz.send(accepting)
+    join_by_group_link([oz], oz, id)
     bea.send(Server.answers.set(id, 1, :yes))
     oz.send(Server.guests.add(id, NewGuest { name: "Dot", is_essential: false }))
     expect reminding(oz, id, "Eve") == ""
     wait(61m)
     for leaver in [copy eve, cal] { leaver.send(Server.invitations.leave(id)) }
-    _ = eve.send(accepting)
+    join_by_group_link([eve], oz, id)
 
     tab = oz.open_tab("/gatherings/{id}?section=guests")
     tab.click("Remind all who owe answers")
