@@ -336,6 +336,20 @@ test "a new place is mailed without its name, and more changes come as one mail 
   })
 }
 
+test "a save that renames the gathering and clears its place is one mail, under the new name" {
+  play(() => {
+    (Supper { id, ann, .. }, since) = (fixed_supper(), checkpoint())
+    change_details(ann, id, it => {
+      it.title = "Dinner"
+      it.place = ""
+    })
+
+    wait(1h)
+    moved: Text = "Dinner: The place has changed\n\nhttps://app.example/gatherings/{id}"
+    expect_each_guest_got(mail_since(since), [moved])
+  })
+}
+
 test "no other detail is mailed" {
   play(() => {
     (Supper { id, ann, .. }, since) = (fixed_supper(), checkpoint())
@@ -394,6 +408,19 @@ test "a move that's waiting isn't mailed to a guest who has gone, or once the pl
     set_peer("smtp", :ok)
     wait(1h)
     expect mail_since(since).to("Di").subjects() == expected
+  })
+}
+
+test "deleting just after reopening mails nobody, even if the reopening hadn't been mailed yet" {
+  play(() => {
+    (Supper { id, ann, .. }, since) = (fixed_supper(), checkpoint())
+    set_peer("smtp", :down)
+    ann.send(Server.fixing.reopen(id, friday))
+    wait(1m)
+    ann.send(Server.gatherings.delete(id, Seen.of(none)))
+    set_peer("smtp", :ok)
+    wait(1h)
+    expect mail_since(since).is_empty()
   })
 }
 

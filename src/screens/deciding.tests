@@ -1,14 +1,18 @@
 // The organizer's dates, and fixing one.
 import test_tabs { css }
-import server/scenarios { becomes_true, wait }
+import server/scenarios { becomes_true, checkpoint, wait }
+import ../account { signed_in }
 import ../answers
 import ../cast {
-  Supper, fixed_supper, friday, nearly_working_supper, saturday, sunday, working_supper,
+  Supper, change_details, fixed_supper, friday, nearly_working_supper, saturday, sunday,
+  working_supper,
 }
 import ../fixing
 import ../invitations
+import ../mailbag { mail_since }
 import ../main { play }
 import ../overview
+import ../people { id_of }
 
 with scenarios, test_tabs
 
@@ -158,5 +162,55 @@ test "deleting and editing say that guests will be mailed, just while a fixed da
         == (stage == "fixed")
       tab.click("Cancel")
     }
+  })
+}
+
+test "a guest whose account is disabled still counts, but isn't mailed" {
+  play(() => {
+    (Supper { id, ann, .. }, admin) = (fixed_supper(), signed_in("admin"))
+    admin.send(Server.people.set_disabled(id_of(admin, "Cy"), true))
+    (tab, since) = (ann.open_tab("/gatherings/{id}"), checkpoint())
+    expect tab.texts(css(".coming, .alert")) == ["2 said yes: Bo and Cy"]
+
+    for step in ["Manage this gathering", "Delete this gathering", "Delete"] { tab.click(step) }
+    tab.close()
+    wait(1h)
+    called_off = "Supper: This gathering has been called off"
+    expect mail_since(since).recipients() == ["Bo", "Di"]
+    expect mail_since(since).texts() == [called_off, called_off]
+  })
+}
+
+test "an organizer who stops the fixed date from working is warned, and not mailed then or later" {
+  play(() => {
+    (Supper { id, ann, cy, .. }, since) = (fixed_supper(), checkpoint())
+    change_details(ann, id, it => { it.min_turnout = 3 })
+    tab = ann.open_tab("/gatherings/{id}")
+    expect tab.texts(css(".alert"))
+      == ["This date has stopped working. Needs a yes from 1 more guest."]
+    expect tab.texts(css(".one_ask_away :is(h2, h3)")) == ["One ask away", "Friday, Mar 5"]
+    expect tab.count(css(".date")) == 3 and tab.count(css(".date button")) == 0
+
+    tab.close()
+    cy.send(Server.invitations.leave(id))
+    wait(1h)
+    expect mail_since(since).is_empty()
+  })
+}
+
+test "a date that has passed shows its replies only until the choice is reopened" {
+  play(() => {
+    Supper { id, ann, .. } = fixed_supper()
+    wait(24h * 5)
+    tab = ann.open_tab("/gatherings/{id}")
+    expect tab.texts(css(".passed :is(h2, h3, .rescuer p)"))
+      == ["Passed", "Friday, Mar 5", "Bo rearranged and said yes. “I need a lift”"]
+
+    for step in ["Reopen the choice", "Reopen"] { tab.click(step) }
+    expect tab.texts(css(".passed h3")) == ["Friday, Mar 5"] and tab.count(css(".rescuer")) == 0
+    expect tab.texts(css(".waiting :is(h2, h3)"))
+      == ["Waiting on answers", "Saturday, Mar 6 at 7:00 PM", "Sunday, Mar 7"]
+    tab.visit("/")
+    expect tab.texts(css(".gathering :is(h3, .badge)")) == ["Supper"]
   })
 }

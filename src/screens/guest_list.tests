@@ -3,7 +3,11 @@ import test_tabs { BrowserTab, css }
 import server/scenarios { becomes_true }
 import ../account { joined }
 import ../answers
-import ../cast { Supper, board_of, copied_code, nearly_working_supper, start_supper, sunday }
+import ../cast {
+  Supper, board_of, copied_code, fixed_supper, friday, joining_by_group_link, nearly_working_supper,
+  personal_code, refusal, start_supper, sunday,
+}
+import ../guests { NewGuest }
 import ../invitations
 import ../main { play }
 
@@ -43,6 +47,24 @@ test "the organizer stars and removes guests, joins in, and replaces the group l
 
     for step in ["Replace it", "Replace", "Copy group link"] { tab.click(step) }
     expect copied_code(tab) == board_of(ann, id).group_code and copied_code(tab) != old_code
+  })
+}
+
+test "a personal link brings back a guest who has left, after the group link is replaced" {
+  play(() => {
+    (Supper { id, ann, .. }, rosa) = (fixed_supper(), joined("Rosa"))
+    ann.send(Server.guests.add(id, NewGuest { name: "Gran", is_essential: false }))
+    by_grans_link = Server.invitations.accept(personal_code(ann, id, "Gran"))
+    by_old_link = joining_by_group_link(ann, id)
+    _ = rosa.send(by_grans_link)
+    rosa.send(Server.answers.set(id, friday, :yes))
+    rosa.send(Server.invitations.leave(id))
+    ann.send(Server.invitations.replace_group_link(id))
+
+    expect refusal(rosa, by_old_link).starts_with("This invitation link doesn't work")
+    expect rosa.send(by_grans_link) == id
+    expect ann.open_tab("/gatherings/{id}?section=guests").texts(css(".guests li:last-child .who"))
+      == ["Rosa (invited as Gran) Answered 0 of 3"]
   })
 }
 
