@@ -102,3 +102,23 @@ test "the letters that an old release left waiting come as one mail for each gue
     }
   })
 }
+
+// The last release whose mail was all in news_mail.stet wrote this, after `fixed_supper`. Ann moved
+// the supper at 10:00, which was mailed, and again 30 seconds later. Then the relay went down, and
+// she deleted a fixed lunch whose one guest was Bo.
+const waiting_mail_journal: [u8] = embed "waiting_mail.journal"
+
+test "an old release's waiting letter goes once, and so do its repeats when their pause ends"
+    with scenarios {
+  play_from([("data/state.0", waiting_mail_journal)], () => {
+    since = checkpoint()
+    wait(1h + 9m)  // A scene begins at 09:00.
+    expect mail_since(since).recipients() == ["Bo"]
+    expect mail_since(since).texts() == ["Lunch: This gathering has been called off"]
+
+    after_pause = checkpoint()
+    wait(2h)
+    expect mail_since(after_pause).recipients() == ["Bo", "Cy", "Di"]
+    expect mail_since(after_pause).first_lines() == List.filled(3, "Supper: The place has changed")
+  })
+}
