@@ -39,9 +39,6 @@ export mutation set(edit db: State, edit tx: Tx, id: Text, date_id: Int, answer:
     news_mail.tell(edit tx, id, gathering.organizer_id, :date_works)
   }
 
-  if verdict.fixed_date_fails(gathering, tx.now) and not was_failing {
-    news_mail.tell(edit tx, id, gathering.organizer_id, :stopped_working)
-  }
-
+  news_mail.tell_if_stopped_working(edit tx, id, gathering, was_failing)
   db.save(id, gathering)
 }

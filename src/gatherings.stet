@@ -94,7 +94,11 @@ export mutation update(edit db: State, edit tx: Tx, id: Text, change: Edit<Detai
 export mutation delete(edit db: State, edit tx: Tx, id: Text, fixed_date_id: Seen<Int?>) {
   gathering = access.as_organizer(db, tx.user_id, id)
   fixed_date_id.check_unchanged(gathering.fixed_date_id)
-  if gathering.is_on(tx.now) { news_mail.tell_called_off(edit tx, id, gathering) }
+  if gathering.is_on(tx.now) {
+    title = gathering.details.title
+    news_mail.tell_guests(edit tx, id, gathering.guests.values(), :called_off, deleted_title: title)
+  }
+
   db.gatherings.remove(id)
 }
 

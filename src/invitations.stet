@@ -94,10 +94,7 @@ export mutation leave(edit db: State, edit tx: Tx, id: Text) {
   guest.answers.clear()
   guest.asks.clear()
   gathering.dismiss_reminder(tx.user_id)
-  if verdict.fixed_date_fails(gathering, tx.now) and not was_failing {
-    news_mail.tell(edit tx, id, gathering.organizer_id, :stopped_working)
-  }
-
+  news_mail.tell_if_stopped_working(edit tx, id, gathering, was_failing)
   db.save(id, gathering)
 }
 

@@ -13,8 +13,10 @@ import ./guests
 import ./home
 import ./invitations
 import ./matching
+import ./news_old_queue
+import ./news_pacing
+import ./news_sending
 import ./overview
-import ./news_mail
 import ./people
 import ./reminders
 import ./reset
@@ -46,9 +48,9 @@ pub fn add(edit router: backend.Router) {
   backend.add_sign_out(edit router, database)
   router.background(() => account_mail.send_codes(database))
   router.background(() => account_mail.send_links(database))
-  router.background(() => news_mail.send_all())
-  router.background(() => news_mail.end_pauses())
-  router.background(() => news_mail.post_old_letters())
+  router.background(() => news_sending.send_all())
+  router.background(() => news_pacing.end_pauses())
+  router.background(() => news_old_queue.drain())
   router.background(() => answer_by.keep_days())
 }
 
