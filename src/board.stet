@@ -3,6 +3,7 @@ import ./gathering { Answer, Ask, Candidate, Details, Gathering, Guest, Slot }
 import ./owing
 import ./verdict
 
+// The group that a date is shown in. `outlook_of` decides it.
 pub type Outlook = works | one_ask_away | waiting | further_off | passed
 
 // A guest who matters to one date, with their answer for it.
@@ -161,17 +162,13 @@ fn report_date(gathering: Gathering, id: Int, date: Candidate, now: Moment) -> D
   claim result.id == id and result.is_true_of(gathering, date, now)
 
   everyone = key_guests(gathering, id)
-  proof verdict.reach_is_exact(gathering, id, now, none)
-  so_far = if date.has_passed(now) { Outlook.passed } else { outlook(gathering, id) }
-  is_waiting = so_far is :further_off and verdict.is_within_reach(gathering, id, now, declining: 0)
+  outlook = outlook_of(gathering, id, date, now)
   rescuers = everyone.filter(guest => verdict.can_rescue(gathering, id, guest.id))
-  prove (so_far is :one_ask_away) == (now < date.passes_at and rescuers.size > 0)
-  prove is_waiting
-    == (so_far is :further_off and verdict.would_come_close(gathering, id, now, none))
+  prove (outlook is :one_ask_away) == (now < date.passes_at and rescuers.size > 0)
   DateReport {
     id,
     slot: date.slot,
-    outlook: if is_waiting { :waiting } else { so_far },
+    outlook,
     turnout: verdict.turnout(gathering, id),
     offers: everyone.count(guest => guest.answer is some(:could_rearrange)),
     unanswered: everyone.count(guest => guest.answer is none and not guest.has_left),
@@ -180,8 +177,26 @@ fn report_date(gathering: Gathering, id: Int, date: Candidate, now: Moment) -> D
     ),
     rescuers,
     asked: everyone.filter(guest => guest.ask is not none),
-    awaited: if is_waiting { awaited_guests(gathering, id, now) } else { [] },
+    awaited: if outlook is :waiting { awaited_guests(gathering, id, now) } else { [] },
   }
+}
+
+fn outlook_of(gathering: Gathering, id: Int, date: Candidate, now: Moment) -> Outlook {
+  spec is_upcoming = now < date.passes_at
+  claim (result is :passed) == not is_upcoming
+  claim (result is :works) == (is_upcoming and verdict.works(gathering, id))
+  claim (result is :one_ask_away)
+    == (is_upcoming and any guest_id, _ in gathering.guests { verdict.can_rescue(gathering, id, guest_id) })
+  claim (result is :waiting)
+    == (is_upcoming
+      and result is not :works | :one_ask_away
+      and verdict.would_come_close(gathering, id, now, none))
+
+  proof verdict.reach_is_exact(gathering, id, now, none)
+  if date.has_passed(now) { return :passed }
+  if verdict.works(gathering, id) { return :works }
+  if verdict.is_one_ask_away(gathering, id) { return :one_ask_away }
+  if verdict.is_within_reach(gathering, id, now, declining: 0) { :waiting } else { :further_off }
 }
 
 // Those who are needed come first.
@@ -219,17 +234,6 @@ fn key_guests(gathering: Gathering, date_id: Int) -> List<KeyGuest> {
       ask: guest.asks.get(date_id),
     })
     .sorted_by(guest => guest.id)
-}
-
-// How a date stands on the answers that have been given, if it's still to come.
-pub fn outlook(gathering: Gathering, date_id: Int) -> Outlook {
-  claim (result is :works) == verdict.works(gathering, date_id)
-  claim (result is :one_ask_away)
-    == any id, _ in gathering.guests { verdict.can_rescue(gathering, date_id, id) }
-
-  if verdict.works(gathering, date_id) { return :works }
-  has_rescuer = gathering.guests.any((id, _) => verdict.can_rescue(gathering, date_id, id))
-  if has_rescuer { :one_ask_away } else { :further_off }
 }
 
 fn report_guest(gathering: Gathering, id: Int, guest: Guest, now: Moment) -> GuestReport {

@@ -3,7 +3,6 @@ import time
 import server/backend { Now, User }
 import ./access
 import ./account
-import ./board
 import ./gathering { Gathering }
 import ./overview { ListedDate, Request }
 import ./owing
@@ -85,10 +84,10 @@ pub fn summarize(db: State, user_id: Str, id: Str, gathering: Gathering, now: Mo
 }
 
 fn progress(gathering: Gathering, upcoming: [ListedDate], now: Moment) -> Progress {
-  outlooks = upcoming.map(date => board.outlook(gathering, date.id))
+  failing = upcoming.map(date => date.id).filter(date_id => not verdict.works(gathering, date_id))
   Progress {
-    working: outlooks.count(it => it is :works),
-    one_ask_away: outlooks.count(it => it is :one_ask_away),
+    working: upcoming.size - failing.size,
+    one_ask_away: failing.count(date_id => verdict.is_one_ask_away(gathering, date_id)),
     has_stopped_working: verdict.fixed_date_fails(gathering, now),
     guests: gathering.guests.count((_, guest) => guest.seat is not :left(_)),
     guests_answered: gathering.guests.count(

@@ -38,6 +38,12 @@ pub fn fixed_date_fails(gathering: Gathering, now: Moment) -> Bool {
     and not works(gathering, date_id)
 }
 
+pub fn is_one_ask_away(gathering: Gathering, date_id: Int) -> Bool {
+  claim result == any id, _ in gathering.guests { can_rescue(gathering, date_id, id) }
+
+  gathering.guests.any((id, _) => can_rescue(gathering, date_id, id))
+}
+
 // Whether the date is one ask away, with this guest as the one to ask.
 pub fn can_rescue(gathering: Gathering, date_id: Int, guest_id: Int) -> Bool {
   gathering.answer(guest_id, date_id) is some(:could_rearrange)
