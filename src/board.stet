@@ -186,7 +186,8 @@ fn outlook_of(gathering: Gathering, id: Int, date: Candidate, now: Moment) -> Ou
   claim (result is :passed) == not is_upcoming
   claim (result is :works) == (is_upcoming and verdict.works(gathering, id))
   claim (result is :one_ask_away)
-    == (is_upcoming and any guest_id, _ in gathering.guests { verdict.can_rescue(gathering, id, guest_id) })
+    == (is_upcoming
+      and any guest_id, _ in gathering.guests { verdict.can_rescue(gathering, id, guest_id) })
   claim (result is :waiting)
     == (is_upcoming
       and result is not :works | :one_ask_away

@@ -1,4 +1,5 @@
 // The organizer's word that a guest whom they named is someone who has joined by another link.
+// That's called a match. Since `match` is a keyword in Stet, the verb for making one is `merge`.
 import calls
 import server/backend { Tx }
 import ../share/names { isolated }

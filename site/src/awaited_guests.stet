@@ -1,20 +1,13 @@
 // The foot of a date's card while it's waiting on answers: who owes it one.
 import ../../share/names { isolated }
 import ../../src/board { DateReport, GuestReport }
-import ./reminding { ChaseGuest }
 
 const most_listed = 5
 
-pub view AwaitedGuests(
-  id: Text,
-  date: DateReport,
-  guests: List<GuestReport>,
-  on.merge: GuestReport,
-) {
+pub view AwaitedGuests(date: DateReport, guests: List<GuestReport>, actions: view(GuestReport)) {
   var shows_all = false
   live is_shortened = date.awaited.size > most_listed and not @shows_all
   live listed = if @is_shortened { most_listed - 1 } else { date.awaited.size }
-  live can_pick_anyone = guests.any(guest => guest.can_be_picked)
 
   <ul class="awaited" aria-label="Yet to answer">
     for awaited in date.awaited[..@listed] {
@@ -24,12 +17,7 @@ pub view AwaitedGuests(
           <strong>{isolated(guest.name)}</strong>
           if awaited.is_needed { " " <span class="badge primary">"Can't do without"</span> }
         </p>
-        <ChaseGuest
-          id={id}
-          guest={guest}
-          can_pick_anyone={@can_pick_anyone}
-          on.merge={on.merge(guest)}
-        />
+        actions(guest)
       </li>
     }
     if @is_shortened {

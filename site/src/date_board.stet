@@ -7,10 +7,11 @@ import ../../src/board { Board, DateReport, GuestReport, KeyGuest, Outlook }
 import ../../src/dates
 import ../../src/fixing
 import ../../src/gathering { Slot }
+import ./awaited_guests { AwaitedGuests }
 import ./date_card { DateCard }
 import ./date_parts { slot_text }
 import ./date_picker { DatePicker }
-import ./rescuers { AskDialog }
+import ./rescuers { AskDialog, Rescuers }
 
 table heading(outlook: Outlook) -> Str {
   :works        => "Works now"
@@ -27,7 +28,13 @@ table empty_text(outlook: Outlook) -> Str? {
   else          => none
 }
 
-pub view DateBoard(id: Text, board: Board, time_zone: Text, is_open: Bool, on.merge: GuestReport) {
+pub view DateBoard(
+  id: Text,
+  board: Board,
+  time_zone: Text,
+  is_open: Bool,
+  guest_actions: view(GuestReport),
+) {
   var is_adding = false
 
   // These dialogs aren't in the card, which moves to another group if an answer changes meanwhile.
@@ -51,13 +58,17 @@ pub view DateBoard(id: Text, board: Board, time_zone: Text, is_open: Bool, on.me
             <DateCard
               id={id}
               date={date}
-              guests={board.guests}
               min_turnout={board.details.min_turnout}
               is_open={is_open}
               on.fix={@confirming = date}
-              on.ask={@asking = (date, value)}
-              on.merge={on.merge(value)}
-            />
+            >
+              if date.outlook is :waiting {
+                <AwaitedGuests date={date} guests={board.guests} actions={guest_actions}/>
+              }
+              if not is_open or date.outlook is not :passed {
+                <Rescuers id={id} date={date} is_open={is_open} on.ask={@asking = (date, value)}/>
+              }
+            </DateCard>
           }
         </ul>
       }

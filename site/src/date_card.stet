@@ -3,11 +3,9 @@ import icons { Icon }
 import locale
 import widgets/dialog
 import ../../share/names { isolated }
-import ../../src/board { DateReport, GuestReport, KeyGuest, Outlook }
+import ../../src/board { DateReport, KeyGuest, Outlook }
 import ../../src/dates
-import ./awaited_guests { AwaitedGuests }
 import ./date_parts { DateLeaf, slot_text }
-import ./rescuers { Rescuers }
 
 table tone(outlook: Outlook) -> Literal {
   :works                              => "tone-yes"
@@ -15,15 +13,14 @@ table tone(outlook: Outlook) -> Literal {
   :waiting or :further_off or :passed => "tone-quiet"
 }
 
+// The children are the card's foot.
 pub view DateCard(
   id: Text,
   date: DateReport,
-  guests: List<GuestReport>,
   min_turnout: Int,
   is_open: Bool,
+  children: view(),
   on.fix,
-  on.ask: KeyGuest,
-  on.merge: GuestReport,
 ) {
   live when = slot_text(date.slot)
 
@@ -60,12 +57,7 @@ pub view DateCard(
         </button>
       }
     </div>
-    if date.outlook is :waiting {
-      <AwaitedGuests id={id} date={date} guests={guests} on.merge={on.merge(value)}/>
-    }
-    if not is_open or date.outlook is not :passed {
-      <Rescuers id={id} date={date} is_open={is_open} on.ask={on.ask(value)}/>
-    }
+    children()
   </li>
 }
 

@@ -9,11 +9,10 @@ import ../../src/guests
 import ../../src/invitations
 import ./essential_toggle { EssentialToggle }
 import ./invitation_links { GroupLink }
-import ./reminding { ChaseGuest, RemindAll }
+import ./reminding { RemindAll }
 
-pub view GuestList(id: Text, board: Board, is_on_list: Bool, on.merge: GuestReport) {
+pub view GuestList(id: Text, board: Board, is_on_list: Bool, guest_actions: view(GuestReport)) {
   live upcoming = board.dates.filter(date => date.outlook is not :passed).map(date => date.id)
-  live can_pick_anyone = board.guests.any(guest => guest.can_be_picked)
 
   <GroupLink id={id} code={board.group_code}/>
   <div class="card stack">
@@ -32,20 +31,14 @@ pub view GuestList(id: Text, board: Board, is_on_list: Bool, on.merge: GuestRepo
     if board.guests.any(guest => guest.offers_reminder) { <RemindAll id={id}/> }
     <ul class="list guests">
       for guest in board.guests {
-        <GuestRow
-          id={id}
-          guest={guest}
-          can_pick_anyone={@can_pick_anyone}
-          date_ids={@upcoming}
-          on.merge={on.merge(guest)}
-        />
+        <GuestRow id={id} guest={guest} date_ids={@upcoming}>guest_actions(guest)</GuestRow>
       }
     </ul>
     <NewGuestForm id={id}/>
   </div>
 }
 
-view GuestRow(id: Text, guest: GuestReport, can_pick_anyone: Bool, date_ids: List<Int>, on.merge) {
+view GuestRow(id: Text, guest: GuestReport, date_ids: List<Int>, children: view()) {
   action remove() {
     skip if running
 
@@ -64,10 +57,10 @@ view GuestRow(id: Text, guest: GuestReport, can_pick_anyone: Bool, date_ids: Lis
   <li>
     <Avatar name={guest.name} class="wide-only"/>
     <div class="who">
-      <GuestName guest={guest}/>
+      <GuestLabel guest={guest}/>
       <div class="row standing">
         <small class="muted">{standing_text(guest, date_ids)}</small>
-        <ChaseGuest id={id} guest={guest} can_pick_anyone={can_pick_anyone} on.merge={on.merge()}/>
+        children()
       </div>
     </div>
     <EssentialToggle
@@ -81,7 +74,7 @@ view GuestRow(id: Text, guest: GuestReport, can_pick_anyone: Bool, date_ids: Lis
   </li>
 }
 
-pub view GuestName(guest: GuestReport) {
+pub view GuestLabel(guest: GuestReport) {
   live labels = other_names(guest)
 
   <strong>{isolated(guest.name)}</strong>

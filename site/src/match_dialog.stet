@@ -7,7 +7,7 @@ import widgets/toasts
 import ../../share/names { isolated }
 import ../../src/board { GuestReport }
 import ../../src/matching
-import ./guest_list { GuestName }
+import ./guest_list { GuestLabel }
 
 // Both guests are kept as they were chosen, so that if one goes meanwhile, confirming says why not.
 pub view MatchDialog(id: Text, named: GuestReport, guests: List<GuestReport>, on.close) {
@@ -60,7 +60,7 @@ view Picker(guests: List<GuestReport>, on.pick: GuestReport) {
     on.input={@typed = value}
     on.pick={on.pick(value)}
   >
-    view row(guest) { <span class="choice"><GuestName guest={guest}/></span> }
+    view row(guest) { <span class="choice"><GuestLabel guest={guest}/></span> }
   </combobox.Combobox>
 }
 
@@ -76,7 +76,7 @@ view Outcome(named: GuestReport, picked: GuestReport) {
     </p>
   }
   <ul class="effects">
-    <li>"The two rows become one: " <GuestName guest={@merged}/> "."</li>
+    <li>"The two rows become one: " <GuestLabel guest={@merged}/> "."</li>
     <li>
       if picked.is_essential {
         "{@picked_name} stays essential."

@@ -5,6 +5,7 @@ import ../../src/overview { Overview }
 import ./answer_sheet { AnswerSheet }
 import ./answer_table { AnswerTable }
 import ./date_board { DateBoard }
+import ./guest_actions { GuestActions }
 import ./guest_list { GuestList }
 import ./match_dialog { MatchDialog }
 
@@ -23,6 +24,7 @@ pub view OrganizerTabs(id: Text, shown: Overview, board: Board, edit section: Se
 
   // The dialog has to outlast the row or the card that opened it, which any change can take away.
   var matching: GuestReport? = none
+  live offers_match = board.guests.any(guest => guest.can_be_picked)
 
   <tabs.Tabs
     id="sections"
@@ -43,14 +45,26 @@ pub view OrganizerTabs(id: Text, shown: Overview, board: Board, edit section: Se
         board={board}
         time_zone={shown.time_zone}
         is_open={shown.fixed is none}
-        on.merge={@matching = value}
-      />
-      :guests => <GuestList
-        id={id}
-        board={board}
-        is_on_list={shown.is_guest}
-        on.merge={@matching = value}
-      />
+      >
+        view guest_actions(guest) {
+          <GuestActions
+            id={id}
+            guest={guest}
+            offers_match={@offers_match}
+            on.start_match={@matching = guest}
+          />
+        }
+      </DateBoard>
+      :guests => <GuestList id={id} board={board} is_on_list={shown.is_guest}>
+        view guest_actions(guest) {
+          <GuestActions
+            id={id}
+            guest={guest}
+            offers_match={@offers_match}
+            on.start_match={@matching = guest}
+          />
+        }
+      </GuestList>
       :answers => <AnswerTable board={board}/>
       :mine => <AnswerSheet id={id} dates={shown.dates}/>
     }
