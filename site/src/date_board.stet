@@ -11,7 +11,7 @@ import ./awaited_guests { AwaitedGuests }
 import ./date_card { DateCard }
 import ./date_parts { slot_text }
 import ./date_picker { DatePicker }
-import ./rescuers { AskDialog, Rescuers }
+import ./rearranging { AskDialog, Rearranging }
 
 table heading(outlook: Outlook) -> Str {
   :works        => "Works now"
@@ -65,9 +65,7 @@ pub view DateBoard(
               if date.outlook is :waiting {
                 <AwaitedGuests date={date} guests={board.guests} actions={guest_actions}/>
               }
-              if not is_open or date.outlook is not :passed {
-                <Rescuers id={id} date={date} is_open={is_open} on.ask={@asking = (date, value)}/>
-              }
+              <Rearranging id={id} date={date} is_open={is_open} on.ask={@asking = (date, value)}/>
             </DateCard>
           }
         </ul>
