@@ -1,5 +1,5 @@
 // A plain model of one gathering, written from NOTES.md. It calls none of the server's code, so
-// that a slip there can't change it too. walk.tests compares the two.
+// that a slip there can't change it too. walker.tests takes the two through the same steps.
 import ./gathering { Answer }
 
 pub type Person = ann | bo | cy | di
