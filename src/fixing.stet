@@ -26,7 +26,15 @@ export mutation fix(edit db: State, edit tx: Tx, id: Text, date_id: Int) {
   }
 
   var gathering = access.as_organizer(db, tx.user_id, id)
-  settle(edit gathering, date_id, tx.now)
+  dates.check_none_fixed(gathering)
+  dates.check_upcoming(gathering, date_id, tx.now)
+  if not verdict.works(gathering, date_id) {
+    fail calls.invalid(
+      "That date doesn't work now, so it wasn't fixed. {obstacle(gathering, date_id)}"
+    )
+  }
+
+  gathering.fixed_date_id = date_id
   news_mail.tell_guests(edit tx, id, gathering.guests.values(), :fixed)
   db.save(id, gathering)
 }
@@ -48,26 +56,6 @@ export mutation reopen(edit db: State, edit tx: Tx, id: Text, date_id: Int) {
   gathering.fixed_date_id = none
   news_mail.tell_guests(edit tx, id, gathering.guests.values(), :reopened)
   db.save(id, gathering)
-}
-
-fn settle(edit gathering: Gathering, date_id: Int, now: Moment) {
-  // The rules would hold if every date were refused, so this says exactly when one is accepted.
-  claim succeeds
-    == old (gathering.fixed_date_id is none
-      and gathering.dates.get(date_id) is some(date)
-      and now < date.passes_at
-      and verdict.works(gathering, date_id))
-  claim if succeeds { gathering.fixed_date_id == date_id }
-
-  dates.check_none_fixed(gathering)
-  dates.check_upcoming(gathering, date_id, now)
-  if not verdict.works(gathering, date_id) {
-    fail calls.invalid(
-      "That date doesn't work now, so it wasn't fixed. {obstacle(gathering, date_id)}"
-    )
-  }
-
-  gathering.fixed_date_id = date_id
 }
 
 // Says why a date doesn't work.

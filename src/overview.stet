@@ -83,11 +83,6 @@ export query show(user: User, db: State, now: Now, id: Text) -> Overview {
 }
 
 pub fn list_dates(gathering: Gathering, own_id: Int?, now: Moment) -> List<ListedDate> {
-  claim every id, _ in gathering.dates {
-    any listed in result { listed.id == id }
-  }
-
-  claim every listed in result { gathering.dates.get(listed.id)?.slot == listed.slot }
   claim are_dates_for(result, gathering, own_id, now)
 
   guests = gathering.guests.values()

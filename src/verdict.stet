@@ -54,15 +54,17 @@ pub fn can_rescue(gathering: Gathering, date_id: Int, guest_id: Int) -> Bool {
     and turnout(gathering, date_id) + 1 >= gathering.details.min_turnout
 }
 
-// `can_rescue` takes a shortcut. This shows that it agrees with really changing the answer.
-pub fn rescuing_is_exact(edit gathering: Gathering, date_id: Int, guest_id: Int) -> Bool {
+// `can_rescue` takes a shortcut. This shows that it agrees with really changing the answer, in a
+// copy. Nothing calls it, and it would be a `proof fn` if one of those could edit a Map.
+pub fn rescuing_is_exact(gathering: Gathering, date_id: Int, guest_id: Int) -> ProofOnly<Bool> {
   claim result
 
   (is_named, worked) = (can_rescue(gathering, date_id, guest_id), works(gathering, date_id))
-  edit guest = gathering.guests.get(guest_id) else return not is_named
+  var imagined = copy gathering
+  edit guest = imagined.guests.get(guest_id) else return proof_only(not is_named)
   had_offered = guest.answers.get(date_id) is some(:could_rearrange)
   guest.answers[date_id] = :yes
-  is_named == (had_offered and not worked and works(gathering, date_id))
+  proof_only(is_named == (had_offered and not worked and works(imagined, date_id)))
 }
 
 // Whether the date would work, or be one ask away, if everyone who owes it an answer said yes,
