@@ -40,7 +40,7 @@ pub GatheringIndexes is store.Indexes<Text, Private<Gathering>> {
 pub fn link_key(code: Str) -> Text { codec.hex(sha256.sha256(code)) }
 
 pub type State {
-  // By user id. Show these to others, and not email addresses.
+  // By user id. Other people are shown these, and not email addresses.
   pub names: store.Table<Text, UserName> = store.Table(),
 
   // By id. Each is owned by its organizer, and access.stet opens it for their guests too.
@@ -86,8 +86,7 @@ pub const store_options: saved_state.Options = saved_state.Options {
   members: members.Options {
     token_transport: :cookie,
     names: :confirmed_emails,
-    // So that an admin who leaves can be removed by another. Any admin can then demote or disable
-    // the rest, so say that in your README.
+    // Any admin can demote or disable the rest, so that one who leaves can be removed.
     top_role: Role.admin.rank(),
   },
 }
@@ -98,9 +97,9 @@ pub State is saved_state.Stored {
   staff_role = Role.staff.rank()  // The lowest rank for an export that takes `Staff`.
 
   // This runs after every change, whichever mutation, job or sign-up made it. If a rule is broken,
-  // nothing is saved. To add a rule, copy one of these, and test it in state.tests.
+  // nothing is saved. state.tests breaks each one on purpose.
   fn rules(before: State, after: State, edit tx: saved_state.Tx) {
-    // A new table won't compile until it's listed here. Give it a rule, or write `name: _`.
+    // This names every table, so that a new one can't be left without a rule by accident.
     State { names, gatherings } = after
 
     only_own_name = names.all_changes(before.names, (member_id, _, _) => member_id == tx.user_id)
