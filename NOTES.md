@@ -62,7 +62,7 @@ These are the rules that must always hold, and then the others that neither SPEC
 - No guest is told of a match, by mail or on screen, though a waiting request goes on saying truly whether it's decisive.
 
 ### Mail
-- A mail has only the gathering's name, the kind of news and a link, and one about calling it off has no link. Nobody is mailed about what they did themselves.
+- A mail has only the gathering's name, the kind of news and a link, and one about calling it off has no link. The news below is all that's mailed, and never to the person who caused it.
 - A guest is mailed when dates are added, when they're asked to rearrange or reminded, and when the date is fixed or reopened. While a fixed date is still to come, they're also mailed when the place changes or the gathering is deleted, and the form and the confirmation say so.
 - The organizer is mailed a reply, when a guest stops the fixed date from working, and once when the answer-by day ends with answers owed. They're also mailed when no date is fixed, no upcoming one works, and a guest's answer makes one work, unless that's a reply.
 - Each kind of news goes at once, and rule 14's ten minutes count from when it really went, with no cap across gatherings. Repeats that have waited, for that or for the relay, come as one mail.
